@@ -1,0 +1,67 @@
+// Shares a limited flow among water rights: the oldest first, and rights of the same date in
+// proportion to their entitlements.
+//
+// Picture a level that rises through the priority dates. While it passes through a date, each right
+// of that date fills evenly from nothing to its entitlement. Rationing stops the level where the
+// water runs out.
+import time { DayNumber }
+import ./flow { Flow, max_flow }
+
+pub data Right { priority: DayNumber, entitlement: Flow }
+
+// `amount` is what a right can still use, after any limits downstream.
+pub data Demand { right: Right, amount: Flow } where amount <= right.entitlement
+
+// With this many steps, no right gains more than a hundredth of a cfs in one.
+const steps_per_day = max_flow
+const first_day: DayNumber = -719_528  // 0000-01-01
+const last_day: DayNumber = 2_932_896  // 9999-12-31
+const lowest_level = first_day * steps_per_day
+const highest_level = (last_day + 1) * steps_per_day
+
+// Where the water runs out. The last hundredths don't go round everyone, so the first `rounded_up`
+// demands are filled to one step above `level`.
+data Cutoff { level: Int, rounded_up: Size }
+
+fn Right.allowance(self, level: Int) -> Flow {
+  start = @priority * steps_per_day
+  if level <= start { return 0 }
+  if level >= start + steps_per_day { return @entitlement }
+  @entitlement * (level - start) / steps_per_day
+}
+
+fn Demand.filled_to(self, level: Int) -> Flow { min(@amount, @right.allowance(level)) }
+
+fn total_at(demands: [Demand], level: Int) -> Int { demands.sum(demand => demand.filled_to(level)) }
+
+fn shares_at(demands: [Demand], cutoff: Cutoff) -> List<Flow> {
+  List.filled_by(demands.size, at => {
+    demands[at].filled_to(if at < cutoff.rounded_up { cutoff.level + 1 } else { cutoff.level })
+  })
+}
+
+fn find_cutoff(demands: [Demand], limit: Size) -> Cutoff {
+  if total_at(demands, highest_level) <= limit {
+    return Cutoff { level: highest_level, rounded_up: 0 }
+  }
+
+  var level = lowest_level, too_high = highest_level
+  while too_high - level > 1 {
+    middle = level + (too_high - level) / 2
+    if total_at(demands, middle) <= limit { level = middle } else { too_high = middle }
+  }
+
+  var total = total_at(demands, level), rounded_up = 0
+  while total < limit {
+    demand = demands[rounded_up]
+    total += demand.filled_to(level + 1) - demand.filled_to(level)
+    rounded_up += 1
+  }
+
+  Cutoff { level, rounded_up }
+}
+
+// Returns each demand's share of `limit`.
+pub fn ration(demands: [Demand], limit: Size) -> List<Flow> {
+  shares_at(demands, find_cutoff(demands, limit))
+}
