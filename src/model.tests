@@ -1,0 +1,80 @@
+// Small districts for tests, and a slow model that hands out their water a drop at a time.
+import ./district { Canal, District, Farm }
+import ./rationing { Right }
+
+pub type Drops = Int where 0 <= it <= 12
+pub type Day = Int where 0 <= it <= 3  // There are few, so that dates are often the same.
+
+// `feeder` and `canal` choose among the canals that exist, so that every Plan is a district.
+pub data CanalPlan { feeder: u8, capacity: Drops }
+pub data FarmPlan { canal: u8, priority: Day, entitlement: Drops }
+
+pub data Plan { main_capacity: Drops, branches: List<CanalPlan>, farms: List<FarmPlan> }
+  where branches.size <= 6 and farms.size <= 10
+
+pub fn Plan.district(self) -> District {
+  var canals: List<Canal> = [Canal { name: "Canal 0", feeder: none, capacity: 3 * @main_capacity }]
+  for branch in @branches {
+    choice = Int(branch.feeder) % (canals.size + 1)
+    feeder: Size? = if choice < canals.size { choice } else { none }
+    canals.push(Canal { name: "Canal {canals.size}", feeder, capacity: branch.capacity })
+  }
+
+  var farms = List<Farm>()
+  for at, farm in @farms {
+    right = Right { priority: farm.priority, entitlement: farm.entitlement }
+    farms.push(Farm { name: "Farm {at}", canal: Int(farm.canal) % canals.size, right })
+  }
+
+  District.new(canals, farms)
+}
+
+pub fn is_below(district: District, farm: Size, canal: Size) -> Bool {
+  var next: Size? = district.farms[farm].canal
+  while next is some(current) {
+    if current == canal { return true }
+    next = district.canals[current].feeder
+  }
+
+  false
+}
+
+pub fn flow_into(district: District, deliveries: [Int], canal: Size) -> Int {
+  var total = 0
+  for farm, amount in deliveries {
+    if is_below(district, farm, canal) { total += amount }
+  }
+
+  total
+}
+
+pub fn has_full_canal(district: District, deliveries: [Int], farm: Size) -> Bool {
+  for at, canal in district.canals {
+    if is_below(district, farm, at) and flow_into(district, deliveries, at) >= canal.capacity {
+      return true
+    }
+  }
+
+  false
+}
+
+// Each drop goes to the oldest right that it can reach. Among rights of one date, it goes to the
+// one that it would leave with the smallest fraction of its entitlement.
+pub fn deliveries_at(district: District, supply: Size) -> List<Int> {
+  var deliveries = List.filled(district.farms.size, 0)
+  for _ in 0..supply {
+    var takers = List<(Int, F64, Size)>()
+    for at, farm in district.farms {
+      if deliveries[at] < farm.right.entitlement and not has_full_canal(district, deliveries, at) {
+        takers.push(
+          (farm.right.priority, F64(deliveries[at] + 1) / F64(farm.right.entitlement), at)
+        )
+      }
+    }
+
+    (_, _, taker) = takers.min_by(((day, fraction, _)) => (day, fraction)) else break
+    deliveries[taker] += 1
+  }
+
+  deliveries
+}
