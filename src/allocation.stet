@@ -4,7 +4,7 @@
 // its capacity among the farms below it, and last of all the supply is rationed among everyone.
 import ./district { District }
 import ./flow { Flow }
-import ./rationing { Demand, ration }
+import ./rationing { Demand, limit_needed, ration }
 
 // There's a delivery for each farm, and a flow for each canal.
 pub data Water { deliveries: List<Flow>, flows: List<Int> }
@@ -32,6 +32,14 @@ pub fn Allocation.new(take district: District, supply: Size) -> Allocation {
 pub fn Allocation.at_supply(self, supply: Size) -> Allocation {
   today = fit_to_supply(@district, @ample.deliveries, supply)
   Allocation { ..self, supply, today: Frozen.of(today) }
+}
+
+// Returns the smallest supply at which a farm gets `amount`, which its canals must be able to
+// bring.
+pub fn Allocation.supply_needed(self, farm: Size, amount: Flow) -> Int {
+  require farm < @ample.deliveries.size and 0 < amount <= @ample.deliveries[farm]
+
+  limit_needed(demands_for(@district, @ample.deliveries), farm, amount)
 }
 
 fn fit_to_canals(district: District) -> List<Flow> {

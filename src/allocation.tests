@@ -1,25 +1,4 @@
-import ./district { Canal, Farm }
-import ./model { Plan }
-import ./rationing { Right }
-
-type Supply = Int where 0 <= it <= 60
-
-// Main carries 100 and feeds Narrow, which carries 30. The farms are in order of priority.
-fn valley(supply: Size) -> Allocation {
-  canals: List<Canal> = [
-    Canal { name: "Main", feeder: none, capacity: 100 },
-    Canal { name: "Narrow", feeder: 0, capacity: 30 },
-  ]
-
-  farms: List<Farm> = [
-    Farm { name: "Oldest", canal: 0, right: Right { priority: 1, entitlement: 20 } },
-    Farm { name: "Old", canal: 1, right: Right { priority: 2, entitlement: 50 } },
-    Farm { name: "New", canal: 1, right: Right { priority: 3, entitlement: 10 } },
-    Farm { name: "Newest", canal: 0, right: Right { priority: 4, entitlement: 40 } },
-  ]
-
-  Allocation.new(District.new(canals, farms), supply)
-}
+import ./model { Plan, Supply, valley }
 
 test "a newer right gets the water that a full canal keeps from an older one" {
   expect valley(35).today.deliveries == [20, 15, 0, 0]

@@ -1,7 +1,26 @@
 // Small districts for tests, and a slow model that hands out their water a drop at a time.
+import ./allocation { Allocation }
 import ./district { Canal, District, Farm }
 import ./rationing { Right }
 
+// Main carries 100 and feeds Narrow, which carries 30. The farms are in order of priority.
+pub fn valley(supply: Size) -> Allocation {
+  canals: List<Canal> = [
+    Canal { name: "Main", feeder: none, capacity: 100 },
+    Canal { name: "Narrow", feeder: 0, capacity: 30 },
+  ]
+
+  farms: List<Farm> = [
+    Farm { name: "Oldest", canal: 0, right: Right { priority: 1, entitlement: 20 } },
+    Farm { name: "Old", canal: 1, right: Right { priority: 2, entitlement: 50 } },
+    Farm { name: "New", canal: 1, right: Right { priority: 3, entitlement: 10 } },
+    Farm { name: "Newest", canal: 0, right: Right { priority: 4, entitlement: 40 } },
+  ]
+
+  Allocation.new(District.new(canals, farms), supply)
+}
+
+pub type Supply = Int where 0 <= it <= 60
 pub type Drops = Int where 0 <= it <= 12
 pub type Day = Int where 0 <= it <= 3  // There are few, so that dates are often the same.
 

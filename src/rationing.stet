@@ -65,3 +65,13 @@ fn find_cutoff(demands: [Demand], limit: Size) -> Cutoff {
 pub fn ration(demands: [Demand], limit: Size) -> List<Flow> {
   shares_at(demands, find_cutoff(demands, limit))
 }
+
+// Returns the smallest limit at which `ration` gives `amount` to the demand at `index`.
+pub fn limit_needed(demands: [Demand], index: Size, amount: Flow) -> Int {
+  require index < demands.size and 0 < amount <= demands[index].amount
+
+  right = demands[index].right
+  steps = (amount * steps_per_day).ceil_div(right.entitlement)
+  cutoff = Cutoff { level: right.priority * steps_per_day + steps - 1, rounded_up: index + 1 }
+  shares_at(demands, cutoff).sum(share => Int(share))
+}

@@ -1,0 +1,79 @@
+// Why a farm goes short, who is ahead of it, and whether more supply would help.
+import ./allocation { Allocation, Water }
+import ./district { District, route_up }
+import ./flow { Flow }
+
+// Something that rights compete for.
+pub type Limit = supply | canal(Size)
+
+// What more supply would do for a farm. It starts to gain at a supply of `starts_at`, and reaches
+// `most`, which is all that it can ever get, at `ends_at`.
+pub data Gain { starts_at: Int, most: Flow, ends_at: Int }
+
+// Returns what keeps a farm short today, or none if it's served in full.
+pub fn cause(allocation: Allocation, farm: Size) -> Limit? {
+  district = allocation.district
+  if allocation.today.deliveries[farm] == district.farms[farm].right.entitlement { return none }
+  canal = nearest_full_canal(district, allocation.today, farm) else return :supply
+  :canal(canal)
+}
+
+// Returns the canal that would keep a farm short at any supply. It may not be full today.
+pub fn bottleneck(allocation: Allocation, farm: Size) -> Size? {
+  district = allocation.district
+  if allocation.ample.deliveries[farm] == district.farms[farm].right.entitlement { return none }
+  nearest_full_canal(district, allocation.ample, farm)
+}
+
+// A full canal further up may be carrying water for newer rights, so widening it wouldn't help.
+fn nearest_full_canal(district: District, water: Water, farm: Size) -> Size? {
+  route = route_up(district.canals, district.farms[farm].canal)
+  route[try route.find_where(canal => water.flows[canal] == district.canals[canal].capacity)]
+}
+
+// Returns none if no supply would bring the farm more than it gets today.
+pub fn gain(allocation: Allocation, farm: Size) -> Gain? {
+  delivered = allocation.today.deliveries[farm]
+  most = allocation.ample.deliveries[farm]
+  if delivered == most { return none }
+  Gain {
+    starts_at: allocation.supply_needed(farm, delivered + 1),
+    most,
+    ends_at: allocation.supply_needed(farm, most),
+  }
+}
+
+// Returns the farms that draw on `limit`, the oldest right first.
+pub fn users(district: District, limit: Limit) -> List<Size> {
+  match limit {
+    :supply => List.filled_by(district.farms.size, farm => farm)
+    :canal(canal) => district.farms_below[canal]
+  }
+}
+
+// The other rights that have a call on a limit before a farm's own, or along with it.
+pub data Rivals { older: List<Size>, same_date: List<Size> }
+
+pub fn rivals(district: District, farm: Size, limit: Limit) -> Rivals {
+  priority = district.farms[farm].right.priority
+  others = users(district, limit)
+  Rivals {
+    older: others.filter(other => district.farms[other].right.priority < priority),
+    same_date: others.filter(
+      other => other != farm and district.farms[other].right.priority == priority
+    ),
+  }
+}
+
+// Returns the newest of the older rights that take water from `limit`, which is the last to be
+// served before this farm.
+pub fn last_served_before(allocation: Allocation, farm: Size, limit: Limit) -> Size? {
+  farms = allocation.district.farms
+  priority = farms[farm].right.priority
+  candidates = users(allocation.district, limit)
+  candidates[
+    try candidates.find_last_where(other => {
+      farms[other].right.priority < priority and allocation.today.deliveries[other] > 0
+    })
+  ]
+}
