@@ -8,6 +8,9 @@ pub type Flow = Int where 0 <= it <= max_flow
 
 type Cfs = Decimal(2)
 
+// What `read` accepts, for error messages.
+pub const format = "a number of cfs from 0 to 10000000, with at most two decimals"
+
 // Reads a number of cfs, such as "12.5". It's never rounded.
 pub fn read(text: Str) -> Flow? { Flow.of((try Cfs.read(text.trim())).units) }
 

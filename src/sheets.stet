@@ -1,0 +1,145 @@
+// Reads a district from two CSV files, one of canals and one of farms.
+import csv
+import time
+import unicode
+import ./district { Canal, District, Farm }
+import ./flow { Flow }
+import ./rationing { Right }
+
+pub type Sheet = canals | farms
+pub data SheetError { sheet: Sheet, line: Size, message: Text }
+
+// `cells` has the columns that were asked for, in that order, without the spaces around them.
+data Row { sheet: Sheet, line: Size, cells: List<Text> }
+
+pub fn read(canals_csv: Str, farms_csv: Str) -> District {
+  canals = read_canals(canals_csv)
+  District.new(canals, read_farms(farms_csv, canals))
+}
+
+fn read_canals(text: Str) -> List<Canal> {
+  rows = read_rows(:canals, text, ["canal", "fed_by", "capacity"])
+  var positions = Map<Text, Size>()
+  for at, row in rows {
+    key = unicode.name_key(row.name(0))
+    if positions.get(key) is some(first) {
+      fail row.error("the canal \"{row.cells[0]}\" is already on line {rows[first].line}")
+    }
+
+    positions[key] = at
+  }
+
+  var canals = List<Canal>()
+  for row in rows {
+    feeder: Size? = if row.cells[1].is_empty() { none } else { row.canal(1, positions) }
+    canals.push(Canal { name: row.cells[0], feeder, capacity: row.flow(2) })
+  }
+
+  feeders_first(canals, rows)
+}
+
+// Reorders the canals so that each comes after its feeder. Branches of one canal keep their order.
+fn feeders_first(canals: [Canal], rows: [Row]) -> List<Canal> {
+  var branches = List.filled(canals.size, List<Size>()), order = List<Size>()
+  for at, canal in canals {
+    if canal.feeder is some(feeder) { branches[feeder].push(at) } else { order.push(at) }
+  }
+
+  var new_positions = List<Size?>.filled(canals.size, none), ordered = List<Canal>()
+  while order.get(ordered.size) is some(at) {
+    canal = canals[at]
+    feeder = if canal.feeder is some(above) { new_positions[above] } else { none }
+    new_positions[at] = ordered.size
+    ordered.push(Canal { ..canal, feeder })
+    order.extend(branches[at])
+  }
+
+  if new_positions.find_where(position => position is none) is some(unreached) {
+    row = rows[loop_above(canals, unreached)]
+    fail row.error("the canal \"{row.cells[0]}\" is in a loop, and never reaches the supply")
+  }
+
+  ordered
+}
+
+// Returns a canal in the loop that cuts `start` off from the supply.
+fn loop_above(canals: [Canal], start: Size) -> Size {
+  var seen = Set<Size>(), canal = start
+  while seen.add(canal) {
+    canal = canals[canal].feeder else panic("a canal with no feeder is never cut off")
+  }
+
+  canal
+}
+
+fn read_farms(text: Str, canals: [Canal]) -> List<Farm> {
+  var positions = Map<Text, Size>()
+  for at, canal in canals { positions[unicode.name_key(canal.name)] = at }
+
+  var farms = List<Farm>(), lines = Map<(Text, Size, Int), Size>()
+  for row in read_rows(:farms, text, ["farm", "canal", "entitlement", "priority_date"]) {
+    name = row.name(0)
+    canal = row.canal(1, positions)
+    right = Right { entitlement: row.flow(2), priority: row.date(3).day_number() }
+
+    // A farm may hold several rights, but a row that's pasted twice would double one of them.
+    key = (unicode.name_key(name), canal, Int(right.priority))
+    if lines.get(key) is some(first) {
+      fail row.error("\"{name}\" already has a right of this date on this canal, on line {first}")
+    }
+
+    lines[key] = row.line
+    farms.push(Farm { name, canal, right })
+  }
+
+  farms
+}
+
+fn read_rows(sheet: Sheet, text: Str, columns: [Str]) -> List<Row> {
+  var rows = List<Row>()
+  {
+    var reader = csv.named_reader(text, ',')
+    reader.rename_columns(name => name.trim().lower_ascii().replace(" ", "_"))
+    var positions = List<Size>()
+    for column in columns {
+      position = reader.names.find_where(name => name == column)
+        else fail SheetError { sheet, line: 1, message: "there's no column called {column}" }
+
+      positions.push(position)
+    }
+
+    while reader.next() {
+      // Spreadsheets save an empty row as a row of commas.
+      if reader.row.all(cell => cell.is_blank()) { continue }
+      cells: List<Text> = positions.map(at => copy unicode.trim(reader.row[at]))
+      rows.push(Row { sheet, line: reader.line, cells })
+    }
+  } catch csv.ParseError(problem) {
+    fail SheetError { sheet, line: problem.line, message: "{problem.kind.message()}" }
+  }
+
+  rows
+}
+
+fn Row.error(self, take message: Text) -> SheetError {
+  SheetError { sheet: @sheet, line: @line, message }
+}
+
+fn Row.name(self, column: Size) -> Str {
+  if @cells[column].is_empty() { fail @error("the name is blank") }
+  @cells[column]
+}
+
+fn Row.canal(self, column: Size, positions: Map<Text, Size>) -> Size {
+  name = @cells[column]
+  positions.get(unicode.name_key(name)) else fail @error("there's no canal called \"{name}\"")
+}
+
+fn Row.flow(self, column: Size) -> Flow {
+  flow.read(@cells[column]) else fail @error("\"{@cells[column]}\" isn't {flow.format}")
+}
+
+fn Row.date(self, column: Size) -> time.Date {
+  text = @cells[column]
+  time.Date.parse(text) else fail @error("\"{text}\" isn't a date such as 1902-05-31")
+}

@@ -1,0 +1,102 @@
+const canals_header = "canal,fed_by,capacity\n"
+const farms_header = "farm,canal,entitlement,priority_date\n"
+
+// Reads these rows below the usual headers, and returns the error.
+fn problem(canals: Str, farms: Str = "") -> Text {
+  _ = read(canals_header + canals, farms_header + farms) catch e {
+    return "{e.sheet.name} {e.line}: {e.message}"
+  }
+
+  "none"
+}
+
+test "a branch may be listed before its feeder" {
+  district = read(
+    canals_header + "Tail,West,1.5\nWest,Main,4\nEast,Main,0\nMain,,10\n",
+    farms_header + "Young,Tail,0.25,1970-01-03\nElder,Main,2,1969-12-31\n",
+  )
+
+  expect district.canals.map(canal => (canal.name, canal.feeder, canal.capacity))
+    == [("Main", none, 1000), ("West", 0, 400), ("East", 0, 0), ("Tail", 1, 150)]
+  expect district.farms[0]
+    == Farm { name: "Elder", canal: 0, right: Right { priority: -1, entitlement: 200 } }
+  expect district.farms[1]
+    == Farm { name: "Young", canal: 3, right: Right { priority: 2, entitlement: 25 } }
+}
+
+test "a spreadsheet's habits are accepted" {
+  district = read(
+    "\u{feff}Capacity,Canal,Fed by,Notes\r\n10,Acequia Peña ,,lined\r\n,,,\r\n",
+    "Farm, Canal, Entitlement, Priority Date\r\n\"Lee, Ann\", ACEQUIA PEÑA, 2 , 1902-05-31\r\n",
+  )
+
+  expect district.canals.map(canal => canal.name) == ["Acequia Peña"]
+  expect district.farms.map(farm => farm.name) == ["Lee, Ann"]
+}
+
+test "a mistake among the canals is reported with its line" {
+  expect problem("Main,,1\n\nmain,,2\n") == `canals 4: the canal "main" is already on line 2`
+  expect problem("Main,River,1\n") == `canals 2: there's no canal called "River"`
+  expect problem(" ,,1\n") == "canals 2: the name is blank"
+  expect problem("Main,,-1\n") == "canals 2: \"-1\" isn't {flow.format}"
+  expect problem("Main,,1\nEast,Main\n").starts_with("canals 3: ")
+}
+
+test "a loop is reported by a canal that's in it" {
+  expect problem("A,A,1\n") == `canals 2: the canal "A" is in a loop, and never reaches the supply`
+  expect problem("Main,,1\nTail,B,1\nA,B,1\nB,A,1\n").starts_with(`canals 5: the canal "B" is in`)
+}
+
+test "a mistake among the farms is reported with its line" {
+  main = "Main,,1\n"
+  expect problem(main, "Lee,Mian,1,1900-01-01\n") == `farms 2: there's no canal called "Mian"`
+  expect problem(main, "Lee,Main,0.125,1900-01-01\n") == "farms 2: \"0.125\" isn't {flow.format}"
+  expect problem(main, "Lee,Main,1,1900-02-29\n")
+    == `farms 2: "1900-02-29" isn't a date such as 1902-05-31`
+}
+
+test "a farm may hold two rights, but not the same one twice" {
+  first = "Lee,Main,1,1900-01-01\n"
+  expect problem("Main,,1\n", first + "Lee,Main,1,1930-01-01\n") == "none"
+  expect problem("Main,,1\n", first + "LEE,Main,2,1900-01-01\n")
+    == `farms 3: "LEE" already has a right of this date on this canal, on line 2`
+}
+
+test "a column that's missing or repeated is refused" {
+  expect read(each("", farms_header), farms_header) fails SheetError { sheet: :canals, line: 1, .. }
+  expect read("canal,fed_by,capacity,Capacity\n", farms_header) fails SheetError {
+    sheet: :canals,
+    ..,
+  }
+}
+
+test "canals in any order keep their feeders, unless there's a loop" (choices: List<u8>) {
+  count = choices.size
+  feeders = choices.map(choice => Int(choice) % (count + 1))  // `count` stands for the supply.
+  var text: Text = canals_header
+  for at, feeder in feeders {
+    text.add("{at},{if feeder == count { "" } else { "{feeder}" }},1\n")
+  }
+
+  var reach = copy feeders
+  for _ in 0..count {
+    reach = reach.map(at => if at == count { count } else { feeders[at] })
+  }
+
+  if reach.any(at => at != count) {
+    expect read(text, farms_header) fails SheetError { .. }
+    return
+  }
+
+  canals = read(text, farms_header).canals
+  expect canals.size == count
+  for at, feeder in feeders {
+    canal = canals.first_where(found => found.name == "{at}") else panic("it's missing")
+    expect (if canal.feeder is some(above) { canals[above].name } else { "{count}" }) == "{feeder}"
+  }
+}
+
+test "no text makes reading panic" (canals: Text, farms: Text) {
+  _ = problem(canals)
+  _ = problem("Main,,1\n", farms)
+}
