@@ -20,6 +20,9 @@ pub fn valley(supply: Size) -> Allocation {
   Allocation.new(District.new(canals, farms), supply)
 }
 
+// This is more than all the farms in a Plan are entitled to.
+pub const plenty = 200
+
 pub type Supply = Int where 0 <= it <= 60
 pub type Drops = Int where 0 <= it <= 12
 pub type Day = Int where 0 <= it <= 3  // There are few, so that dates are often the same.

@@ -2,9 +2,6 @@ import ./district { Canal, Farm }
 import ./model { Plan, Supply, valley }
 import ./rationing { Right }
 
-// This is more than all the farms in a Plan are entitled to.
-const plenty = 200
-
 test "the cause changes from the supply to a canal once that fills" {
   expect cause(valley(35), 0) is none
   expect cause(valley(35), 1) == :supply and cause(valley(50), 1) == :canal(1)
@@ -83,7 +80,7 @@ test "a forecast comes true at just the supplies that it names" (plan: Plan, sup
   district = plan.district()
   allocation = Allocation.new(district, supply)
   today = model.deliveries_at(district, supply)
-  ample = model.deliveries_at(district, plenty)
+  ample = model.deliveries_at(district, model.plenty)
   for at, farm in district.farms {
     expect (bottleneck(allocation, at) is none) == (ample[at] == farm.right.entitlement)
     promised = gain(allocation, at) else {
