@@ -1,0 +1,93 @@
+// The table of canals and farms that fills most of each page.
+import extra/term_ui as ui
+import extra/tui { Color, Style }
+import ./allocation { Allocation }
+import ./app { Entry }
+import ./flow
+import ./shortage { Limit }
+import ./wording
+
+const gauge_width = 8
+
+const columns = [
+  ui.TableColumn { title: "Name" },
+  ui.TableColumn { title: "Priority", width: :fixed(10) },
+  ui.TableColumn { title: "  Flow", width: :fit, align: :right },
+  ui.TableColumn { title: " Out of", width: :fit, align: :right },
+  ui.TableColumn { title: "", width: :fixed(gauge_width) },
+  ui.TableColumn { title: "Status" },
+]
+
+// `most` is a canal's capacity, or a farm's entitlement.
+data Row { name: Text, priority: Text, flow: Int, most: Int, status: Text, color: Color }
+
+// Returns the position that's now selected.
+pub fn show(allocation: Allocation, entries: [Entry], selected: Size) -> Size {
+  ui.table_list("entries", columns, entries.size, selected, (at, column) => {
+    show_cell(row_for(allocation, entries[at]), column)
+  })
+}
+
+fn show_cell(row: Row, column: Size) {
+  match column {
+    0 => ui.label(row.name)
+    1 => ui.label(row.priority)
+    2 => ui.label(flow.text(row.flow), align: :right)
+    3 => ui.label(flow.text(row.most), align: :right)
+    4 => ui.label(gauge(row.flow, row.most), style: Style { color: :cyan })
+    else => ui.label(row.status, style: Style { color: row.color })
+  }
+}
+
+fn row_for(allocation: Allocation, entry: Entry) -> Row {
+  match entry {
+    :canal(canal) => canal_row(allocation, canal)
+    :farm(farm) => farm_row(allocation, farm)
+  }
+}
+
+fn canal_row(allocation: Allocation, at: Size) -> Row {
+  canal = allocation.district.canals[at]
+  carried = allocation.today.flows[at]
+  (status, color): (Text, Color) = match carried {
+    _ if canal.capacity == 0 => ("shut", :magenta)
+    _ if carried == canal.capacity => ("full", :magenta)
+    else => ("{flow.text(canal.capacity - carried)} to spare", :usual)
+  }
+
+  Row { name: "▸ {canal.name}", priority: "", flow: carried, most: canal.capacity, status, color }
+}
+
+fn farm_row(allocation: Allocation, at: Size) -> Row {
+  farm = allocation.district.farms[at]
+  delivered = allocation.today.deliveries[at]
+  (status, color): (Text, Color) = match shortage.cause(allocation, at) {
+    none => ("served", :green)
+    some(limit) if delivered == 0 => ("dry: {limit_name(allocation, limit)}", :red)
+    some(limit) => ("short: {limit_name(allocation, limit)}", :yellow)
+  }
+
+  Row {
+    name: "  {farm.name}",
+    priority: wording.priority_date(farm),
+    flow: delivered,
+    most: farm.right.entitlement,
+    status,
+    color,
+  }
+}
+
+fn limit_name(allocation: Allocation, limit: Limit) -> Str {
+  if limit is :canal(canal) { allocation.district.canals[canal].name } else { "supply" }
+}
+
+// A gauge is empty only if there's no water, and full only if nothing is lacking.
+fn gauge(amount: Int, most: Int) -> Text {
+  filled = if amount == 0 { 0 } else { max(gauge_width * amount / most, 1) }
+  "━".repeat(filled) + "·".repeat(gauge_width - filled)
+}
+
+test "a gauge tells a trickle from nothing, and nearly all from all" {
+  expect gauge(0, each(0, 900)) == "········" and gauge(1, 900) == "━·······"
+  expect gauge(899, 900) == "━━━━━━━·" and gauge(900, 900) == "━━━━━━━━"
+}
