@@ -4,9 +4,11 @@ import extra/term_ui as ui
 import extra/tui { Style }
 import ./allocation { Allocation }
 import ./app { App }
+import ./details
 import ./district { District, route_up }
 import ./flow
 import ./listing
+import ./wording
 
 const bold = Style { bold: true }
 
@@ -15,6 +17,7 @@ pub fn show(edit app: App) {
   header(app.allocation)
   heading(app)
   entry_list(edit app)
+  selection_details(app)
   shortcuts(edit app)
   ui.key_help()
 }
@@ -25,6 +28,9 @@ fn header(allocation: Allocation) {
     ui.label("Whose Water Today", style: banner, width: :fill)
     ui.label("Supply {flow.text(allocation.supply)} cfs", style: banner)
   })
+
+  ui.label(" {wording.tally(allocation, :supply)}")
+  ui.separator()
 }
 
 fn heading(app: App) {
@@ -49,6 +55,14 @@ fn entry_list(edit app: App) {
   }
 
   app.select(listing.show(app.allocation, entries, app.place.selected))
+}
+
+fn selection_details(app: App) {
+  entry = app.selection() else return
+  match entry {
+    :canal(canal) => details.show_canal(app.allocation, canal)
+    :farm(farm) => details.show_farm(app.allocation, farm)
+  }
 }
 
 fn shortcuts(edit app: App) {

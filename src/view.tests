@@ -66,3 +66,19 @@ test "a canal with nothing on it says so" {
   var desk = Desk.new(farms: "farm,canal,entitlement,priority_date")
   expect desk.press(down + enter + enter + down).contains("Nothing draws from here.")
 }
+
+test "the selected canal or farm is explained below the list" {
+  var desk = Desk.new()
+  screen = desk.press(down)
+  expect screen.contains("18 rights: 7 served, 3 short, 8 dry. 40.00 of 70.00 cfs delivered.")
+  expect screen.contains("5.50 cfs, and its capacity is 8.00.")
+  expect screen.contains("3 rights: 2 served, 0 short, 1 dry. 5.50 of 9.50 cfs delivered.")
+
+  served = desk.press(enter)
+  expect served.contains("All of its 3.00 cfs.") and not served.contains("More supply")
+
+  dry = desk.press(down + down)
+  expect dry.contains("Baca Pasture, right of 1931-06-02") and dry.contains("None of its 4.00 cfs.")
+  expect dry.contains("The supply of 40.00 cfs is used up.")
+  expect dry.contains("Would help, from a supply of 48.51 cfs.")
+}

@@ -7,6 +7,24 @@ import ./shortage { Limit }
 
 pub fn priority_date(farm: Farm) -> Text { "{time.Date.from_day_number(farm.right.priority)}" }
 
+// Sums up the rights that draw on a canal, or on the supply.
+pub fn tally(allocation: Allocation, limit: Limit) -> Text {
+  farms = shortage.users(allocation.district, limit)
+  var owed = 0, served = 0, short = 0, dry = 0
+  for farm in farms {
+    entitlement = allocation.district.farms[farm].right.entitlement
+    owed += entitlement
+    match allocation.today.deliveries[farm] {
+      delivered if delivered == entitlement => served += 1
+      0 => dry += 1
+      else => short += 1
+    }
+  }
+
+  water = "{flow.text(delivered_to(allocation, farms))} of {flow.text(owed)} cfs delivered"
+  "{farms.size.with_noun("right", "rights")}: {served} served, {short} short, {dry} dry. {water}."
+}
+
 pub fn share(allocation: Allocation, farm: Size) -> Text {
   delivered = allocation.today.deliveries[farm]
   entitlement = allocation.district.farms[farm].right.entitlement

@@ -14,6 +14,13 @@ fn ditch(capacity: Flow, entitlements: [Flow], supply: Size) -> Allocation {
   Allocation.new(District.new([Canal { name: "Ditch", feeder: none, capacity }], farms), supply)
 }
 
+test "a tally counts the rights below a canal, or all of them" {
+  expect tally(valley(60), :supply)
+    == "4 rights: 1 served, 2 short, 1 dry. 0.60 of 1.20 cfs delivered."
+  expect tally(valley(60), :canal(1))
+    == "2 rights: 0 served, 1 short, 1 dry. 0.30 of 0.60 cfs delivered."
+}
+
 test "a farm that's served in full needs no explanation" {
   expect share(valley(20), 0) == "All of its 0.20 cfs."
   expect reason(valley(20), 0) is none and outlook(valley(20), 0) is none
