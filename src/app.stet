@@ -7,7 +7,9 @@ import ./shortage { Limit }
 // A line of a page's list.
 pub type Entry = canal(Size) | farm(Size)
 
-pub type Page = outlets(Limit)  // the branches and headgates of a canal, or of the supply
+pub type Page =
+  | outlets(Limit)  // the branches and headgates of a canal, or of the supply
+  | farm(Size)      // one farm, and the rights ahead of it
 
 pub data Place { page: Page, selected: Size = 0 }
 
@@ -23,6 +25,7 @@ pub fn App.new(take allocation: Allocation) -> App { App { allocation } }
 pub fn App.entries(self) -> List<Entry> {
   match @place.page {
     :outlets(source) => outlets(@allocation.district, source)
+    :farm(farm) => rights_ahead(@allocation, farm)
   }
 }
 
@@ -40,13 +43,23 @@ fn outlets(district: District, source: Limit) -> List<Entry> {
   entries
 }
 
+// The nearest in date comes first, since that's the one that a farmer is waiting behind.
+fn rights_ahead(allocation: Allocation, farm: Size) -> List<Entry> {
+  rivals = shortage.rivals(allocation.district, farm, shortage.contested(allocation, farm))
+  (rivals.same_date + rivals.older.reversed()).map(rival => :farm(rival))
+}
+
 // Returns none if the page's list is empty.
 pub fn App.selection(self) -> Entry? { @entries().get(@place.selected) }
 
 pub fn App.select(edit self, position: Size) { @place.selected = position }
 
 pub fn App.open_selection(edit self) {
-  if @selection() is some(:canal(canal)) { @visit(:outlets(:canal(canal))) }
+  entry = @selection() else return
+  match entry {
+    :canal(canal) => @visit(:outlets(:canal(canal)))
+    :farm(farm) => @visit(:farm(farm))
+  }
 }
 
 fn App.visit(edit self, take page: Page) { @trail.push(replace(edit @place, Place { page })) }

@@ -51,6 +51,11 @@ pub fn users(district: District, limit: Limit) -> List<Size> {
   }
 }
 
+// Returns the limit at which a farm's place in line matters today.
+pub fn contested(allocation: Allocation, farm: Size) -> Limit {
+  cause(allocation, farm) else :supply
+}
+
 // The other rights that have a call on a limit before a farm's own, or along with it.
 pub data Rivals { older: List<Size>, same_date: List<Size> }
 

@@ -3,7 +3,7 @@ import unicode
 import extra/term_ui as ui
 import extra/tui { Style }
 import ./allocation { Allocation }
-import ./app { App }
+import ./app { App, Page }
 import ./details
 import ./district { District, route_up }
 import ./flow
@@ -17,7 +17,7 @@ pub fn show(edit app: App) {
   header(app.allocation)
   heading(app)
   entry_list(edit app)
-  selection_details(app)
+  if app.place.page is not :farm(_) { selection_details(app) }
   shortcuts(edit app)
   ui.key_help()
 }
@@ -34,27 +34,39 @@ fn header(allocation: Allocation) {
 }
 
 fn heading(app: App) {
+  district = app.allocation.district
   match app.place.page {
     :outlets(:supply) => ui.label("Supply", style: bold)
-    :outlets(:canal(canal)) => ui.with_size(height: :fixed(1), (columns, _) => {
-      route = "Supply › {route_text(app.allocation.district, canal)}"
-      ui.label(unicode.truncate_start(route, columns), style: bold)
-    })
+    :outlets(:canal(canal)) => route_to(district, canal)
+    :farm(farm) => {
+      route_to(district, district.farms[farm].canal)
+      details.show_farm(app.allocation, farm)
+      ui.text(wording.place_in_line(app.allocation, farm), style: bold)
+    }
   }
 }
 
-fn route_text(district: District, canal: Size) -> Text {
-  route_up(district.canals, canal).reversed().map(at => district.canals[at].name).join(" › ")
+// If the route is too long for the screen, its end is what's kept.
+fn route_to(district: District, canal: Size) {
+  names = route_up(district.canals, canal).reversed().map(at => district.canals[at].name)
+  ui.with_size(height: :fixed(1), (columns, _) => {
+    ui.label(unicode.truncate_start("Supply › {names.join(" › ")}", columns), style: bold)
+  })
 }
 
 fn entry_list(edit app: App) {
   entries = app.entries()
   if entries.is_empty() {
-    ui.label("  Nothing draws from here.", style: ui.theme().muted)
+    ui.label("  {empty_notice(app.place.page)}", style: ui.theme().muted)
     return ui.spacer()
   }
 
   app.select(listing.show(app.allocation, entries, app.place.selected))
+}
+
+table empty_notice(page: Page) -> Str {
+  :outlets(_) => "Nothing draws from here."
+  :farm(_)    => "It's first in line."
 }
 
 fn selection_details(app: App) {

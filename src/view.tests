@@ -82,3 +82,25 @@ test "the selected canal or farm is explained below the list" {
   expect dry.contains("The supply of 40.00 cfs is used up.")
   expect dry.contains("Would help, from a supply of 48.51 cfs.")
 }
+
+test "a farm behind a full canal sees the rights ahead of it on that canal" {
+  var desk = Desk.new()
+  screen = desk.press(enter + enter + enter + down + down + enter)
+  expect screen.contains("Stonecrop Vineyard, right of 1921-04-30")
+  expect screen.contains("Wouldn't help. No more can get through Orchard Lateral.")
+  expect screen.contains(
+    "Ahead of it on Orchard Lateral: 2 older rights (11 older in the district)."
+  )
+  expect screen.contains("Hale Orchards") and not screen.contains("Whitlock")
+  expect desk.selected().starts_with("Ito Peach Farm")
+
+  expect desk.press(enter).contains("Ito Peach Farm, right of 1896-07-09")
+  expect desk.press(escape) == screen
+}
+
+test "a right of the same date is listed, and a newer one isn't" {
+  var desk = Desk.new()
+  screen = desk.press(down + enter + enter)
+  expect screen.contains("Peña Family Farm, right of") and not screen.contains("Baca")
+  expect desk.selected().starts_with("Trujillo Chile 1868-04-15")
+}

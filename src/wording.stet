@@ -103,3 +103,15 @@ pub fn outlook(allocation: Allocation, farm: Size) -> Text? {
 
   "{start} At {flow.text(gain.ends_at)} it gets {most}."
 }
+
+pub fn place_in_line(allocation: Allocation, farm: Size) -> Text {
+  district = allocation.district
+  limit = shortage.contested(allocation, farm)
+  rivals = shortage.rivals(district, farm, limit)
+  var counts = rivals.older.size.with_noun("older right", "older rights")
+  if not rivals.same_date.is_empty() { counts.add(" and {rivals.same_date.size} of the same date") }
+
+  :canal(canal) = limit else return "Ahead of it in the district: {counts}."
+  in_all = shortage.rivals(district, farm, :supply).older.size
+  "Ahead of it on {district.canals[canal].name}: {counts} ({in_all} older in the district)."
+}

@@ -59,6 +59,15 @@ test "the outlook says how much supply it would take, or which canal is in the w
   expect outlook(valley(60), 1) == "Wouldn't help. No more can get through Narrow."
 }
 
+test "a farm's place in line is counted where it's held back" {
+  expect place_in_line(valley(35), 0) == "Ahead of it in the district: 0 older rights."
+  expect place_in_line(valley(35), 2) == "Ahead of it in the district: 2 older rights."
+  expect place_in_line(valley(60), 2)
+    == "Ahead of it on Narrow: 1 older right (2 older in the district)."
+  expect place_in_line(ditch(900, [200, 400], 1), 0)
+    == "Ahead of it in the district: 0 older rights and 1 of the same date."
+}
+
 test "every short farm is told why, and truly whether supply helps" (plan: Plan, supply: Supply) {
   district = plan.district()
   allocation = Allocation.new(district, supply)
