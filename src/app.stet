@@ -1,7 +1,8 @@
 // Where the clerk is in the district, and how she moves around it. This module knows nothing about
 // the screen.
 import ./allocation { Allocation }
-import ./district { District }
+import ./district { District, route_up }
+import ./search
 import ./shortage { Limit }
 
 // A line of a page's list.
@@ -10,22 +11,30 @@ pub type Entry = canal(Size) | farm(Size)
 pub type Page =
   | outlets(Limit)  // the branches and headgates of a canal, or of the supply
   | farm(Size)      // one farm, and the rights ahead of it
+  | search(Text)    // the farms whose names match
 
 pub data Place { page: Page, selected: Size = 0 }
 
+const first_place = Place { page: :outlets(:supply) }
+
 pub type App {
   pub readonly allocation: Allocation,
-  pub readonly place: Place = Place { page: :outlets(:supply) },
+  farm_names: Frozen<search.Index>,
+  pub readonly place: Place = first_place,
   // The places that going back returns to, the latest last.
   trail: List<Place> = [],
 }
 
-pub fn App.new(take allocation: Allocation) -> App { App { allocation } }
+pub fn App.new(take allocation: Allocation) -> App {
+  names = allocation.district.farms.map(farm => farm.name)
+  App { allocation, farm_names: Frozen.of(search.Index.new(names)) }
+}
 
 pub fn App.entries(self) -> List<Entry> {
   match @place.page {
     :outlets(source) => outlets(@allocation.district, source)
     :farm(farm) => rights_ahead(@allocation, farm)
+    :search(query) => @farm_names.value.find(query).map(farm => :farm(farm))
   }
 }
 
@@ -60,6 +69,31 @@ pub fn App.open_selection(edit self) {
     :canal(canal) => @visit(:outlets(:canal(canal)))
     :farm(farm) => @visit(:farm(farm))
   }
+}
+
+// A search is for a new caller, so the last caller's pages are closed first.
+pub fn App.start_search(edit self) {
+  while @place.page is not :outlets(_) and @can_go_back() { @go_back() }
+  @visit(:search(""))
+}
+
+pub fn App.set_query(edit self, take query: Text) { @place = Place { page: :search(query) } }
+
+// Descends from the supply to a farm's headgate, so that going back leads upstream.
+pub fn App.go_to_gate(edit self, farm: Size) {
+  district = @allocation.district
+  @trail.clear()
+  @place = first_place
+  for canal in route_up(district.canals, district.farms[farm].canal).reversed() {
+    @select_entry(:canal(canal))
+    @open_selection()
+  }
+
+  @select_entry(:farm(farm))
+}
+
+fn App.select_entry(edit self, entry: Entry) {
+  @select(@entries().find(entry) else panic("each canal and farm is listed under its source"))
 }
 
 fn App.visit(edit self, take page: Page) { @trail.push(replace(edit @place, Place { page })) }

@@ -21,9 +21,9 @@ const columns = [
 // `most` is a canal's capacity, or a farm's entitlement.
 data Row { name: Text, priority: Text, flow: Int, most: Int, status: Text, color: Color }
 
-// Returns the position that's now selected.
+// Returns the position that's now selected. The table leaves the focus to the search field.
 pub fn show(allocation: Allocation, entries: [Entry], selected: Size) -> Size {
-  ui.table_list("entries", columns, entries.size, selected, (at, column) => {
+  ui.table_list("entries", columns, entries.size, selected, takes_focus: false, (at, column) => {
     show_cell(row_for(allocation, entries[at]), column)
   })
 }

@@ -15,7 +15,7 @@ const bold = Style { bold: true }
 // This runs again after every key, so it changes the state only inside a handler.
 pub fn show(edit app: App) {
   header(app.allocation)
-  heading(app)
+  heading(edit app)
   entry_list(edit app)
   if app.place.page is not :farm(_) { selection_details(app) }
   shortcuts(edit app)
@@ -33,7 +33,7 @@ fn header(allocation: Allocation) {
   ui.separator()
 }
 
-fn heading(app: App) {
+fn heading(edit app: App) {
   district = app.allocation.district
   match app.place.page {
     :outlets(:supply) => ui.label("Supply", style: bold)
@@ -43,7 +43,18 @@ fn heading(app: App) {
       details.show_farm(app.allocation, farm)
       ui.text(wording.place_in_line(app.allocation, farm), style: bold)
     }
+    :search(query) => search_field(edit app, query)
   }
+}
+
+fn search_field(edit app: App, query: Str) {
+  var typed: Text = query
+  ui.row(gap: 1, () => {
+    ui.label("Find a farm:", style: bold)
+    is_entered = ui.text_input("query", edit typed, placeholder: "any part of its name")
+    if typed != query { app.set_query(typed) }
+    if is_entered { app.open_selection() }
+  })
 }
 
 // If the route is too long for the screen, its end is what's kept.
@@ -67,6 +78,7 @@ fn entry_list(edit app: App) {
 table empty_notice(page: Page) -> Str {
   :outlets(_) => "Nothing draws from here."
   :farm(_)    => "It's first in line."
+  :search(_)  => "No farm has that name."
 }
 
 fn selection_details(app: App) {
@@ -83,5 +95,12 @@ fn shortcuts(edit app: App) {
     app.go_back()
   }
 
+  // While she's typing a name, letters aren't shortcuts.
+  if app.place.page is :search(_) { return }
+  if app.place.page is :farm(farm) and ui.is_pressed(:char('g'), help: "go to its gate") {
+    app.go_to_gate(farm)
+  }
+
+  if ui.is_pressed(:char('/'), help: "find a farm") { app.start_search() }
   if ui.is_pressed(:char('q'), help: "quit") { ui.quit() }
 }

@@ -104,3 +104,42 @@ test "a right of the same date is listed, and a newer one isn't" {
   expect screen.contains("Peña Family Farm, right of") and not screen.contains("Baca")
   expect desk.selected().starts_with("Trujillo Chile 1868-04-15")
 }
+
+test "a farm is found by name, with a row for each of its rights" {
+  var desk = Desk.new()
+  expect desk.press("/").contains("Trujillo Chile")
+  expect not desk.press(down + down + "whit").contains("Trujillo Chile")
+  expect desk.selected().starts_with("Whitlock Ranch 1882-05-01")
+  screen = desk.press(down + enter)
+  expect screen.contains("Whitlock Ranch, right of 1954-03-19")
+    and screen.contains("15 older rights")
+  expect desk.press(escape).contains("Find a farm: whit")
+}
+
+test "the letters of a name aren't shortcuts" {
+  var desk = Desk.new()
+  expect desk.press("/qvis" + enter).contains("Lindqvist Dairy, right of")
+  expect not desk.session.has_quit()
+}
+
+test "a search that finds nothing says so" {
+  var desk = Desk.new()
+  expect desk.press("/zzz" + enter).contains("No farm has that name.")
+}
+
+test "each search starts afresh, and leads back to the canals" {
+  var desk = Desk.new()
+  before = desk.press(enter + down)
+  expect desk.press("/baca" + enter + enter + "/ito" + enter).contains("Ito Peach Farm, right of")
+  expect desk.press(escape + escape) == before
+}
+
+test "from a farm's page, g goes to its gate, and going back leads upstream" {
+  var desk = Desk.new()
+  expect desk.press("/melon" + enter + "g").contains("Mesa Lateral › Coyote Ditch")
+  expect desk.selected().starts_with("Last Chance Melons")
+  for canal in ["Coyote Ditch", "Mesa Lateral", "Highline Canal", "Main Canal"] {
+    _ = desk.press(left)
+    expect desk.selected().starts_with("▸ {canal}")
+  }
+}
