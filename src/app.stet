@@ -2,6 +2,7 @@
 // the screen.
 import ./allocation { Allocation }
 import ./district { District, route_up }
+import ./flow { Flow }
 import ./search
 import ./shortage { Limit }
 
@@ -17,17 +18,40 @@ pub data Place { page: Page, selected: Size = 0 }
 
 const first_place = Place { page: :outlets(:supply) }
 
+pub data SupplyPrompt { typed: Text = "", was_refused: Bool = false }
+
 pub type App {
   pub readonly allocation: Allocation,
+  // Until this is true, the allocation is for no water at all, and mustn't be shown as today's.
+  pub readonly has_supply: Bool,
+  pub supply_prompt: SupplyPrompt?,
   farm_names: Frozen<search.Index>,
   pub readonly place: Place = first_place,
   // The places that going back returns to, the latest last.
   trail: List<Place> = [],
 }
 
-pub fn App.new(take allocation: Allocation) -> App {
-  names = allocation.district.farms.map(farm => farm.name)
-  App { allocation, farm_names: Frozen.of(search.Index.new(names)) }
+// With no supply, the app begins by asking for one.
+pub fn App.new(take district: District, supply: Flow?) -> App {
+  names = district.farms.map(farm => farm.name)
+  App {
+    allocation: Allocation.new(district, supply else 0),
+    has_supply: supply is not none,
+    supply_prompt: if supply is none { SupplyPrompt {} } else { none },
+    farm_names: Frozen.of(search.Index.new(names)),
+  }
+}
+
+pub fn App.enter_supply(edit self) {
+  edit prompt = @supply_prompt else return
+  supply = flow.read(prompt.typed) else {
+    prompt.was_refused = true
+    return
+  }
+
+  @allocation = @allocation.at_supply(supply)
+  @has_supply = true
+  @supply_prompt = none
 }
 
 pub fn App.entries(self) -> List<Entry> {

@@ -1,4 +1,4 @@
-// whose-water CANALS FARMS SUPPLY
+// whose-water CANALS FARMS [SUPPLY]
 //
 // Loads an irrigation district, and lets the clerk browse it until she quits.
 import cli
@@ -7,7 +7,6 @@ import screen_io { ScreenIo }
 import system
 import terminal
 import extra/term_ui as ui
-import ./allocation { Allocation }
 import ./app { App }
 import ./district { District }
 import ./flow
@@ -18,7 +17,7 @@ import ./view
 data Options {
   canals: cli.File,  // a CSV file with the columns canal, fed_by and capacity
   farms: cli.File,   // a CSV file with the columns farm, canal, entitlement and priority_date
-  supply: Text,      // today's supply, in cubic feet per second
+  supply: Text?,     // today's supply, in cfs, which is asked for if it's left out
 }
 
 Options is cli.Cli { canals as "CANALS", farms as "FARMS", supply as "SUPPLY" }
@@ -56,12 +55,15 @@ fn run_on_screen(edit app: App) -> ui.Ending {
 
 fn main() -> u8 {
   options = cli.read<Options>("whose-water") catch e { return cli.report(e) }
-  supply = flow.read(options.supply) else return cli.report(
-    cli.invalid("whose-water", "SUPPLY must be {system.unquoted_line(flow.format)}")
-  )
+  supply = if options.supply is some(text) { flow.read(text) } else { none }
+  if options.supply is not none and supply is none {
+    return cli.report(
+      cli.invalid("whose-water", "SUPPLY must be {system.unquoted_line(flow.format)}")
+    )
+  }
 
   district = load(options) catch e { return io.report(1, "whose-water: {e.message}") }
-  var app = App.new(Allocation.new(district, supply))
+  var app = App.new(district, supply)
   ending = run_on_screen(edit app) catch e {
     return io.report(1, "whose-water: can't use the terminal: {e}")
   }

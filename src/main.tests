@@ -61,3 +61,11 @@ test "a supply that isn't a flow is refused" {
   Env.arguments[2] = each("lots", "-1", "0.001")
   expect main() == 2 and Log.lines.any(line => line.contains("SUPPLY must be a number of cfs"))
 }
+
+test "with no supply on the command line, it asks for one" {
+  run_as_written()
+  _ = Env.arguments.pop()
+  Stdin.after(1s, "2.5\r")
+  Stdin.after(2s, "q")
+  expect main() == 0 and Stdout.out.contains("Supply 2.50 cfs")
+}

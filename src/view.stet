@@ -3,7 +3,7 @@ import unicode
 import extra/term_ui as ui
 import extra/tui { Style }
 import ./allocation { Allocation }
-import ./app { App, Page }
+import ./app { App, Page, SupplyPrompt }
 import ./details
 import ./district { District, route_up }
 import ./flow
@@ -14,6 +14,11 @@ const bold = Style { bold: true }
 
 // This runs again after every key, so it changes the state only inside a handler.
 pub fn show(edit app: App) {
+  if app.has_supply { current_page(edit app) }
+  if app.supply_prompt is not none { supply_dialog(edit app) }
+}
+
+fn current_page(edit app: App) {
   header(app.allocation)
   heading(edit app)
   entry_list(edit app)
@@ -102,5 +107,22 @@ fn shortcuts(edit app: App) {
   }
 
   if ui.is_pressed(:char('/'), help: "find a farm") { app.start_search() }
+  if ui.is_pressed(:char('s'), help: "supply") { app.supply_prompt = SupplyPrompt {} }
   if ui.is_pressed(:char('q'), help: "quit") { ui.quit() }
+}
+
+fn supply_dialog(edit app: App) {
+  ui.dialog("supply", "Today's supply, in cfs", () => {
+    edit prompt = app.supply_prompt else return
+    hint = if app.has_supply { "now {flow.text(app.allocation.supply)}" } else { "such as 42.5" }
+    is_entered = ui.text_input("amount", edit prompt.typed, placeholder: hint)
+    if prompt.was_refused { ui.text("Type {flow.format}.", style: ui.theme().error) }
+    if is_entered { app.enter_supply() }
+
+    if ui.is_pressed(:escape, help: if app.has_supply { "cancel" } else { "quit" }) {
+      if app.has_supply { app.supply_prompt = none } else { ui.quit() }
+    }
+
+    ui.key_help()
+  })
 }

@@ -1,5 +1,6 @@
 // These tests run the view on the sample district, with no terminal.
 import extra/tui
+import ./model { Plan, Supply }
 import ./sheets
 
 const sample_canals: Str = embed "../sample/canals.csv"
@@ -13,9 +14,12 @@ const left = "\x1b[D"
 
 type Desk { app: App, session: ui.Session }
 
-// The supply is 40 cfs.
-fn Desk.new(canals: Str = sample_canals, farms: Str = sample_farms) -> Desk {
-  app = App.new(Allocation.new(sheets.read(canals, farms), 4000))
+fn Desk.new(
+  canals: Str = sample_canals,
+  farms: Str = sample_farms,
+  supply: flow.Flow? = 40_00,
+) -> Desk {
+  app = App.new(sheets.read(canals, farms), supply)
   Desk { app, session: ui.Session.new((80, 24)) }
 }
 
@@ -141,5 +145,59 @@ test "from a farm's page, g goes to its gate, and going back leads upstream" {
   for canal in ["Coyote Ditch", "Mesa Lateral", "Highline Canal", "Main Canal"] {
     _ = desk.press(left)
     expect desk.selected().starts_with("▸ {canal}")
+  }
+}
+
+test "nobody is shown as dry before a supply has been entered" {
+  var desk = Desk.new(supply: none)
+  screen = desk.press(enter)
+  expect screen.contains("Today's supply") and not screen.contains("dry")
+
+  var given = Desk.new()
+  expect desk.press("40" + enter) == given.press("")
+}
+
+test "Escape at the first question quits" {
+  var desk = Desk.new(supply: none)
+  _ = desk.press(escape)
+  expect desk.session.has_quit()
+}
+
+test "a new supply keeps the page, and does what the page said it would" {
+  var desk = Desk.new()
+  expect desk.press("/baca" + enter).contains("from a supply of 48.51 cfs. At 51.00 it gets 2.50")
+  expect desk.press("s48.5" + enter).contains("None of its 4.00 cfs.")
+  expect desk.press("s48.51" + enter).contains("0.01 of its 4.00 cfs")
+
+  screen = desk.press("s51" + enter)
+  expect screen.contains("2.50 of its 4.00 cfs") and screen.contains("Acequia Madre is full")
+}
+
+test "a supply that's mistyped or canceled changes nothing" {
+  var desk = Desk.new()
+  before = desk.press(enter)
+  expect desk.press("s" + each("4o", "-4", "4.005", "") + enter).contains("Type a number of cfs")
+  expect desk.press(escape) == before
+}
+
+test "no keys make it panic, on a screen of any size" (
+  plan: Plan,
+  supply: Supply,
+  size: (u8, u8),
+  choices: List<u8>,
+) {
+  session = ui.Session.new((Int(size.0), Int(size.1) / 4))
+  var desk = Desk { app: App.new(plan.district(), supply), session }
+  _ = desk.render()
+  for choice in choices.first_items(40) {
+    events = desk.session.active_events()
+    if choice < 16 {
+      desk.session.send_keys("{choice}")
+    } else {
+      desk.session.send_event(events[choice % events.size])
+    }
+
+    _ = desk.render()
+    expect desk.app.entries().is_empty() or desk.app.selection() is not none
   }
 }
