@@ -120,6 +120,19 @@ test "a farm is found by name, with a row for each of its rights" {
   expect desk.press(escape).contains("Find a farm: whit")
 }
 
+test "two farms with one name are told apart by their canals" {
+  var desk =
+    Desk.new(farms: sample_farms + "Lee,Coyote Ditch,1,1990-01-01\nLee,Slough Ditch,1,1990-01-01\n")
+  expect desk.press("/lee").contains("On Coyote Ditch.")
+  expect desk.press(down).contains("On Slough Ditch.")
+}
+
+test "a name can't send codes to the terminal" {
+  var desk = Desk.new(farms: sample_farms + "\"Odd\x1b[2J\nFarm\",Main Canal,99,1700-01-01\n")
+  screen = desk.press("/" + each("odd", "baca") + enter)
+  expect screen.contains("Odd") and not screen.contains(escape)
+}
+
 test "the letters of a name aren't shortcuts" {
   var desk = Desk.new()
   expect desk.press("/qvis" + enter).contains("Lindqvist Dairy, right of")
