@@ -22,7 +22,8 @@ pub fn tally(allocation: Allocation, limit: Limit) -> Text {
   }
 
   water = "{flow.text(delivered_to(allocation, farms))} of {flow.text(owed)} cfs delivered"
-  "{farms.size.with_noun("right", "rights")}: {served} served, {short} short, {dry} dry. {water}."
+  counts = "{served.with_commas()} served, {short.with_commas()} short, {dry.with_commas()} dry"
+  "{farms.size.with_noun("right", "rights")}: {counts}. {water}."
 }
 
 pub fn share(allocation: Allocation, farm: Size) -> Text {
@@ -109,9 +110,11 @@ pub fn place_in_line(allocation: Allocation, farm: Size) -> Text {
   limit = shortage.contested(allocation, farm)
   rivals = shortage.rivals(district, farm, limit)
   var counts = rivals.older.size.with_noun("older right", "older rights")
-  if not rivals.same_date.is_empty() { counts.add(" and {rivals.same_date.size} of the same date") }
+  if not rivals.same_date.is_empty() {
+    counts.add(" and {rivals.same_date.size.with_commas()} of the same date")
+  }
 
   :canal(canal) = limit else return "Ahead of it in the district: {counts}."
-  in_all = shortage.rivals(district, farm, :supply).older.size
+  in_all = shortage.rivals(district, farm, :supply).older.size.with_commas()
   "Ahead of it on {district.canals[canal].name}: {counts} ({in_all} older in the district)."
 }

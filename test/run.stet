@@ -1,6 +1,6 @@
 // Types into the built program, PROGRAM, on a terminal of its own, and checks what it draws.
 //
-// Keep this to starting, a key or two and quitting. Test whole screens with a ui.Session.
+// It browses the sample, and then a district of 10,000 canals and 100,000 rights.
 import exec
 import io
 import net
@@ -19,7 +19,10 @@ fn wait_for(terminal: net.Conn, edit screen: tui.Pane, text: Str) {
   }
 }
 
-fn main() {
+// Each step is some keys to type, and a text that the screen should then show.
+fn browse(canals: Str, farms: Str, steps: [(Str, Str)]) {
+  io.save("canals.csv", canals)
+  io.save("farms.csv", farms)
   program = settings.program("PROGRAM") else panic("PROGRAM isn't set")
   options = exec.Start {
     input: :terminal,
@@ -29,18 +32,48 @@ fn main() {
     input_permit: exec.any_input(),
   }
 
-  io.save("canals.csv", sample_canals)
-  io.save("farms.csv", sample_farms)
   :started(child) =
-    exec.start("{program} canals.csv farms.csv 40", options) else panic("it didn't start")
+    exec.start("{program} canals.csv farms.csv", options) else panic("it didn't start")
   terminal = Exec.stream(child, :input) else panic("it has no terminal")
   var screen = tui.Pane.new(80, 24, 0)
-  wait_for(terminal, edit screen, "Main Canal")
-  terminal.add("\r\r\r".bytes)
-  wait_for(terminal, edit screen, "short: Orchard Lateral")
+  wait_for(terminal, edit screen, "Today's supply")
+  for (keys, text) in steps {
+    terminal.add(keys.bytes)
+    wait_for(terminal, edit screen, text)
+  }
+
   terminal.add("q".bytes)
 
   // Read to the end, since it can't end while the terminal's buffer is full.
   while tasks.limit_waits(10s, () => terminal.next()) is not none {}
   if not exec.wait_for_end(child) is :exited(0) { panic("it didn't end cleanly") }
+}
+
+// Each canal has three branches and ten farms of 1 cfs. The farms are spread evenly over 100 dates.
+fn large_district() -> (Text, Text) {
+  var canals = "canal,fed_by,capacity\nCanal 0,,60000\n"
+  for at in 1..10_000 { canals.add("Canal {at},Canal {(at - 1) / 3},60000\n") }
+
+  var farms = "farm,canal,entitlement,priority_date\n"
+  for at in 0..100_000 {
+    farms.add("Farm {at},Canal {at / 10},1,{1900 + at % 100}-01-01\n")
+  }
+
+  (canals, farms)
+}
+
+fn main() {
+  browse(sample_canals, sample_farms, [
+    ("40\r", "7 served, 3 short, 8 dry"),
+    ("\r\r\r", "short: Orchard Lateral"),
+    ("/stonecrop\r", "Wouldn't help."),
+  ])
+
+  (canals, farms) = large_district()
+  browse(canals, farms, [
+    ("9500\r", "9,000 served, 1,000 short, 90,000 dry"),
+    ("/99909\r", "0.50 of its 1.00 cfs (50%)."),
+    ("/99999\r", "Other rights would fill Canal 0 first."),
+    ("s10000000\r", "60,000 served, 0 short, 40,000 dry"),
+  ])
 }
