@@ -34,25 +34,47 @@ fn Demand.filled_to(self, level: Int) -> Flow { min(@amount, @right.allowance(le
 
 fn total_at(demands: [Demand], level: Int) -> Int { demands.sum(demand => demand.filled_to(level)) }
 
+spec fn total_for(demands: [Demand], level: Int, rounded_up: Int) -> Int {
+  require lowest_level <= level <= highest_level and 0 <= rounded_up <= demands.size
+
+  demands[..rounded_up].sum(demand => demand.filled_to(level + 1))
+    + demands[rounded_up..].sum(demand => demand.filled_to(level))
+}
+
 fn shares_at(demands: [Demand], cutoff: Cutoff) -> List<Flow> {
+  require lowest_level <= cutoff.level <= highest_level and cutoff.rounded_up <= demands.size
+  claim result.sum() == total_for(demands, cutoff.level, cutoff.rounded_up)
+
   List.filled_by(demands.size, at => {
     demands[at].filled_to(if at < cutoff.rounded_up { cutoff.level + 1 } else { cutoff.level })
   })
 }
 
 fn find_cutoff(demands: [Demand], limit: Size) -> Cutoff {
+  claim lowest_level <= result.level <= highest_level and result.rounded_up <= demands.size
+  claim total_for(demands, result.level, result.rounded_up) <= limit
+  claim result.level == highest_level
+    or total_for(demands, result.level, result.rounded_up) == limit
+
   if total_at(demands, highest_level) <= limit {
     return Cutoff { level: highest_level, rounded_up: 0 }
   }
 
   var level = lowest_level, too_high = highest_level
   while too_high - level > 1 {
+    invariant lowest_level <= level < too_high <= highest_level
+    invariant demands.sum(demand => demand.filled_to(level)) <= limit
+    invariant demands.sum(demand => demand.filled_to(too_high)) > limit
+
     middle = level + (too_high - level) / 2
     if total_at(demands, middle) <= limit { level = middle } else { too_high = middle }
   }
 
   var total = total_at(demands, level), rounded_up = 0
   while total < limit {
+    invariant 0 <= rounded_up <= demands.size
+    invariant total == total_for(demands, level, rounded_up) and total <= limit
+
     demand = demands[rounded_up]
     total += demand.filled_to(level + 1) - demand.filled_to(level)
     rounded_up += 1
@@ -63,6 +85,19 @@ fn find_cutoff(demands: [Demand], limit: Size) -> Cutoff {
 
 // Returns each demand's share of `limit`.
 pub fn ration(demands: [Demand], limit: Size) -> List<Flow> {
+  claim result.size == demands.size
+  claim every at, demand in demands { result[at] <= demand.amount }
+  claim result.sum() <= limit
+
+  // If a demand isn't met, then the whole limit is used, and none of it by a newer right.
+  claim every at, demand in demands {
+    if result[at] < demand.amount {
+      result.sum() == limit and every other, rival in demands {
+        if rival.right.priority > demand.right.priority { result[other] == 0 }
+      }
+    }
+  }
+
   shares_at(demands, find_cutoff(demands, limit))
 }
 
