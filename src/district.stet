@@ -9,12 +9,40 @@ pub data Canal { name: Text, feeder: Size?, capacity: Flow }
 pub data Farm { name: Text, canal: Size, right: Right }
 
 pub type District {
-  // Each canal comes after its feeder, so there are no loops.
   pub readonly canals: List<Canal>,
   // The oldest right comes first.
   pub readonly farms: List<Farm>,
   // For each canal, the farms whose water passes through it, in the same order.
   pub readonly farms_below: List<List<Size>>,
+}
+  claim has_feeders_first(@canals) and every farm in @farms { farm.canal < @canals.size }
+  claim @farms_below.size == @canals.size
+  claim every canal, below in @farms_below { lists_farms_below(@canals, @farms, canal, below) }
+
+// Each canal comes after its feeder, so there are no loops.
+pub spec fn has_feeders_first(canals: [Canal]) -> Bool {
+  every at, canal in canals {
+    if canal.feeder is some(feeder) { feeder < at }
+  }
+}
+
+// Whether the water for `lower` passes through `upper`, which may be the same canal.
+pub spec fn leads_to(canals: [Canal], upper: Int, lower: Int) -> Bool {
+  decreases max(lower, 0)
+  claim if result { upper <= lower }
+
+  if upper == lower { return true }
+  canal = canals.get(lower) else return false
+  canal.feeder is some(feeder) and feeder < lower and leads_to(canals, upper, feeder)
+}
+
+// `below` has each farm that `canal` leads to, just once, and nothing else.
+spec fn lists_farms_below(canals: [Canal], farms: [Farm], canal: Int, below: [Size]) -> Bool {
+  (every farm in below { farm < farms.size })
+    and (every i, farm in below {
+      every j in 0..i { below[j] < farm }
+    })
+    and every at, farm in farms { below.has(at) == leads_to(canals, canal, farm.canal) }
 }
 
 pub fn District.new(take canals: List<Canal>, take farms: List<Farm>) -> District {
@@ -30,9 +58,25 @@ pub fn District.new(take canals: List<Canal>, take farms: List<Farm>) -> Distric
 }
 
 fn list_farms_below(canals: [Canal], farms: [Farm]) -> List<List<Size>> {
+  proved require has_feeders_first(canals)
+  claim result.size == canals.size
+  claim every canal, listed in result { lists_farms_below(canals, farms, canal, listed) }
+
   var below = List.filled(canals.size, List<Size>())
   for at, farm in farms {
-    for canal in route_up(canals, farm.canal) { below[canal].push(at) }
+    invariant below.size == canals.size
+    invariant every canal, listed in below { lists_farms_below(canals, farms[..at], canal, listed) }
+
+    spec before = below
+    route = route_up(canals, farm.canal)
+    for step, canal in route {
+      invariant below.size == canals.size
+      invariant every other, listed in below {
+        listed == if route[..step].has(other) { before[other] + [at] } else { before[other] }
+      }
+
+      below[canal].push(at)
+    }
   }
 
   below
@@ -40,13 +84,48 @@ fn list_farms_below(canals: [Canal], farms: [Farm]) -> List<List<Size>> {
 
 // Returns `start`, then its feeder, and so on up to the supply.
 pub fn route_up(canals: [Canal], start: Size) -> List<Size> {
+  proved require has_feeders_first(canals)
+  claim every upper: Size { result.has(upper) == leads_to(canals, upper, start) }
+  claim every i, upper in result {
+    every j in 0..i { result[j] > upper }
+  }
+
   var route: List<Size> = [start], canal = start
   while canals[canal].feeder is some(feeder) {
+    invariant route.has(canal) and every upper in route { upper >= canal }
+    invariant every upper: Size {
+      leads_to(canals, upper, start) == (route.has(upper) or leads_to(canals, upper, canal))
+    }
+
+    invariant every i, upper in route {
+      every j in 0..i { route[j] > upper }
+    }
+
     route.push(feeder)
     canal = feeder
   }
 
   route
+}
+
+// Canals never rejoin. So if two lead to the same farm, the upper one leads to all of the lower
+// one's.
+pub proof fn canals_nest(district: District, upper: Size, lower: Size, common: Size) {
+  require upper <= lower < district.canals.size
+  require district.farms_below[upper].has(common) and district.farms_below[lower].has(common)
+  claim every farm in district.farms_below[lower] { district.farms_below[upper].has(farm) }
+
+  prove every farm in district.farms_below[lower] {
+    leads_to(district.canals, upper, district.farms[farm].canal)
+      == leads_to(district.canals, upper, lower)
+  } by {
+    routes_merge(district.canals, upper, lower, district.farms[farm].canal)
+  }
+}
+
+proof fn routes_merge(canals: [Canal], upper: Size, middle: Size, lower: Size) {
+  require upper <= middle and leads_to(canals, middle, lower)
+  claim leads_to(canals, upper, lower) == leads_to(canals, upper, middle)
 }
 
 test "farms are put in order of priority, and listed under every canal on their way" {
