@@ -17,6 +17,31 @@ pub type Allocation {
   // What the canals would deliver if the supply had no limit.
   pub readonly ample: Frozen<Water>,
 }
+  claim @today.deliveries.sum() <= @supply
+  claim is_deliverable(@district, @today) and is_deliverable(@district, @ample)
+  claim every farm, amount in @today.deliveries { amount <= @ample.deliveries[farm] }
+
+// No farm gets more than its entitlement. Each canal's flow equals the deliveries below it, and is
+// within its capacity.
+spec fn is_deliverable(district: District, water: Water) -> Bool {
+  is_within_entitlements(district, water.deliveries)
+    and water.flows.size == district.canals.size
+    and every at, canal in district.canals {
+      water.flows[at] == delivered_below(district, water.deliveries, at)
+        and water.flows[at] <= canal.capacity
+    }
+}
+
+spec fn is_within_entitlements(district: District, amounts: [Flow]) -> Bool {
+  amounts.size == district.farms.size
+    and every at, farm in district.farms { amounts[at] <= farm.right.entitlement }
+}
+
+pub spec fn delivered_below(district: District, amounts: [Flow], canal: Size) -> Int {
+  require canal < district.canals.size
+
+  district.farms_below[canal].sum(farm => amounts.get(farm) else 0)
+}
 
 pub fn Allocation.new(take district: District, supply: Size) -> Allocation {
   ample = water_for(district, fit_to_canals(district))
@@ -43,16 +68,46 @@ pub fn Allocation.supply_needed(self, farm: Size, amount: Flow) -> Int {
 }
 
 fn fit_to_canals(district: District) -> List<Flow> {
+  claim is_within_entitlements(district, result)
+  claim every at, canal in district.canals {
+    delivered_below(district, result, at) <= canal.capacity
+  }
+
   var amounts = district.farms.map(farm => farm.right.entitlement)
-  for canal in reverse 0..district.canals.size { fit_to_canal(district, canal, edit amounts) }
+  for canal in reverse 0..district.canals.size {
+    invariant is_within_entitlements(district, amounts)
+    invariant every done in canal..district.canals.size {
+      delivered_below(district, amounts, done) <= district.canals[done].capacity
+    }
+
+    fit_to_canal(district, canal, edit amounts)
+  }
+
   amounts
 }
 
 fn fit_to_canal(district: District, canal: Size, edit amounts: List<Flow>) {
+  proved require canal < district.canals.size and is_within_entitlements(district, amounts)
+  claim amounts.size == (old amounts).size
+    and every farm, amount in amounts { amount <= (old amounts)[farm] }
+  claim delivered_below(district, amounts, canal) <= district.canals[canal].capacity
+  claim every other in 0..district.canals.size {
+    delivered_below(district, amounts, other) <= delivered_below(district, old amounts, other)
+  }
+
   below = district.farms_below[canal]
   demands = below.map(farm => Demand { right: district.farms[farm].right, amount: amounts[farm] })
   shares = ration(demands, district.canals[canal].capacity)
-  for at, farm in below { amounts[farm] = shares[at] }
+  for at, farm in below {
+    invariant amounts.size == (old amounts).size
+    invariant every done in 0..at { amounts[below[done]] == shares[done] }
+    invariant every other, amount in amounts { amount <= (old amounts)[other] }
+
+    amounts[farm] = shares[at]
+  }
+
+  prove below.map(farm => amounts.get(farm) else 0) == shares
+  prove delivered_below(district, amounts, canal) == shares.sum()
 }
 
 fn fit_to_supply(district: District, amounts: [Flow], supply: Size) -> Water {
