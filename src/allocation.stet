@@ -2,7 +2,9 @@
 //
 // Every farm starts with its entitlement. Each canal, from the smallest branches up, then rations
 // its capacity among the farms below it, and last of all the supply is rationed among everyone.
-import ./district { District }
+part proofs/allocation
+
+import ./district { District, canals_nest }
 import ./flow { Flow }
 import ./rationing { Demand, limit_needed, ration }
 
@@ -20,6 +22,30 @@ pub type Allocation {
   claim @today.deliveries.sum() <= @supply
   claim is_deliverable(@district, @today) and is_deliverable(@district, @ample)
   claim every farm, amount in @today.deliveries { amount <= @ample.deliveries[farm] }
+
+  // A newer right gets water while an older one goes short only when a full canal blocks the older.
+  claim every older in 0..@district.farms.size {
+    every newer in 0..@district.farms.size {
+      if is_newer(@district, newer, older)
+          and @today.deliveries[newer] > 0
+          and is_short(@district, @today.deliveries, older) {
+        is_blocked(@district, @today.deliveries, older)
+      }
+    }
+  }
+
+  // No water is held back from a farm that it could reach.
+  claim every farm in 0..@district.farms.size {
+    if is_short(@district, @today.deliveries, farm) {
+      @today.deliveries.sum() == @supply or is_blocked(@district, @today.deliveries, farm)
+    }
+  }
+
+  claim every farm in 0..@district.farms.size {
+    if is_short(@district, @ample.deliveries, farm) {
+      is_blocked(@district, @ample.deliveries, farm)
+    }
+  }
 
 // No farm gets more than its entitlement. Each canal's flow equals the deliveries below it, and is
 // within its capacity.
@@ -41,6 +67,44 @@ pub spec fn delivered_below(district: District, amounts: [Flow], canal: Size) ->
   require canal < district.canals.size
 
   district.farms_below[canal].sum(farm => amounts.get(farm) else 0)
+}
+
+pub spec fn is_short(district: District, amounts: [Flow], farm: Size) -> Bool {
+  require farm < amounts.size and amounts.size == district.farms.size
+
+  amounts[farm] < district.farms[farm].right.entitlement
+}
+
+pub spec fn is_newer(district: District, farm: Size, than: Size) -> Bool {
+  require farm < district.farms.size and than < district.farms.size
+
+  district.farms[farm].right.priority > district.farms[than].right.priority
+}
+
+// The canal is on the farm's way, it's full, and none of its water goes to a newer right.
+pub spec fn blocks(district: District, amounts: [Flow], canal: Size, farm: Size) -> Bool {
+  require canal < district.canals.size and amounts.size == district.farms.size
+
+  district.farms_below[canal].has(farm)
+    and delivered_below(district, amounts, canal) == district.canals[canal].capacity
+    and every other in district.farms_below[canal] {
+      if is_newer(district, other, farm) { amounts[other] == 0 }
+    }
+}
+
+// The supply is used up, and none of it goes to a right that's newer than the farm's.
+pub spec fn runs_out(district: District, amounts: [Flow], supply: Size, farm: Size) -> Bool {
+  require farm < amounts.size and amounts.size == district.farms.size
+
+  amounts.sum() == supply and every other, amount in amounts {
+    if is_newer(district, other, farm) { amount == 0 }
+  }
+}
+
+spec fn is_blocked(district: District, amounts: [Flow], farm: Size) -> Bool {
+  require amounts.size == district.farms.size
+
+  any canal in 0..district.canals.size { blocks(district, amounts, canal, farm) }
 }
 
 pub fn Allocation.new(take district: District, supply: Size) -> Allocation {
@@ -73,6 +137,10 @@ fn fit_to_canals(district: District) -> List<Flow> {
     delivered_below(district, result, at) <= canal.capacity
   }
 
+  claim every farm in 0..district.farms.size {
+    if is_short(district, result, farm) { is_blocked(district, result, farm) }
+  }
+
   var amounts = district.farms.map(farm => farm.right.entitlement)
   for canal in reverse 0..district.canals.size {
     invariant is_within_entitlements(district, amounts)
@@ -80,7 +148,17 @@ fn fit_to_canals(district: District) -> List<Flow> {
       delivered_below(district, amounts, done) <= district.canals[done].capacity
     }
 
+    invariant every farm in 0..district.farms.size {
+      if is_short(district, amounts, farm) { is_blocked_from(district, amounts, farm, canal) }
+    }
+
+    spec before = amounts
     fit_to_canal(district, canal, edit amounts)
+    prove every farm in 0..district.farms.size {
+      if is_short(district, amounts, farm) { is_blocked_from(district, amounts, farm, canal) }
+    } by {
+      stays_blocked(district, before, amounts, canal, farm)
+    }
   }
 
   amounts
@@ -95,6 +173,10 @@ fn fit_to_canal(district: District, canal: Size, edit amounts: List<Flow>) {
     delivered_below(district, amounts, other) <= delivered_below(district, old amounts, other)
   }
 
+  claim every farm, amount in amounts {
+    amount == (old amounts)[farm] or blocks(district, amounts, canal, farm)
+  }
+
   below = district.farms_below[canal]
   demands = below.map(farm => Demand { right: district.farms[farm].right, amount: amounts[farm] })
   shares = ration(demands, district.canals[canal].capacity)
@@ -102,6 +184,8 @@ fn fit_to_canal(district: District, canal: Size, edit amounts: List<Flow>) {
     invariant amounts.size == (old amounts).size
     invariant every done in 0..at { amounts[below[done]] == shares[done] }
     invariant every other, amount in amounts { amount <= (old amounts)[other] }
+
+    invariant every other, amount in amounts { amount == (old amounts)[other] or below.has(other) }
 
     amounts[farm] = shares[at]
   }
@@ -111,7 +195,29 @@ fn fit_to_canal(district: District, canal: Size, edit amounts: List<Flow>) {
 }
 
 fn fit_to_supply(district: District, amounts: [Flow], supply: Size) -> Water {
-  water_for(district, ration(demands_for(district, amounts), supply))
+  proved require is_within_entitlements(district, amounts)
+  proved require every farm in 0..district.farms.size {
+    if is_short(district, amounts, farm) { is_blocked(district, amounts, farm) }
+  }
+
+  claim result.deliveries.size == amounts.size
+  claim every farm in 0..district.farms.size {
+    if is_short(district, result.deliveries, farm) {
+      is_blocked(district, result.deliveries, farm)
+        or runs_out(district, result.deliveries, supply, farm)
+    }
+  }
+
+  deliveries = ration(demands_for(district, amounts), supply)
+  prove every farm in 0..district.farms.size {
+    if is_short(district, deliveries, farm) {
+      is_blocked(district, deliveries, farm) or runs_out(district, deliveries, supply, farm)
+    }
+  } by {
+    stays_blocked_or_runs_out(district, amounts, deliveries, supply, farm)
+  }
+
+  water_for(district, deliveries)
 }
 
 fn demands_for(district: District, amounts: [Flow]) -> List<Demand> {
