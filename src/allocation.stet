@@ -37,7 +37,8 @@ pub type Allocation {
   // No water is held back from a farm that it could reach.
   claim every farm in 0..@district.farms.size {
     if is_short(@district, @today.deliveries, farm) {
-      @today.deliveries.sum() == @supply or is_blocked(@district, @today.deliveries, farm)
+      runs_out(@district, @today.deliveries, @supply, farm)
+        or is_blocked(@district, @today.deliveries, farm)
     }
   }
 

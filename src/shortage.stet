@@ -1,6 +1,6 @@
 // Why a farm goes short, who is ahead of it, and whether more supply would help.
-import ./allocation { Allocation, Water }
-import ./district { District, route_up }
+import ./allocation { Allocation, Water, blocks, is_short, runs_out }
+import ./district { District, canals_nest, route_up }
 import ./flow { Flow }
 
 // Something that rights compete for.
@@ -12,9 +12,28 @@ pub data Gain { starts_at: Int, most: Flow, ends_at: Int }
 
 // Returns what keeps a farm short today, or none if it's served in full.
 pub fn cause(allocation: Allocation, farm: Size) -> Limit? {
+  require farm < allocation.district.farms.size
+  claim (result is not none) == is_short(allocation.district, allocation.today.deliveries, farm)
+  claim if result is some(:supply) {
+    runs_out(allocation.district, allocation.today.deliveries, allocation.supply, farm)
+  }
+
+  claim if result is some(:canal(full)) {
+    full < allocation.district.canals.size
+      and blocks(allocation.district, allocation.today.deliveries, full, farm)
+  }
+
   district = allocation.district
   if allocation.today.deliveries[farm] == district.farms[farm].right.entitlement { return none }
   canal = nearest_full_canal(district, allocation.today, farm) else return :supply
+  prove every other in 0..district.canals.size {
+    if blocks(district, allocation.today.deliveries, other, farm) {
+      blocks(district, allocation.today.deliveries, canal, farm)
+    }
+  } by {
+    canals_nest(district, other, canal, farm)
+  }
+
   :canal(canal)
 }
 
@@ -27,6 +46,19 @@ pub fn bottleneck(allocation: Allocation, farm: Size) -> Size? {
 
 // A full canal further up may be carrying water for newer rights, so widening it wouldn't help.
 fn nearest_full_canal(district: District, water: Water, farm: Size) -> Size? {
+  proved require water.flows.size == district.canals.size
+  claim if result is some(nearest) {
+    nearest < district.canals.size
+      and district.farms_below[nearest].has(farm)
+      and water.flows[nearest] == district.canals[nearest].capacity
+  }
+
+  claim every at, canal in district.canals {
+    if district.farms_below[at].has(farm) and water.flows[at] == canal.capacity {
+      result is some(nearest) and at <= nearest
+    }
+  }
+
   route = route_up(district.canals, district.farms[farm].canal)
   route[try route.find_where(canal => water.flows[canal] == district.canals[canal].capacity)]
 }
