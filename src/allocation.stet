@@ -22,6 +22,7 @@ pub type Allocation {
   claim @today.deliveries.sum() <= @supply
   claim is_deliverable(@district, @today) and is_deliverable(@district, @ample)
   claim every farm, amount in @today.deliveries { amount <= @ample.deliveries[farm] }
+  claim @today.deliveries == ration(demands_for(@district, @ample.deliveries), @supply)
 
   // A newer right gets water while an older one goes short only when a full canal blocks the older.
   claim every older in 0..@district.farms.size {
@@ -109,6 +110,8 @@ spec fn is_blocked(district: District, amounts: [Flow], farm: Size) -> Bool {
 }
 
 pub fn Allocation.new(take district: District, supply: Size) -> Allocation {
+  claim result.supply == supply and result.district.value == old district
+
   ample = water_for(district, fit_to_canals(district))
   today = fit_to_supply(district, ample.deliveries, supply)
   Allocation {
@@ -120,6 +123,8 @@ pub fn Allocation.new(take district: District, supply: Size) -> Allocation {
 }
 
 pub fn Allocation.at_supply(self, supply: Size) -> Allocation {
+  claim result.supply == supply and result.district == @district
+
   today = fit_to_supply(@district, @ample.deliveries, supply)
   Allocation { ..self, supply, today: Frozen.of(today) }
 }
@@ -130,6 +135,36 @@ pub fn Allocation.supply_needed(self, farm: Size, amount: Flow) -> Int {
   require farm < @ample.deliveries.size and 0 < amount <= @ample.deliveries[farm]
 
   limit_needed(demands_for(@district, @ample.deliveries), farm, amount)
+}
+
+pub proof fn supply_needed_is_exact(
+  allocation: Allocation,
+  farm: Size,
+  amount: Flow,
+  supply: Size,
+) {
+  require farm < allocation.district.farms.size and 0 < amount <= allocation.ample.deliveries[farm]
+  claim (allocation.at_supply(supply).today.deliveries[farm] >= amount)
+    == (supply >= allocation.supply_needed(farm, amount))
+
+  rationing.limit_needed_is_exact(
+    demands_for(allocation.district, allocation.ample.deliveries),
+    farm,
+    amount,
+    supply,
+  )
+}
+
+pub proof fn more_supply_harms_nobody(allocation: Allocation, farm: Size, supply: Size) {
+  require farm < allocation.district.farms.size and supply >= allocation.supply
+  claim allocation.at_supply(supply).today.deliveries[farm] >= allocation.today.deliveries[farm]
+
+  rationing.more_never_takes_away(
+    demands_for(allocation.district, allocation.ample.deliveries),
+    farm,
+    allocation.supply,
+    supply,
+  )
 }
 
 fn fit_to_canals(district: District) -> List<Flow> {

@@ -51,6 +51,7 @@ pub fn District.new(take canals: List<Canal>, take farms: List<Farm>) -> Distric
   }
 
   require every farm in farms { farm.canal < canals.size }
+  claim result.canals == old canals and is_permutation(result.farms, old farms)
 
   farms.sort_by(farm => farm.right.priority)
   farms_below = list_farms_below(canals, farms)

@@ -4,6 +4,8 @@
 // Picture a level that rises through the priority dates. While it passes through a date, each right
 // of that date fills evenly from nothing to its entitlement. Rationing stops the level where the
 // water runs out.
+part proofs/rationing
+
 import time { DayNumber }
 import ./flow { Flow, max_flow }
 
@@ -33,13 +35,6 @@ fn Right.allowance(self, level: Int) -> Flow {
 fn Demand.filled_to(self, level: Int) -> Flow { min(@amount, @right.allowance(level)) }
 
 fn total_at(demands: [Demand], level: Int) -> Int { demands.sum(demand => demand.filled_to(level)) }
-
-spec fn total_for(demands: [Demand], level: Int, rounded_up: Int) -> Int {
-  require lowest_level <= level <= highest_level and 0 <= rounded_up <= demands.size
-
-  demands[..rounded_up].sum(demand => demand.filled_to(level + 1))
-    + demands[rounded_up..].sum(demand => demand.filled_to(level))
-}
 
 fn shares_at(demands: [Demand], cutoff: Cutoff) -> List<Flow> {
   require lowest_level <= cutoff.level <= highest_level and cutoff.rounded_up <= demands.size
@@ -105,8 +100,39 @@ pub fn ration(demands: [Demand], limit: Size) -> List<Flow> {
 pub fn limit_needed(demands: [Demand], index: Size, amount: Flow) -> Int {
   require index < demands.size and 0 < amount <= demands[index].amount
 
-  right = demands[index].right
-  steps = (amount * steps_per_day).ceil_div(right.entitlement)
-  cutoff = Cutoff { level: right.priority * steps_per_day + steps - 1, rounded_up: index + 1 }
+  cutoff = Cutoff { level: demands[index].right.level_just_short_of(amount), rounded_up: index + 1 }
   shares_at(demands, cutoff).sum(share => Int(share))
+}
+
+fn Right.level_just_short_of(self, amount: Flow) -> Int {
+  require 0 < amount <= @entitlement
+  claim lowest_level <= result < highest_level
+  claim @allowance(result) < amount <= @allowance(result + 1)
+
+  @priority * steps_per_day + (amount * steps_per_day).ceil_div(@entitlement) - 1
+}
+
+pub proof fn limit_needed_is_exact(demands: [Demand], index: Size, amount: Flow, limit: Size) {
+  require index < demands.size and 0 < amount <= demands[index].amount
+  claim (ration(demands, limit)[index] >= amount) == (limit >= limit_needed(demands, index, amount))
+
+  needed = Cutoff { level: demands[index].right.level_just_short_of(amount), rounded_up: index + 1 }
+  prove every found: Cutoff {
+    if lowest_level <= found.level <= highest_level and found.rounded_up <= demands.size {
+      (share_at(demands, found, index) >= amount)
+        == (total_for(demands, found.level, found.rounded_up)
+          >= total_for(demands, needed.level, needed.rounded_up))
+    }
+  } by {
+    if found.level < needed.level or (found.level == needed.level and found.rounded_up <= index) {
+      cutoffs_are_ordered(demands, found, needed, index)
+    } else {
+      cutoffs_are_ordered(demands, needed, found, index)
+    }
+  }
+}
+
+pub proof fn more_never_takes_away(demands: [Demand], index: Size, less: Size, more: Size) {
+  require index < demands.size and less <= more
+  claim ration(demands, less)[index] <= ration(demands, more)[index]
 }

@@ -1,5 +1,5 @@
 // Why a farm goes short, who is ahead of it, and whether more supply would help.
-import ./allocation { Allocation, Water, blocks, is_short, runs_out }
+import ./allocation { Allocation, Water, blocks, is_short, runs_out, supply_needed_is_exact }
 import ./district { District, canals_nest, route_up }
 import ./flow { Flow }
 
@@ -72,6 +72,29 @@ pub fn gain(allocation: Allocation, farm: Size) -> Gain? {
     starts_at: allocation.supply_needed(farm, delivered + 1),
     most,
     ends_at: allocation.supply_needed(farm, most),
+  }
+}
+
+// What `gain` says is just what happens at any other supply.
+pub proof fn gain_comes_true(allocation: Allocation, farm: Size, supply: Size) {
+  require farm < allocation.district.farms.size
+
+  spec now = allocation.today.deliveries[farm]
+  claim if gain(allocation, farm) returns forecast and allocation.at_supply(supply) returns other {
+    then = other.today.deliveries[farm]
+    if forecast is some(promised) {
+      (then > now) == (supply >= promised.starts_at)
+        and then <= promised.most
+        and (then == promised.most) == (supply >= promised.ends_at)
+    } else {
+      then <= now
+    }
+  }
+
+  most = allocation.ample.deliveries[farm]
+  if now < most {
+    supply_needed_is_exact(allocation, farm, now + 1, supply)
+    supply_needed_is_exact(allocation, farm, most, supply)
   }
 }
 
