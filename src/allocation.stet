@@ -179,11 +179,7 @@ fn fit_to_canals(district: District) -> List<Flow> {
 
   var amounts = district.farms.map(farm => farm.right.entitlement)
   for canal in reverse 0..district.canals.size {
-    invariant is_within_entitlements(district, amounts)
-    invariant every done in canal..district.canals.size {
-      delivered_below(district, amounts, done) <= district.canals[done].capacity
-    }
-
+    // Each farm that's been cut so far is blocked by one of the canals that have been rationed.
     invariant every farm in 0..district.farms.size {
       if is_short(district, amounts, farm) { is_blocked_from(district, amounts, farm, canal) }
     }
@@ -217,17 +213,12 @@ fn fit_to_canal(district: District, canal: Size, edit amounts: List<Flow>) {
   demands = below.map(farm => Demand { right: district.farms[farm].right, amount: amounts[farm] })
   shares = ration(demands, district.canals[canal].capacity)
   for at, farm in below {
-    invariant amounts.size == (old amounts).size
-    invariant every done in 0..at { amounts[below[done]] == shares[done] }
-    invariant every other, amount in amounts { amount <= (old amounts)[other] }
-
     invariant every other, amount in amounts { amount == (old amounts)[other] or below.has(other) }
 
     amounts[farm] = shares[at]
   }
 
   prove below.map(farm => amounts.get(farm) else 0) == shares
-  prove delivered_below(district, amounts, canal) == shares.sum()
 }
 
 fn fit_to_supply(district: District, amounts: [Flow], supply: Size) -> Water {

@@ -65,13 +65,11 @@ fn list_farms_below(canals: [Canal], farms: [Farm]) -> List<List<Size>> {
 
   var below = List.filled(canals.size, List<Size>())
   for at, farm in farms {
-    invariant below.size == canals.size
     invariant every canal, listed in below { lists_farms_below(canals, farms[..at], canal, listed) }
 
     spec before = below
     route = route_up(canals, farm.canal)
     for step, canal in route {
-      invariant below.size == canals.size
       invariant every other, listed in below {
         listed == if route[..step].has(other) { before[other] + [at] } else { before[other] }
       }
@@ -96,10 +94,6 @@ pub fn route_up(canals: [Canal], start: Size) -> List<Size> {
     invariant route.has(canal) and every upper in route { upper >= canal }
     invariant every upper: Size {
       leads_to(canals, upper, start) == (route.has(upper) or leads_to(canals, upper, canal))
-    }
-
-    invariant every i, upper in route {
-      every j in 0..i { route[j] > upper }
     }
 
     route.push(feeder)

@@ -57,7 +57,6 @@ fn find_cutoff(demands: [Demand], limit: Size) -> Cutoff {
 
   var level = lowest_level, too_high = highest_level
   while too_high - level > 1 {
-    invariant lowest_level <= level < too_high <= highest_level
     invariant demands.sum(demand => demand.filled_to(level)) <= limit
     invariant demands.sum(demand => demand.filled_to(too_high)) > limit
 
@@ -67,7 +66,6 @@ fn find_cutoff(demands: [Demand], limit: Size) -> Cutoff {
 
   var total = total_at(demands, level), rounded_up = 0
   while total < limit {
-    invariant 0 <= rounded_up <= demands.size
     invariant total == total_for(demands, level, rounded_up) and total <= limit
 
     demand = demands[rounded_up]

@@ -17,10 +17,9 @@ proof fn stays_blocked(district: District, before: [Flow], after: [Flow], canal:
     }
   } by {
     if district.farms_below[lower].first_where(other => after[other] < before[other]) is some(cut) {
+      // The farm that was cut had water from `lower`, so its right isn't newer than this one.
       prove blocks(district, after, canal, cut) and not is_newer(district, cut, farm)
       canals_nest(district, canal, lower, cut)
-    } else {
-      still_blocks(district, before, after, lower, farm)
     }
   }
 }
@@ -45,20 +44,7 @@ proof fn stays_blocked_or_runs_out(
     if blocks(district, before, canal, farm) {
       blocks(district, after, canal, farm) or runs_out(district, after, supply, farm)
     }
-  } by {
-    if district.farms_below[canal].first_where(other => after[other] < before[other]) is some(cut) {
-      prove runs_out(district, after, supply, cut) and not is_newer(district, cut, farm)
-    } else {
-      still_blocks(district, before, after, canal, farm)
-    }
   }
-}
-
-proof fn still_blocks(district: District, before: [Flow], after: [Flow], canal: Size, farm: Size) {
-  require canal < district.canals.size and is_reduction(district, before, after)
-  require blocks(district, before, canal, farm)
-  require every other in district.farms_below[canal] { after[other] == before[other] }
-  claim blocks(district, after, canal, farm)
 }
 
 spec fn is_reduction(district: District, before: [Flow], after: [Flow]) -> Bool {

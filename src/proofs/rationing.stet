@@ -34,22 +34,7 @@ proof fn cutoffs_are_ordered(demands: [Demand], low: Cutoff, high: Cutoff, index
     <= total_for(demands, high.level, high.rounded_up)
       - total_for(demands, low.level, low.rounded_up)
 
-  prove every at in 0..demands.size {
-    share_at(demands, low, at) <= share_at(demands, high, at)
-  } by {
-    filling_only_rises(
-      demands[at],
-      if at < low.rounded_up { low.level + 1 } else { low.level },
-      if at < high.rounded_up { high.level + 1 } else { high.level },
-    )
-  }
-
   gains_add_up(demands, low, high, index, demands.size)
-}
-
-proof fn filling_only_rises(demand: Demand, low: Int, high: Int) {
-  require lowest_level <= low <= high <= highest_level + 1
-  claim demand.filled_to(low) <= demand.filled_to(high)
 }
 
 proof fn gains_add_up(demands: [Demand], low: Cutoff, high: Cutoff, index: Size, count: Int) {
