@@ -83,6 +83,10 @@ test "a forecast comes true at just the supplies that it names" (plan: Plan, sup
   ample = model.deliveries_at(district, model.plenty)
   for at, farm in district.farms {
     expect (bottleneck(allocation, at) is none) == (ample[at] == farm.right.entitlement)
+    if bottleneck(allocation, at) is some(canal) {
+      expect cause(allocation.at_supply(model.plenty), at) == :canal(canal)
+    }
+
     promised = gain(allocation, at) else {
       expect ample[at] == today[at]
       continue
