@@ -13,3 +13,14 @@
 5. A farm goes short only if the supply is used up or a canal on its way is full, and the reason that it's given is the true one.
 6. A farmer who is told that more supply would help, or wouldn't, is told the truth. More supply never takes water from anyone.
 7. Rights with the same date share a shortage in proportion to their entitlements.
+
+## Other rules
+- There's one supply, which all the canals with no feeder share. Canals branch and never rejoin.
+- A farm is *served* if it gets its whole entitlement (even one of 0), *short* if it gets part, and *dry* if it gets none. A canal with a capacity of 0 is *shut*.
+- Rights of one date share in whole hundredths of a cfs. An odd hundredth goes to the right that it leaves with the smallest fraction of its entitlement, and in a tie to the one that's first in the file.
+- If a canal on a short farm's way is full, that's given as the cause even when the supply is used up too. Of several full canals, it's the one nearest the farm.
+- The rights ahead of a farm are those on the full canal that stops it, or else those of the whole district. Rights of its own date are listed first, and then the older ones from newest to oldest.
+- A search ignores case, accents, spaces and punctuation. Exact matches come first, and then the oldest rights.
+- Canals' names must differ by more than case. Farms may share a name, but a second row with the same farm, canal and date is refused as a duplicate.
+- A flow is from 0 to 10,000,000 cfs, which keeps the arithmetic exact. One with more than two decimals is refused, not rounded. Dates are written as 1902-05-31, and one in the future is just a very new right.
+- The first mistake in a file stops the program with that file's name and line, and exit code 1. A bad command line exits with 2.
