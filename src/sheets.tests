@@ -40,6 +40,7 @@ test "a mistake among the canals is reported with its line" {
   expect problem(" ,,1\n") == "canals 2: the name is blank"
   expect problem("Main,,-1\n") == "canals 2: \"-1\" isn't {flow.format}"
   expect problem("Main,,1\nEast,Main\n").starts_with("canals 3: ")
+  expect problem("Main,,1,200\n").starts_with("canals 2: ")  // This mustn't be read as 1 cfs.
 }
 
 test "a loop is reported by a canal that's in it" {

@@ -9,6 +9,7 @@ const sample_farms: Str = embed "../sample/farms.csv"
 const enter = "\r"
 const escape = "\x1b"
 const down = "\x1b[B"
+const page_down = "\x1b[6~"
 const right = "\x1b[C"
 const left = "\x1b[D"
 
@@ -100,6 +101,13 @@ test "a farm behind a full canal sees the rights ahead of it on that canal" {
 
   expect desk.press(enter).contains("Ito Peach Farm, right of 1896-07-09")
   expect desk.press(escape) == screen
+}
+
+test "Page Down reaches the oldest right ahead, on a list that's longer than the screen" {
+  var desk = Desk.new()
+  expect not desk.press("/melon" + enter).contains("Peña")
+  _ = desk.press(page_down + page_down)
+  expect desk.selected().starts_with("Peña Family Farm")
 }
 
 test "a right of the same date is listed, and a newer one isn't" {
