@@ -54,6 +54,7 @@ These hold for every district and supply, whenever the calculation returns an an
 - More supply never takes water from anyone.
 
 ## What's only tested
-- Rights of one date share in proportion. This, the list of rights ahead, the older right that's named, and the canal that a forecast names are compared with a model that hands out water a drop at a time.
+- Rights of one date share in proportion. This, the list of rights ahead and the older right that's named are compared with a model that hands out water a drop at a time.
+- Which canal is named as the one that more supply would fill.
 - Reading the files, finding a name, putting the answers into words, and the screens and keys.
 - The built program, on the sample and on a district of 10,000 canals and 100,000 rights.
