@@ -18,3 +18,19 @@ test "deliveries and flows match the model" (plan: Plan, earlier: Supply, supply
   expect today.deliveries.map(amount => Int(amount)) == expected
   for canal, carried in today.flows { expect carried == model.flow_into(district, expected, canal) }
 }
+
+// The model is too slow to reach such a supply from nothing, so it's followed for a stretch.
+test "at real sizes, each further hundredth goes where the model sends it" (
+  plan: Plan,
+  supply: Supply,
+) {
+  scale = each(model.real_scales)
+  district = plan.district(scale)
+  start = Allocation.new(district, supply * scale / 4)
+  var expected = start.today.deliveries.map(amount => Int(amount))
+  for more in 1..=20 {
+    model.add_drop(district, edit expected)
+    expect start.at_supply(start.supply + more).today.deliveries.map(amount => Int(amount))
+      == expected
+  }
+}

@@ -1,4 +1,4 @@
-// Small districts for tests, and a slow model that hands out their water a drop at a time.
+// Districts for tests, and a slow model that hands out their water a drop at a time.
 import ./allocation { Allocation }
 import ./district { Canal, District, Farm }
 import ./rationing { Right }
@@ -27,24 +27,31 @@ pub type Supply = Int where 0 <= it <= 60
 pub type Drops = Int where 0 <= it <= 12
 pub type Day = Int where 0 <= it <= 3  // There are few, so that dates are often the same.
 
-// `feeder` and `canal` choose among the canals that exist, so that every Plan is a district.
+// `feeder` and `canal` choose among the canals that exist, so that every Plan is a district. `odd`
+// is added to an entitlement that's scaled up, so that fractions come close without being equal.
 pub data CanalPlan { feeder: u8, capacity: Drops }
-pub data FarmPlan { canal: u8, priority: Day, entitlement: Drops }
+pub data FarmPlan { canal: u8, priority: Day, entitlement: Drops, odd: Drops }
 
 pub data Plan { main_capacity: Drops, branches: List<CanalPlan>, farms: List<FarmPlan> }
   where branches.size <= 6 and farms.size <= 10
 
-pub fn Plan.district(self) -> District {
-  var canals: List<Canal> = [Canal { name: "Canal 0", feeder: none, capacity: 3 * @main_capacity }]
+// These make a Plan's largest entitlement about 12 cfs, 1,200 cfs and 3,000,000 cfs.
+pub const real_scales = [101, 10_007, 25_000_009]
+
+pub fn Plan.district(self, scale: Size = 1) -> District {
+  var canals: List<Canal> = [
+    Canal { name: "Canal 0", feeder: none, capacity: 3 * @main_capacity * scale },
+  ]
   for branch in @branches {
     choice = Int(branch.feeder) % (canals.size + 1)
     feeder: Size? = if choice < canals.size { choice } else { none }
-    canals.push(Canal { name: "Canal {canals.size}", feeder, capacity: branch.capacity })
+    canals.push(Canal { name: "Canal {canals.size}", feeder, capacity: branch.capacity * scale })
   }
 
   var farms = List<Farm>()
   for at, farm in @farms {
-    right = Right { priority: farm.priority, entitlement: farm.entitlement }
+    entitlement = farm.entitlement * scale + farm.odd % scale
+    right = Right { priority: farm.priority, entitlement }
     farms.push(Farm { name: "Farm {at}", canal: Int(farm.canal) % canals.size, right })
   }
 
@@ -81,22 +88,26 @@ pub fn has_full_canal(district: District, deliveries: [Int], farm: Size) -> Bool
 }
 
 // Each drop goes to the oldest right that it can reach. Among rights of one date, it goes to the
-// one that it would leave with the smallest fraction of its entitlement.
-pub fn deliveries_at(district: District, supply: Size) -> List<Int> {
-  var deliveries = List.filled(district.farms.size, 0)
-  for _ in 0..supply {
-    var takers = List<(Int, F64, Size)>()
-    for at, farm in district.farms {
-      if deliveries[at] < farm.right.entitlement and not has_full_canal(district, deliveries, at) {
-        takers.push(
-          (farm.right.priority, F64(deliveries[at] + 1) / F64(farm.right.entitlement), at)
-        )
-      }
+// one that it would leave with the smallest fraction of its entitlement, or the first of those.
+pub fn add_drop(district: District, edit deliveries: List<Int>) {
+  var taker: Size? = none
+  for at, farm in district.farms {
+    if deliveries[at] == farm.right.entitlement or has_full_canal(district, deliveries, at) {
+      continue
     }
 
-    (_, _, taker) = takers.min_by(((day, fraction, _)) => (day, fraction)) else break
-    deliveries[taker] += 1
+    best = taker else at
+    rival = district.farms[best].right
+    own_turn = (farm.right.priority, (deliveries[at] + 1) * rival.entitlement)
+    rival_turn = (rival.priority, (deliveries[best] + 1) * farm.right.entitlement)
+    taker = if own_turn < rival_turn { at } else { best }
   }
 
+  if taker is some(farm) { deliveries[farm] += 1 }
+}
+
+pub fn deliveries_at(district: District, supply: Size) -> List<Int> {
+  var deliveries = List.filled(district.farms.size, 0)
+  for _ in 0..supply { add_drop(district, edit deliveries) }
   deliveries
 }

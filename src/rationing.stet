@@ -7,34 +7,41 @@
 part proofs/rationing
 
 import time { DayNumber }
-import ./flow { Flow, max_flow }
+import ./flow { Flow }
 
 pub data Right { priority: DayNumber, entitlement: Flow }
 
 // `amount` is what a right can still use, after any limits downstream.
 pub data Demand { right: Right, amount: Flow } where amount <= right.entitlement
 
-// With this many steps, no right gains more than a hundredth of a cfs in one.
-const steps_per_day = max_flow
+// Two different fractions of entitlements are at least 1 / max_flow² apart. With this many steps,
+// they're never reached in the same one.
+const steps_per_day = 1 << 60
 const first_day: DayNumber = -719_528  // 0000-01-01
 const last_day: DayNumber = 2_932_896  // 9999-12-31
-const lowest_level = first_day * steps_per_day
-const highest_level = (last_day + 1) * steps_per_day
+const lowest_level: i128 = start_of(first_day)
+const highest_level: i128 = start_of(last_day) + steps_per_day
+
+type Step = Int where 0 <= it <= steps_per_day
 
 // Where the water runs out. The last hundredths don't go round everyone, so the first `rounded_up`
 // demands are filled to one step above `level`.
-data Cutoff { level: Int, rounded_up: Size }
+data Cutoff { level: i128, rounded_up: Size }
 
-fn Right.allowance(self, level: Int) -> Flow {
-  start = @priority * steps_per_day
+fn start_of(day: DayNumber) -> i128 { i128(day) * steps_per_day }
+
+fn Right.allowance(self, level: i128) -> Flow {
+  start = start_of(@priority)
   if level <= start { return 0 }
   if level >= start + steps_per_day { return @entitlement }
-  @entitlement * (level - start) / steps_per_day
+  Flow(@entitlement * (level - start) / steps_per_day)
 }
 
-fn Demand.filled_to(self, level: Int) -> Flow { min(@amount, @right.allowance(level)) }
+fn Demand.filled_to(self, level: i128) -> Flow { min(@amount, @right.allowance(level)) }
 
-fn total_at(demands: [Demand], level: Int) -> Int { demands.sum(demand => demand.filled_to(level)) }
+fn total_at(demands: [Demand], level: i128) -> Int {
+  demands.sum(demand => demand.filled_to(level))
+}
 
 fn shares_at(demands: [Demand], cutoff: Cutoff) -> List<Flow> {
   require lowest_level <= cutoff.level <= highest_level and cutoff.rounded_up <= demands.size
@@ -55,15 +62,8 @@ fn find_cutoff(demands: [Demand], limit: Size) -> Cutoff {
     return Cutoff { level: highest_level, rounded_up: 0 }
   }
 
-  var level = lowest_level, too_high = highest_level
-  while too_high - level > 1 {
-    invariant demands.sum(demand => demand.filled_to(level)) <= limit
-    invariant demands.sum(demand => demand.filled_to(too_high)) > limit
-
-    middle = level + (too_high - level) / 2
-    if total_at(demands, middle) <= limit { level = middle } else { too_high = middle }
-  }
-
+  prove every demand in demands { demand.filled_to(highest_level) == demand.amount }
+  level = find_level(demands, limit)
   var total = total_at(demands, level), rounded_up = 0
   while total < limit {
     invariant total == total_for(demands, level, rounded_up) and total <= limit
@@ -74,6 +74,69 @@ fn find_cutoff(demands: [Demand], limit: Size) -> Cutoff {
   }
 
   Cutoff { level, rounded_up }
+}
+
+// What a demand has once the level is `step` steps into its own date.
+fn Demand.after_steps(self, step: Step) -> Flow {
+  min(@amount, Flow(i128(@right.entitlement) * step / steps_per_day))
+}
+
+// Returns the highest level that `limit` is enough for. The date is found first, so that the long
+// search within it only has to visit the rights of that date.
+fn find_level(demands: [Demand], limit: Size) -> i128 {
+  proved require demands.sum(demand => demand.amount) > limit
+  claim lowest_level <= result < highest_level
+  claim demands.sum(demand => demand.filled_to(result))
+    <= limit
+    < demands.sum(demand => demand.filled_to(result + 1))
+
+  day = find_day(demands, limit)
+  left = limit - total_before(demands, day)
+  sharing = demands.filter(demand => demand.right.priority == day)
+  proof total_splits(demands, day, steps_per_day)
+  prove every demand in demands {
+    demand.filled_to(start_of(day) + steps_per_day)
+      == if demand.right.priority <= day { demand.amount } else { 0 }
+  }
+
+  var step = 0, too_high = steps_per_day
+  while too_high - step > 1 {
+    invariant 0 <= step < too_high <= steps_per_day
+    invariant sharing.sum(demand => demand.after_steps(step)) <= left
+    invariant sharing.sum(demand => demand.after_steps(too_high)) > left
+
+    middle = step + (too_high - step) / 2
+    if sharing.sum(demand => demand.after_steps(middle)) <= left {
+      step = middle
+    } else {
+      too_high = middle
+    }
+  }
+
+  proof total_splits(demands, day, step)
+  proof total_splits(demands, day, step + 1)
+  start_of(day) + step
+}
+
+// Returns the priority date at which `limit` runs out.
+fn find_day(demands: [Demand], limit: Size) -> DayNumber {
+  proved require demands.sum(demand => demand.amount) > limit
+  claim wanted_before(demands, result) <= limit
+  claim wanted_before(demands, result + 1) > limit
+
+  var day: Int = first_day, too_late = last_day + 1
+  while too_late - day > 1 {
+    invariant wanted_before(demands, day) <= limit < wanted_before(demands, too_late)
+
+    middle = day + (too_late - day) / 2
+    if total_before(demands, middle) <= limit { day = middle } else { too_late = middle }
+  }
+
+  day
+}
+
+fn total_before(demands: [Demand], day: Int) -> Int {
+  demands.sum(demand => if demand.right.priority < day { demand.amount } else { 0 })
 }
 
 // Returns each demand's share of `limit`.
@@ -102,12 +165,12 @@ pub fn limit_needed(demands: [Demand], index: Size, amount: Flow) -> Int {
   shares_at(demands, cutoff).sum(share => Int(share))
 }
 
-fn Right.level_just_short_of(self, amount: Flow) -> Int {
+fn Right.level_just_short_of(self, amount: Flow) -> i128 {
   require 0 < amount <= @entitlement
   claim lowest_level <= result < highest_level
   claim @allowance(result) < amount <= @allowance(result + 1)
 
-  @priority * steps_per_day + (amount * steps_per_day).ceil_div(@entitlement) - 1
+  start_of(@priority) + (i128(amount) * steps_per_day - 1) / @entitlement
 }
 
 pub proof fn limit_needed_is_exact(demands: [Demand], index: Size, amount: Flow, limit: Size) {

@@ -1,3 +1,5 @@
+import ./flow { max_flow }
+
 // Each pair is a priority day and an entitlement, all of which is wanted.
 fn wanting(rights: [(DayNumber, Flow)]) -> List<Demand> {
   rights.map(((priority, amount)) => Demand {
@@ -21,6 +23,14 @@ test "rights of one date get the same fraction" {
 
 test "an odd hundredth goes to the right that's listed first" {
   expect ration(wanting([(5, 100), (5, 100), (5, 100)]), 101) == [34, 34, 33]
+}
+
+test "an odd hundredth goes to the smaller fraction, however close the two are" {
+  expect ration(wanting([(5, 400_00), (5, 400_01)]), 1) == [0, 1]
+
+  demands = wanting([(5, max_flow), (5, max_flow - 1)])
+  expect ration(demands, 2 * max_flow - 4) == [max_flow - 2, max_flow - 2]
+  expect ration(demands.reversed(), 1) == [0, 1]
 }
 
 test "what one right of a date can't use goes to the others" {

@@ -49,3 +49,15 @@ proof fn gains_add_up(demands: [Demand], low: Cutoff, high: Cutoff, index: Size,
 
   if count > 0 { gains_add_up(demands, low, high, index, count - 1) }
 }
+
+spec fn wanted_before(demands: [Demand], day: Int) -> Int {
+  demands.sum(demand => if demand.right.priority < day { demand.amount } else { 0 })
+}
+
+// Partway through a date, the older rights are full and the newer ones have nothing.
+proof fn total_splits(demands: [Demand], day: DayNumber, step: Step) {
+  claim demands.sum(demand => demand.filled_to(start_of(day) + step))
+    == wanted_before(demands, day) + demands
+      .filter(demand => demand.right.priority == day)
+      .sum(demand => demand.after_steps(step))
+}
