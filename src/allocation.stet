@@ -6,7 +6,7 @@ part proofs/allocation
 
 import ./district { District, canals_nest }
 import ./flow { Flow }
-import ./rationing { Demand, limit_needed, ration }
+import ./rationing { Demand, is_out_of_proportion, limit_needed, ration }
 
 // There's a delivery for each farm, and a flow for each canal.
 pub data Water { deliveries: List<Flow>, flows: List<Int> }
@@ -31,6 +31,19 @@ pub type Allocation {
           and @today.deliveries[newer] > 0
           and is_short(@district, @today.deliveries, older) {
         is_blocked(@district, @today.deliveries, older)
+      }
+    }
+  }
+
+  // Rights of one date share in proportion, to the last hundredth, unless a full canal is in the
+  // way of one and not of the other.
+  claim every farm in 0..@district.farms.size {
+    every rival in 0..@district.farms.size {
+      if is_short(@district, @today.deliveries, farm)
+          and is_favored(@district, @today.deliveries, rival, farm) {
+        any canal, below in @district.farms_below {
+          blocks(@district, @today.deliveries, canal, farm) and not below.has(rival)
+        }
       }
     }
   }
@@ -83,24 +96,45 @@ pub spec fn is_newer(district: District, farm: Size, than: Size) -> Bool {
   district.farms[farm].right.priority > district.farms[than].right.priority
 }
 
-// The canal is on the farm's way, it's full, and none of its water goes to a newer right.
+// `rival` has the farm's date, and a hundredth that sharing in proportion would give to the farm.
+pub spec fn is_favored(district: District, amounts: [Flow], rival: Size, farm: Size) -> Bool {
+  require rival < amounts.size and farm < amounts.size and amounts.size == district.farms.size
+
+  is_out_of_proportion(
+    district.farms[rival].right,
+    amounts[rival],
+    district.farms[farm].right,
+    amounts[farm],
+    rival > farm,
+  )
+}
+
+// `rival` has water that the farm has the better right to.
+pub spec fn jumps_ahead(district: District, amounts: [Flow], rival: Size, farm: Size) -> Bool {
+  require rival < amounts.size and farm < amounts.size and amounts.size == district.farms.size
+
+  (is_newer(district, rival, farm) and amounts[rival] > 0)
+    or is_favored(district, amounts, rival, farm)
+}
+
+// The canal is on the farm's way, it's full, and the farm has the better right to none of its
+// water.
 pub spec fn blocks(district: District, amounts: [Flow], canal: Size, farm: Size) -> Bool {
   require canal < district.canals.size and amounts.size == district.farms.size
 
   district.farms_below[canal].has(farm)
     and delivered_below(district, amounts, canal) == district.canals[canal].capacity
     and every other in district.farms_below[canal] {
-      if is_newer(district, other, farm) { amounts[other] == 0 }
+      not jumps_ahead(district, amounts, other, farm)
     }
 }
 
-// The supply is used up, and none of it goes to a right that's newer than the farm's.
+// The supply is used up, and the farm has the better right to none of it.
 pub spec fn runs_out(district: District, amounts: [Flow], supply: Size, farm: Size) -> Bool {
   require farm < amounts.size and amounts.size == district.farms.size
 
-  amounts.sum() == supply and every other, amount in amounts {
-    if is_newer(district, other, farm) { amount == 0 }
-  }
+  amounts.sum() == supply
+    and every other in 0..amounts.size { not jumps_ahead(district, amounts, other, farm) }
 }
 
 spec fn is_blocked(district: District, amounts: [Flow], farm: Size) -> Bool {
@@ -165,6 +199,26 @@ pub proof fn more_supply_harms_nobody(allocation: Allocation, farm: Size, supply
     allocation.supply,
     supply,
   )
+}
+
+// Two neighbors with rights of one date can compare their shares. The larger right never gets less,
+// and one more hundredth would always give either at least the other's fraction.
+pub proof fn neighbors_are_treated_alike(allocation: Allocation, one: Size, other: Size) {
+  spec farms = allocation.district.farms
+  spec gets = allocation.today.deliveries
+
+  require one < farms.size and other < farms.size
+  require farms[one].canal == farms[other].canal
+  require farms[one].right.priority == farms[other].right.priority
+
+  claim if farms[one].right.entitlement > farms[other].right.entitlement {
+    gets[one] >= gets[other]
+  }
+
+  claim (gets[one] + 1) * farms[other].right.entitlement
+    >= gets[other] * farms[one].right.entitlement
+
+  prove every below in allocation.district.farms_below { below.has(one) == below.has(other) }
 }
 
 fn fit_to_canals(district: District) -> List<Flow> {

@@ -139,6 +139,22 @@ fn total_before(demands: [Demand], day: Int) -> Int {
   demands.sum(demand => if demand.right.priority < day { demand.amount } else { 0 })
 }
 
+// Of two rights with the same date, `rival` has been given too much: its last hundredth left it
+// with a larger fraction of its entitlement than one more would leave `right` with. If the
+// fractions are equal, the hundredth belongs to the one that's listed first.
+pub spec fn is_out_of_proportion(
+  rival: Right,
+  rival_share: Int,
+  right: Right,
+  share: Int,
+  is_rival_later: Bool,
+) -> Bool {
+  excess = rival_share * right.entitlement - (share + 1) * rival.entitlement
+  rival.priority == right.priority
+    and rival_share > 0
+    and (excess > 0 or (excess == 0 and is_rival_later))
+}
+
 // Returns each demand's share of `limit`.
 pub fn ration(demands: [Demand], limit: Size) -> List<Flow> {
   claim result.size == demands.size
@@ -154,7 +170,18 @@ pub fn ration(demands: [Demand], limit: Size) -> List<Flow> {
     }
   }
 
-  shares_at(demands, find_cutoff(demands, limit))
+  // Nor does a right of its own date get more than its proportion.
+  claim every at, demand in demands {
+    every other, rival in demands {
+      if result[at] < demand.amount {
+        not is_out_of_proportion(rival.right, result[other], demand.right, result[at], other > at)
+      }
+    }
+  }
+
+  cutoff = find_cutoff(demands, limit)
+  proof cutoff_is_proportional(demands, cutoff)
+  shares_at(demands, cutoff)
 }
 
 // Returns the smallest limit at which `ration` gives `amount` to the demand at `index`.

@@ -8,10 +8,14 @@ spec fn total_for(demands: [Demand], level: Int, rounded_up: Int) -> Int {
     + demands[rounded_up..].sum(demand => demand.filled_to(level))
 }
 
+spec fn level_at(cutoff: Cutoff, at: Int) -> i128 {
+  if at < cutoff.rounded_up { cutoff.level + 1 } else { cutoff.level }
+}
+
 spec fn share_at(demands: [Demand], cutoff: Cutoff, at: Int) -> Int {
   require 0 <= at < demands.size and lowest_level <= cutoff.level <= highest_level
 
-  demands[at].filled_to(if at < cutoff.rounded_up { cutoff.level + 1 } else { cutoff.level })
+  demands[at].filled_to(level_at(cutoff, at))
 }
 
 // The total of the first `count` shares.
@@ -60,4 +64,72 @@ proof fn total_splits(demands: [Demand], day: DayNumber, step: Step) {
     == wanted_before(demands, day) + demands
       .filter(demand => demand.right.priority == day)
       .sum(demand => demand.after_steps(step))
+}
+
+proof fn cutoff_is_proportional(demands: [Demand], cutoff: Cutoff) {
+  require lowest_level <= cutoff.level <= highest_level
+  claim every at, demand in demands {
+    every other, rival in demands {
+      if share_at(demands, cutoff, at) < demand.amount {
+        not is_out_of_proportion(
+          rival.right,
+          share_at(demands, cutoff, other),
+          demand.right,
+          share_at(demands, cutoff, at),
+          other > at,
+        )
+      }
+    }
+  } by {
+    levels_are_proportional(
+      rival,
+      level_at(cutoff, other),
+      demand,
+      level_at(cutoff, at),
+      other > at,
+    )
+  }
+}
+
+// Only a rival that's listed earlier is ever filled to a higher level, and then by one step.
+proof fn levels_are_proportional(
+  rival: Demand,
+  rival_level: i128,
+  demand: Demand,
+  level: i128,
+  is_rival_later: Bool,
+) {
+  require rival_level <= level + if is_rival_later { 0 } else { 1 }
+  require demand.filled_to(level) < demand.amount
+  claim not is_out_of_proportion(
+    rival.right,
+    rival.filled_to(rival_level),
+    demand.right,
+    demand.filled_to(level),
+    is_rival_later,
+  )
+
+  start = start_of(demand.right.priority)
+  if rival.right.priority == demand.right.priority and rival.filled_to(rival_level) > 0 {
+    fractions_are_ordered(
+      rival.filled_to(rival_level),
+      rival.right.entitlement,
+      rival_level - start,
+      demand.filled_to(level) + 1,
+      demand.right.entitlement,
+      level - start,
+    )
+  }
+}
+
+// The fraction a / b is reached by the step `early`, and c / d isn't by the step `late`.
+proof fn fractions_are_ordered(a: Int, b: Int, early: Int, c: Int, d: Int, late: Int) {
+  require 0 < b <= flow.max_flow and 0 < d <= flow.max_flow
+  require a * steps_per_day <= b * early and d * late < c * steps_per_day
+  claim if early <= late { a * d < c * b }
+  claim if early == late + 1 { a * d <= c * b }
+
+  prove a * d * steps_per_day <= b * d * early
+  prove b * d * late < c * b * steps_per_day
+  prove 0 < b * d < steps_per_day
 }
