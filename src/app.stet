@@ -1,10 +1,10 @@
 // Where the clerk is in the district, and how she moves around it. This module knows nothing about
 // the screen.
-import ./allocation { Allocation }
+import ./allocation { Allocation, is_newer }
 import ./district { District, route_up }
 import ./flow { Flow }
 import ./search
-import ./shortage { Limit }
+import ./shortage { Limit, is_fellow_user, is_older_user }
 
 // A line of a page's list.
 pub type Entry = canal(Size) | farm(Size)
@@ -57,7 +57,7 @@ pub fn App.enter_supply(edit self) {
 pub fn App.entries(self) -> List<Entry> {
   match @place.page {
     :outlets(source) => outlets(@allocation.district, source)
-    :farm(farm) => rights_ahead(@allocation, farm)
+    :farm(farm) => rights_ahead(@allocation, farm).map(rival => :farm(rival))
     :search(query) => @farm_names.value.find(query).map(farm => :farm(farm))
   }
 }
@@ -77,9 +77,25 @@ fn outlets(district: District, source: Limit) -> List<Entry> {
 }
 
 // The nearest in date comes first, since that's the one that a farmer is waiting behind.
-fn rights_ahead(allocation: Allocation, farm: Size) -> List<Entry> {
+fn rights_ahead(allocation: Allocation, farm: Size) -> List<Size> {
+  require farm < allocation.district.farms.size
+
+  spec district = allocation.district
+  spec limit = shortage.cause(allocation, farm) else :supply
+  claim every other: Size {
+    result.has(other)
+      == (is_older_user(district, other, farm, limit)
+        or is_fellow_user(district, other, farm, limit))
+  }
+
+  claim every at, other in result {
+    every above in 0..at {
+      result[above] != other and not is_newer(district, other, result[above])
+    }
+  }
+
   rivals = shortage.rivals(allocation.district, farm, shortage.contested(allocation, farm))
-  (rivals.same_date + rivals.older.reversed()).map(rival => :farm(rival))
+  rivals.same_date + rivals.older.reversed()
 }
 
 // Returns none if the page's list is empty.

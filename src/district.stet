@@ -16,6 +16,10 @@ pub type District {
   pub readonly farms_below: List<List<Size>>,
 }
   claim has_feeders_first(@canals) and every farm in @farms { farm.canal < @canals.size }
+  claim every at, farm in @farms {
+    every earlier in 0..at { @farms[earlier].right.priority <= farm.right.priority }
+  }
+
   claim @farms_below.size == @canals.size
   claim every canal, below in @farms_below { lists_farms_below(@canals, @farms, canal, below) }
 
@@ -36,12 +40,16 @@ pub spec fn leads_to(canals: [Canal], upper: Int, lower: Int) -> Bool {
   canal.feeder is some(feeder) and feeder < lower and leads_to(canals, upper, feeder)
 }
 
+pub spec fn is_ascending(positions: [Size]) -> Bool {
+  every i, position in positions {
+    every j in 0..i { positions[j] < position }
+  }
+}
+
 // `below` has each farm that `canal` leads to, just once, and nothing else.
 spec fn lists_farms_below(canals: [Canal], farms: [Farm], canal: Int, below: [Size]) -> Bool {
   (every farm in below { farm < farms.size })
-    and (every i, farm in below {
-      every j in 0..i { below[j] < farm }
-    })
+    and is_ascending(below)
     and every at, farm in farms { below.has(at) == leads_to(canals, canal, farm.canal) }
 }
 
@@ -52,6 +60,9 @@ pub fn District.new(take canals: List<Canal>, take farms: List<Farm>) -> Distric
 
   require every farm in farms { farm.canal < canals.size }
   claim result.canals == old canals and is_permutation(result.farms, old farms)
+
+  // Rights of one date keep their order, which settles a tie for an odd hundredth.
+  claim keeps_ties(result.farms, old farms, (a, b) => a.right.priority < b.right.priority)
 
   farms.sort_by(farm => farm.right.priority)
   farms_below = list_farms_below(canals, farms)

@@ -1,6 +1,8 @@
 // Why a farm goes short, who is ahead of it, and whether more supply would help.
-import ./allocation { Allocation, Water, blocks, is_short, runs_out, supply_needed_is_exact }
-import ./district { District, canals_nest, route_up }
+import ./allocation {
+  Allocation, Water, blocks, is_newer, is_short, runs_out, supply_needed_is_exact,
+}
+import ./district { District, canals_nest, is_ascending, leads_to, route_up }
 import ./flow { Flow }
 
 // Something that rights compete for.
@@ -98,8 +100,34 @@ pub proof fn gain_comes_true(allocation: Allocation, farm: Size, supply: Size) {
   }
 }
 
+pub spec fn draws_on(district: District, farm: Size, limit: Limit) -> Bool {
+  farm < district.farms.size and match limit {
+    :supply => true
+    :canal(canal) => leads_to(district.canals, canal, district.farms[farm].canal)
+  }
+}
+
+// `other` draws on `limit`, and its right is older than the farm's.
+pub spec fn is_older_user(district: District, other: Size, farm: Size, limit: Limit) -> Bool {
+  require farm < district.farms.size
+
+  draws_on(district, other, limit) and is_newer(district, farm, other)
+}
+
+// `other` draws on `limit`, and is another right of the farm's date.
+pub spec fn is_fellow_user(district: District, other: Size, farm: Size, limit: Limit) -> Bool {
+  require farm < district.farms.size
+
+  draws_on(district, other, limit)
+    and other != farm
+    and district.farms[other].right.priority == district.farms[farm].right.priority
+}
+
 // Returns the farms that draw on `limit`, the oldest right first.
 pub fn users(district: District, limit: Limit) -> List<Size> {
+  claim every farm: Size { result.has(farm) == draws_on(district, farm, limit) }
+  claim is_ascending(result)
+
   match limit {
     :supply => List.filled_by(district.farms.size, farm => farm)
     :canal(canal) => district.farms_below[canal]
@@ -115,6 +143,17 @@ pub fn contested(allocation: Allocation, farm: Size) -> Limit {
 pub data Rivals { older: List<Size>, same_date: List<Size> }
 
 pub fn rivals(district: District, farm: Size, limit: Limit) -> Rivals {
+  require farm < district.farms.size
+  claim every other: Size {
+    result.older.has(other) == is_older_user(district, other, farm, limit)
+  }
+
+  claim every other: Size {
+    result.same_date.has(other) == is_fellow_user(district, other, farm, limit)
+  }
+
+  claim is_ascending(result.older) and is_ascending(result.same_date)
+
   priority = district.farms[farm].right.priority
   others = users(district, limit)
   Rivals {
@@ -128,6 +167,18 @@ pub fn rivals(district: District, farm: Size, limit: Limit) -> Rivals {
 // Returns the newest of the older rights that take water from `limit`, which is the last to be
 // served before this farm.
 pub fn last_served_before(allocation: Allocation, farm: Size, limit: Limit) -> Size? {
+  require farm < allocation.district.farms.size
+  claim if result is some(last) {
+    is_older_user(allocation.district, last, farm, limit) and allocation.today.deliveries[last] > 0
+  }
+
+  claim every other in 0..allocation.district.farms.size {
+    if is_older_user(allocation.district, other, farm, limit)
+        and allocation.today.deliveries[other] > 0 {
+      result is some(last) and not is_newer(allocation.district, other, last)
+    }
+  }
+
   farms = allocation.district.farms
   priority = farms[farm].right.priority
   candidates = users(allocation.district, limit)
