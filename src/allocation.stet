@@ -157,7 +157,7 @@ pub fn Allocation.new(take district: District, supply: Size) -> Allocation {
 }
 
 pub fn Allocation.at_supply(self, supply: Size) -> Allocation {
-  claim result.supply == supply and result.district == @district
+  claim result.supply == supply and result.district == @district and result.ample == @ample
 
   today = fit_to_supply(@district, @ample.deliveries, supply)
   Allocation { ..self, supply, today: Frozen.of(today) }

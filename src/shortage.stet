@@ -1,6 +1,7 @@
 // Why a farm goes short, who is ahead of it, and whether more supply would help.
 import ./allocation {
-  Allocation, Water, blocks, is_newer, is_short, runs_out, supply_needed_is_exact,
+  Allocation, Water, blocks, delivered_below, full_canal_gains_nothing, is_newer, is_short,
+  runs_out, supply_needed_is_exact,
 }
 import ./district { District, canals_nest, is_ascending, leads_to, route_up }
 import ./flow { Flow }
@@ -11,6 +12,13 @@ pub type Limit = supply | canal(Size)
 // What more supply would do for a farm. It starts to gain at a supply of `starts_at`, and reaches
 // `most`, which is all that it can ever get, at `ends_at`.
 pub data Gain { starts_at: Int, most: Flow, ends_at: Int }
+
+spec fn is_full_on_way(district: District, water: Water, canal: Size, farm: Size) -> Bool {
+  require canal < district.canals.size
+
+  draws_on(district, farm, :canal(canal))
+    and delivered_below(district, water.deliveries, canal) == district.canals[canal].capacity
+}
 
 // Returns what keeps a farm short today, or none if it's served in full.
 pub fn cause(allocation: Allocation, farm: Size) -> Limit? {
@@ -23,6 +31,14 @@ pub fn cause(allocation: Allocation, farm: Size) -> Limit? {
   claim if result is some(:canal(full)) {
     full < allocation.district.canals.size
       and blocks(allocation.district, allocation.today.deliveries, full, farm)
+  }
+
+  // A full canal is blamed before the supply, and the one nearest the farm before any other.
+  claim every canal in 0..allocation.district.canals.size {
+    if result is some(limit)
+        and is_full_on_way(allocation.district, allocation.today, canal, farm) {
+      limit is :canal(blamed) and canal <= blamed
+    }
   }
 
   district = allocation.district
@@ -41,9 +57,72 @@ pub fn cause(allocation: Allocation, farm: Size) -> Limit? {
 
 // Returns the canal that would keep a farm short at any supply. It may not be full today.
 pub fn bottleneck(allocation: Allocation, farm: Size) -> Size? {
+  require farm < allocation.district.farms.size
+  claim (result is not none) == is_short(allocation.district, allocation.ample.deliveries, farm)
+  claim if result is some(full) {
+    full < allocation.district.canals.size
+      and blocks(allocation.district, allocation.ample.deliveries, full, farm)
+  }
+
+  claim every canal in 0..allocation.district.canals.size {
+    if result is some(nearest)
+        and is_full_on_way(allocation.district, allocation.ample, canal, farm) {
+      canal <= nearest
+    }
+  }
+
   district = allocation.district
   if allocation.ample.deliveries[farm] == district.farms[farm].right.entitlement { return none }
-  nearest_full_canal(district, allocation.ample, farm)
+  canal = try nearest_full_canal(district, allocation.ample, farm)
+  prove every other in 0..district.canals.size {
+    if blocks(district, allocation.ample.deliveries, other, farm) {
+      blocks(district, allocation.ample.deliveries, canal, farm)
+    }
+  } by {
+    canals_nest(district, other, canal, farm)
+  }
+
+  canal
+}
+
+// The canal that a forecast names is the one that the farm will find blamed, once the supply is
+// enough for all that the canals can carry.
+pub proof fn bottleneck_comes_true(allocation: Allocation, farm: Size, supply: Size) {
+  require farm < allocation.district.farms.size and supply >= allocation.ample.deliveries.sum()
+  claim if allocation.at_supply(supply) returns flush {
+    match bottleneck(allocation, farm) {
+      some(canal) => cause(flush, farm) == :canal(canal)
+      none => cause(flush, farm) is none
+    }
+  }
+}
+
+// A farm that a full canal stops today is never told to wait for more supply, or of another canal.
+pub proof fn full_canal_is_final(allocation: Allocation, farm: Size) {
+  require farm < allocation.district.farms.size
+  claim if cause(allocation, farm) is some(:canal(full))
+      and bottleneck(allocation, farm) returns named {
+    gain(allocation, farm) is none and named == full
+  }
+
+  district = allocation.district
+  if cause(allocation, farm) is some(:canal(full)) {
+    full_canal_gains_nothing(allocation, full)
+    prove allocation.today.deliveries[farm] == allocation.ample.deliveries[farm]
+    prove every lower in full..district.canals.size {
+      if district.farms_below[lower].has(farm) {
+        delivered_below(district, allocation.today.deliveries, lower)
+          == delivered_below(district, allocation.ample.deliveries, lower)
+      }
+    } by {
+      canals_nest(district, full, lower, farm)
+    }
+
+    prove is_full_on_way(district, allocation.ample, full, farm)
+    if bottleneck(allocation, farm) is some(nearest) {
+      prove is_full_on_way(district, allocation.today, nearest, farm)
+    }
+  }
 }
 
 // A full canal further up may be carrying water for newer rights, so widening it wouldn't help.

@@ -93,3 +93,15 @@ spec fn is_blocked_from(district: District, amounts: [Flow], farm: Size, first: 
 
   any canal in first..district.canals.size { blocks(district, amounts, canal, farm) }
 }
+
+// More supply takes water from nobody, and a full canal has no room to bring anyone more.
+pub proof fn full_canal_gains_nothing(allocation: Allocation, canal: Size) {
+  spec district = allocation.district
+
+  require canal < district.canals.size
+  require allocation.today.flows[canal] == district.canals[canal].capacity
+
+  claim every farm in district.farms_below[canal] {
+    allocation.today.deliveries[farm] == allocation.ample.deliveries[farm]
+  }
+}
