@@ -144,6 +144,8 @@ spec fn is_blocked(district: District, amounts: [Flow], farm: Size) -> Bool {
 }
 
 pub fn Allocation.new(take district: District, supply: Size) -> Allocation {
+  claim never panics
+  claim terminates
   claim result.supply == supply and result.district.value == old district
 
   ample = water_for(district, fit_to_canals(district))
@@ -157,6 +159,8 @@ pub fn Allocation.new(take district: District, supply: Size) -> Allocation {
 }
 
 pub fn Allocation.at_supply(self, supply: Size) -> Allocation {
+  claim never panics
+  claim terminates
   claim result.supply == supply and result.district == @district and result.ample == @ample
 
   today = fit_to_supply(@district, @ample.deliveries, supply)
@@ -178,8 +182,9 @@ pub proof fn supply_needed_is_exact(
   supply: Size,
 ) {
   require farm < allocation.district.farms.size and 0 < amount <= allocation.ample.deliveries[farm]
-  claim (allocation.at_supply(supply).today.deliveries[farm] >= amount)
-    == (supply >= allocation.supply_needed(farm, amount))
+  claim if allocation.at_supply(supply) returns other {
+    (other.today.deliveries[farm] >= amount) == (supply >= allocation.supply_needed(farm, amount))
+  }
 
   rationing.limit_needed_is_exact(
     demands_for(allocation.district, allocation.ample.deliveries),
@@ -252,6 +257,8 @@ fn fit_to_canals(district: District) -> List<Flow> {
 
 fn fit_to_canal(district: District, canal: Size, edit amounts: List<Flow>) {
   proved require canal < district.canals.size and is_within_entitlements(district, amounts)
+  claim never panics
+  claim terminates
   claim amounts.size == (old amounts).size
     and every farm, amount in amounts { amount <= (old amounts)[farm] }
   claim delivered_below(district, amounts, canal) <= district.canals[canal].capacity
@@ -302,6 +309,8 @@ fn fit_to_supply(district: District, amounts: [Flow], supply: Size) -> Water {
 }
 
 fn demands_for(district: District, amounts: [Flow]) -> List<Demand> {
+  proved require is_within_entitlements(district, amounts)
+
   List.filled_by(amounts.size, farm => Demand {
     right: district.farms[farm].right,
     amount: amounts[farm],
@@ -309,6 +318,10 @@ fn demands_for(district: District, amounts: [Flow]) -> List<Demand> {
 }
 
 fn water_for(district: District, take deliveries: List<Flow>) -> Water {
+  proved require deliveries.size == district.farms.size
+  claim never panics
+  claim terminates
+
   flows: List<Int> = district.farms_below.map(below => below.sum(farm => Int(deliveries[farm])))
   Water { deliveries, flows }
 }

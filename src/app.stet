@@ -82,6 +82,8 @@ fn rights_ahead(allocation: Allocation, farm: Size) -> List<Size> {
 
   spec district = allocation.district
   spec limit = shortage.cause(allocation, farm) else :supply
+  claim never panics
+  claim terminates
   claim every other: Size {
     result.has(other)
       == (is_older_user(district, other, farm, limit)

@@ -1,6 +1,6 @@
 // The district's canals and farms. Both are known by their positions in its lists.
 import ./flow { Flow }
-import ./rationing { Right }
+import ./rationing { Right, max_rights }
 
 // A canal with no feeder draws straight from the supply.
 pub data Canal { name: Text, feeder: Size?, capacity: Flow }
@@ -15,6 +15,7 @@ pub type District {
   // For each canal, the farms whose water passes through it, in the same order.
   pub readonly farms_below: List<List<Size>>,
 }
+  claim @farms.size <= max_rights
   claim has_feeders_first(@canals) and every farm in @farms { farm.canal < @canals.size }
   claim every at, farm in @farms {
     every earlier in 0..at { @farms[earlier].right.priority <= farm.right.priority }
@@ -48,7 +49,8 @@ pub spec fn is_ascending(positions: [Size]) -> Bool {
 
 // `below` has each farm that `canal` leads to, just once, and nothing else.
 spec fn lists_farms_below(canals: [Canal], farms: [Farm], canal: Int, below: [Size]) -> Bool {
-  (every farm in below { farm < farms.size })
+  below.size <= farms.size
+    and (every farm in below { farm < farms.size })
     and is_ascending(below)
     and every at, farm in farms { below.has(at) == leads_to(canals, canal, farm.canal) }
 }
@@ -58,7 +60,9 @@ pub fn District.new(take canals: List<Canal>, take farms: List<Farm>) -> Distric
     if canal.feeder is some(feeder) { feeder < at }
   }
 
-  require every farm in farms { farm.canal < canals.size }
+  require farms.size <= max_rights and every farm in farms { farm.canal < canals.size }
+  claim never panics
+  claim terminates
   claim result.canals == old canals and is_permutation(result.farms, old farms)
 
   // Rights of one date keep their order, which settles a tie for an odd hundredth.

@@ -14,6 +14,9 @@ pub data Right { priority: DayNumber, entitlement: Flow }
 // `amount` is what a right can still use, after any limits downstream.
 pub data Demand { right: Right, amount: Flow } where amount <= right.entitlement
 
+// The flows of this many rights can be added up in an Int. Their file would be over 60 GB.
+pub const max_rights = 1 << 32
+
 // Two different fractions of entitlements are at least 1 / max_flow² apart. With this many steps,
 // they're never reached in the same one.
 const steps_per_day = 1 << 60
@@ -157,6 +160,9 @@ pub spec fn is_out_of_proportion(
 
 // Returns each demand's share of `limit`.
 pub fn ration(demands: [Demand], limit: Size) -> List<Flow> {
+  require demands.size <= max_rights
+  claim never panics
+  claim terminates
   claim result.size == demands.size
   claim every at, demand in demands { result[at] <= demand.amount }
   claim result.sum() <= limit
@@ -186,7 +192,9 @@ pub fn ration(demands: [Demand], limit: Size) -> List<Flow> {
 
 // Returns the smallest limit at which `ration` gives `amount` to the demand at `index`.
 pub fn limit_needed(demands: [Demand], index: Size, amount: Flow) -> Int {
-  require index < demands.size and 0 < amount <= demands[index].amount
+  require index < demands.size <= max_rights and 0 < amount <= demands[index].amount
+  claim never panics
+  claim terminates
 
   cutoff = Cutoff { level: demands[index].right.level_just_short_of(amount), rounded_up: index + 1 }
   shares_at(demands, cutoff).sum(share => Int(share))
@@ -201,7 +209,7 @@ fn Right.level_just_short_of(self, amount: Flow) -> i128 {
 }
 
 pub proof fn limit_needed_is_exact(demands: [Demand], index: Size, amount: Flow, limit: Size) {
-  require index < demands.size and 0 < amount <= demands[index].amount
+  require index < demands.size <= max_rights and 0 < amount <= demands[index].amount
   claim (ration(demands, limit)[index] >= amount) == (limit >= limit_needed(demands, index, amount))
 
   needed = Cutoff { level: demands[index].right.level_just_short_of(amount), rounded_up: index + 1 }
@@ -221,6 +229,6 @@ pub proof fn limit_needed_is_exact(demands: [Demand], index: Size, amount: Flow,
 }
 
 pub proof fn more_never_takes_away(demands: [Demand], index: Size, less: Size, more: Size) {
-  require index < demands.size and less <= more
+  require index < demands.size <= max_rights and less <= more
   claim ration(demands, less)[index] <= ration(demands, more)[index]
 }

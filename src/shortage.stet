@@ -9,6 +9,10 @@ import ./flow { Flow }
 // Something that rights compete for.
 pub type Limit = supply | canal(Size)
 
+pub fn Limit.is_in(self, district: District) -> Bool {
+  if self is :canal(canal) { canal < district.canals.size } else { true }
+}
+
 // What more supply would do for a farm. It starts to gain at a supply of `starts_at`, and reaches
 // `most`, which is all that it can ever get, at `ends_at`.
 pub data Gain { starts_at: Int, most: Flow, ends_at: Int }
@@ -23,6 +27,8 @@ spec fn is_full_on_way(district: District, water: Water, canal: Size, farm: Size
 // Returns what keeps a farm short today, or none if it's served in full.
 pub fn cause(allocation: Allocation, farm: Size) -> Limit? {
   require farm < allocation.district.farms.size
+  claim never panics
+  claim terminates
   claim (result is not none) == is_short(allocation.district, allocation.today.deliveries, farm)
   claim if result is some(:supply) {
     runs_out(allocation.district, allocation.today.deliveries, allocation.supply, farm)
@@ -58,6 +64,8 @@ pub fn cause(allocation: Allocation, farm: Size) -> Limit? {
 // Returns the canal that would keep a farm short at any supply. It may not be full today.
 pub fn bottleneck(allocation: Allocation, farm: Size) -> Size? {
   require farm < allocation.district.farms.size
+  claim never panics
+  claim terminates
   claim (result is not none) == is_short(allocation.district, allocation.ample.deliveries, farm)
   claim if result is some(full) {
     full < allocation.district.canals.size
@@ -94,6 +102,11 @@ pub proof fn bottleneck_comes_true(allocation: Allocation, farm: Size, supply: S
       some(canal) => cause(flush, farm) == :canal(canal)
       none => cause(flush, farm) is none
     }
+  }
+
+  if allocation.at_supply(supply) returns flush {
+    prove flush.today.deliveries == allocation.ample.deliveries
+    prove flush.today.flows == allocation.ample.flows
   }
 }
 
@@ -146,6 +159,10 @@ fn nearest_full_canal(district: District, water: Water, farm: Size) -> Size? {
 
 // Returns none if no supply would bring the farm more than it gets today.
 pub fn gain(allocation: Allocation, farm: Size) -> Gain? {
+  require farm < allocation.district.farms.size
+  claim never panics
+  claim terminates
+
   delivered = allocation.today.deliveries[farm]
   most = allocation.ample.deliveries[farm]
   if delivered == most { return none }
@@ -204,6 +221,9 @@ pub spec fn is_fellow_user(district: District, other: Size, farm: Size, limit: L
 
 // Returns the farms that draw on `limit`, the oldest right first.
 pub fn users(district: District, limit: Limit) -> List<Size> {
+  require limit.is_in(district)
+  claim never panics
+  claim terminates
   claim every farm: Size { result.has(farm) == draws_on(district, farm, limit) }
   claim is_ascending(result)
 
@@ -222,7 +242,9 @@ pub fn contested(allocation: Allocation, farm: Size) -> Limit {
 pub data Rivals { older: List<Size>, same_date: List<Size> }
 
 pub fn rivals(district: District, farm: Size, limit: Limit) -> Rivals {
-  require farm < district.farms.size
+  require farm < district.farms.size and limit.is_in(district)
+  claim never panics
+  claim terminates
   claim every other: Size {
     result.older.has(other) == is_older_user(district, other, farm, limit)
   }
@@ -246,7 +268,9 @@ pub fn rivals(district: District, farm: Size, limit: Limit) -> Rivals {
 // Returns the newest of the older rights that take water from `limit`, which is the last to be
 // served before this farm.
 pub fn last_served_before(allocation: Allocation, farm: Size, limit: Limit) -> Size? {
-  require farm < allocation.district.farms.size
+  require farm < allocation.district.farms.size and limit.is_in(allocation.district)
+  claim never panics
+  claim terminates
   claim if result is some(last) {
     is_older_user(allocation.district, last, farm, limit) and allocation.today.deliveries[last] > 0
   }
