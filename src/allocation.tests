@@ -24,13 +24,10 @@ test "at real sizes, each further hundredth goes where the model sends it" (
   plan: Plan,
   supply: Supply,
 ) {
-  scale = each(model.real_scales)
-  district = plan.district(scale)
-  start = Allocation.new(district, supply * scale / 4)
-  var expected = start.today.deliveries.map(amount => Int(amount))
+  start = plan.at_each_scale(supply)
+  var expected = model.amounts(start.today)
   for more in 1..=20 {
-    model.add_drop(district, edit expected)
-    expect start.at_supply(start.supply + more).today.deliveries.map(amount => Int(amount))
-      == expected
+    model.add_drop(start.district, edit expected)
+    expect model.amounts(start.at_supply(start.supply + more).today) == expected
   }
 }

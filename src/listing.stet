@@ -5,6 +5,7 @@ import ./allocation { Allocation }
 import ./app { Entry }
 import ./flow
 import ./shortage { Limit }
+import ./status { Status }
 import ./wording
 
 const gauge_width = 8
@@ -60,21 +61,26 @@ fn canal_row(allocation: Allocation, at: Size) -> Row {
 
 fn farm_row(allocation: Allocation, at: Size) -> Row {
   farm = allocation.district.farms[at]
-  delivered = allocation.today.deliveries[at]
-  (status, color): (Text, Color) = match shortage.cause(allocation, at) {
-    none => ("served", :green)
-    some(limit) if delivered == 0 => ("dry: {limit_name(allocation, limit)}", :red)
-    some(limit) => ("short: {limit_name(allocation, limit)}", :yellow)
+  status = Status.of(allocation, at)
+  var label: Text = status.name
+  if shortage.cause(allocation, at) is some(limit) {
+    label.add(": {limit_name(allocation, limit)}")
   }
 
   Row {
     name: "  {farm.name}",
     priority: wording.priority_date(farm),
-    flow: delivered,
+    flow: allocation.today.deliveries[at],
     most: farm.right.entitlement,
-    status,
-    color,
+    status: label,
+    color: color_of(status),
   }
+}
+
+table color_of(status: Status) -> Color {
+  :served => :green
+  :short  => :yellow
+  :dry    => :red
 }
 
 fn limit_name(allocation: Allocation, limit: Limit) -> Str {

@@ -1,5 +1,5 @@
 // Districts for tests, and a slow model that hands out their water a drop at a time.
-import ./allocation { Allocation }
+import ./allocation { Allocation, Water }
 import ./district { Canal, District, Farm }
 import ./rationing { Right }
 
@@ -35,9 +35,6 @@ pub data FarmPlan { canal: u8, priority: Day, entitlement: Drops, odd: Drops }
 pub data Plan { main_capacity: Drops, branches: List<CanalPlan>, farms: List<FarmPlan> }
   where branches.size <= 6 and farms.size <= 10
 
-// These make a Plan's largest entitlement about 12 cfs, 1,200 cfs and 3,000,000 cfs.
-pub const real_scales = [101, 10_007, 25_000_009]
-
 pub fn Plan.district(self, scale: Size = 1) -> District {
   var canals: List<Canal> = [
     Canal { name: "Canal 0", feeder: none, capacity: 3 * @main_capacity * scale },
@@ -56,6 +53,23 @@ pub fn Plan.district(self, scale: Size = 1) -> District {
   }
 
   District.new(canals, farms)
+}
+
+// Tries the Plan as it is, and with entitlements of up to 12 cfs, 1,200 cfs and 3,000,000 cfs. A
+// quarter of the supply is more often too little, and doesn't divide evenly.
+pub fn Plan.at_each_scale(self, supply: Supply) -> Allocation {
+  scale = each(1, 101, 10_007, 25_000_009)
+  Allocation.new(@district(scale), supply * scale / each(1, 4))
+}
+
+pub fn amounts(water: Water) -> List<Int> { water.deliveries.map(amount => Int(amount)) }
+
+pub fn cfs(hundredths: Int) -> Text { "{hundredths / 100}.{(hundredths % 100).zero_pad(2)}" }
+
+// Returns the farms below a canal, or with none, all of them.
+pub fn farms_on(district: District, canal: Size?) -> List<Size> {
+  all = List.filled_by(district.farms.size, farm => Size(farm))
+  if canal is some(at) { all.filter(farm => is_below(district, farm, at)) } else { all }
 }
 
 pub fn is_below(district: District, farm: Size, canal: Size) -> Bool {
@@ -77,14 +91,14 @@ pub fn flow_into(district: District, deliveries: [Int], canal: Size) -> Int {
   total
 }
 
-pub fn has_full_canal(district: District, deliveries: [Int], farm: Size) -> Bool {
-  for at, canal in district.canals {
-    if is_below(district, farm, at) and flow_into(district, deliveries, at) >= canal.capacity {
-      return true
-    }
+// Walks up from the farm's headgate, and returns the first canal that's full.
+pub fn full_canal(district: District, deliveries: [Int], farm: Size) -> Size? {
+  var canal = district.farms[farm].canal
+  while flow_into(district, deliveries, canal) < district.canals[canal].capacity {
+    canal = try district.canals[canal].feeder
   }
 
-  false
+  canal
 }
 
 // Each drop goes to the oldest right that it can reach. Among rights of one date, it goes to the
@@ -92,7 +106,8 @@ pub fn has_full_canal(district: District, deliveries: [Int], farm: Size) -> Bool
 pub fn add_drop(district: District, edit deliveries: List<Int>) {
   var taker: Size? = none
   for at, farm in district.farms {
-    if deliveries[at] == farm.right.entitlement or has_full_canal(district, deliveries, at) {
+    if deliveries[at] == farm.right.entitlement
+        or full_canal(district, deliveries, at) is not none {
       continue
     }
 

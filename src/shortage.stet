@@ -225,7 +225,7 @@ pub fn users(district: District, limit: Limit) -> List<Size> {
   claim never panics
   claim terminates
   claim every farm: Size { result.has(farm) == draws_on(district, farm, limit) }
-  claim is_ascending(result)
+  claim is_ascending(result) and result.size <= district.farms.size
 
   match limit {
     :supply => List.filled_by(district.farms.size, farm => farm)

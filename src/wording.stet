@@ -4,26 +4,16 @@ import ./allocation { Allocation }
 import ./district { Farm }
 import ./flow
 import ./shortage { Limit }
+import ./status { Tally }
 
 pub fn priority_date(farm: Farm) -> Text { "{time.Date.from_day_number(farm.right.priority)}" }
 
 // Sums up the rights that draw on a canal, or on the supply.
 pub fn tally(allocation: Allocation, limit: Limit) -> Text {
-  farms = shortage.users(allocation.district, limit)
-  var owed = 0, served = 0, short = 0, dry = 0
-  for farm in farms {
-    entitlement = allocation.district.farms[farm].right.entitlement
-    owed += entitlement
-    match allocation.today.deliveries[farm] {
-      delivered if delivered == entitlement => served += 1
-      0 => dry += 1
-      else => short += 1
-    }
-  }
-
-  water = "{flow.text(delivered_to(allocation, farms))} of {flow.text(owed)} cfs delivered"
+  Tally { rights, served, short, dry, delivered, owed } = Tally.of(allocation, limit)
+  water = "{flow.text(delivered)} of {flow.text(owed)} cfs delivered"
   counts = "{served.with_commas()} served, {short.with_commas()} short, {dry.with_commas()} dry"
-  "{farms.size.with_noun("right", "rights")}: {counts}. {water}."
+  "{rights.with_noun("right", "rights")}: {counts}. {water}."
 }
 
 pub fn share(allocation: Allocation, farm: Size) -> Text {

@@ -1,6 +1,6 @@
 import ./district { Canal, District }
 import ./flow { Flow }
-import ./model { Plan, Supply, valley }
+import ./model { Plan, Supply, cfs, valley }
 import ./rationing { Right }
 
 // These rights have the same date, and are all on one ditch.
@@ -81,4 +81,24 @@ test "every short farm is told why, and truly whether supply helps" (plan: Plan,
     expect said.starts_with("Would help") == (ample[at] > today[at])
     expect said.starts_with("Wouldn't help") == (is_short and ample[at] == today[at])
   }
+}
+
+test "every tally's counts and totals are right" (plan: Plan, supply: Supply) {
+  allocation = plan.at_each_scale(supply)
+  district = allocation.district
+  expect tally(allocation, :supply) == expected_tally(allocation, model.farms_on(district, none))
+  for canal in 0..district.canals.size {
+    expect tally(allocation, :canal(canal))
+      == expected_tally(allocation, model.farms_on(district, canal))
+  }
+}
+
+fn expected_tally(allocation: Allocation, farms: [Size]) -> Text {
+  gets = model.amounts(allocation.today)
+  owed = allocation.district.farms.map(farm => Int(farm.right.entitlement))
+  served = farms.count(farm => gets[farm] == owed[farm])
+  dry = farms.count(farm => gets[farm] == 0 and owed[farm] > 0)
+  "{farms.size} right{if farms.size == 1 { "" } else { "s" }}: "
+    + "{served} served, {farms.size - served - dry} short, {dry} dry. "
+    + "{cfs(farms.sum(farm => gets[farm]))} of {cfs(farms.sum(farm => owed[farm]))} cfs delivered."
 }

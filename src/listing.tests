@@ -1,0 +1,36 @@
+import ./model { Plan, Supply, cfs }
+
+test "every farm's row has its own figures and status" (plan: Plan, supply: Supply) {
+  allocation = plan.at_each_scale(supply)
+  district = allocation.district
+  gets = model.amounts(allocation.today)
+  for at, farm in district.farms {
+    blamed: Text = model.full_canal(district, gets, at).map(canal => "Canal {canal}") else "supply"
+    expected: (Text, Color) = if gets[at] == farm.right.entitlement {
+      ("served", :green)
+    } else if gets[at] > 0 {
+      ("short: {blamed}", :yellow)
+    } else {
+      ("dry: {blamed}", :red)
+    }
+
+    row = row_for(allocation, :farm(at))
+    expect (row.status, row.color) == expected
+    expect row.name.trim() == farm.name and row.priority == "1970-01-0{farm.right.priority + 1}"
+    expect row.flow == gets[at] and row.most == farm.right.entitlement
+  }
+}
+
+test "every canal's row has its own figures and status" (plan: Plan, supply: Supply) {
+  allocation = plan.at_each_scale(supply)
+  for at, canal in allocation.district.canals {
+    carried = model.flow_into(allocation.district, model.amounts(allocation.today), at)
+    row = row_for(allocation, :canal(at))
+    expect row.name.ends_with(canal.name) and row.flow == carried and row.most == canal.capacity
+    if carried < canal.capacity {
+      expect row.status == "{cfs(canal.capacity - carried)} to spare"
+    } else {
+      expect row.status == if carried > 0 { "full" } else { "shut" }
+    }
+  }
+}
