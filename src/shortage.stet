@@ -1,4 +1,6 @@
 // Why a farm goes short, who is ahead of it, and whether more supply would help.
+part proofs/shortage
+
 import ./allocation {
   Allocation, Water, blocks, delivered_below, full_canal_gains_nothing, is_newer, is_short,
   runs_out, supply_needed_is_exact,
@@ -262,6 +264,40 @@ pub fn rivals(district: District, farm: Size, limit: Limit) -> Rivals {
     same_date: others.filter(
       other => other != farm and district.farms[other].right.priority == priority
     ),
+  }
+}
+
+// How much of a limit's water goes to the rights that are older than a farm's, and to the others of
+// its date.
+pub data Takings { older: Int, same_date: Int }
+
+pub fn takings(allocation: Allocation, farm: Size, limit: Limit) -> Takings {
+  require farm < allocation.district.farms.size and limit.is_in(allocation.district)
+  claim never panics
+  claim terminates
+
+  spec district = allocation.district
+  spec gets = allocation.today.deliveries
+  claim result.older
+    == users(district, limit)
+      .sum(other => if is_older_user(district, other, farm, limit) { gets[other] } else { 0 })
+  claim result.same_date
+    == users(district, limit)
+      .sum(other => if is_fellow_user(district, other, farm, limit) { gets[other] } else { 0 })
+
+  // With the farm's own share, they account for all of the supply or the canal that's blamed.
+  claim if cause(allocation, farm) == limit {
+    result.older + result.same_date + gets[farm] == match limit {
+      :supply => allocation.supply
+      :canal(canal) => district.canals[canal].capacity
+    }
+  }
+
+  proof if cause(allocation, farm) == limit { takings_add_up(allocation, farm, limit) }
+  Rivals { older, same_date } = rivals(allocation.district, farm, limit)
+  Takings {
+    older: older.sum(other => Int(allocation.today.deliveries[other])),
+    same_date: same_date.sum(other => Int(allocation.today.deliveries[other])),
   }
 }
 

@@ -32,14 +32,13 @@ pub fn share(allocation: Allocation, farm: Size) -> Text {
 pub fn reason(allocation: Allocation, farm: Size) -> Text? {
   limit = try shortage.cause(allocation, farm)
   var sentences: List<Text> = [used_up(allocation, limit)]
-  rivals = shortage.rivals(allocation.district, farm, limit)
+  taken = shortage.takings(allocation, farm, limit)
   if shortage.last_served_before(allocation, farm, limit) is some(last) {
-    sentences.push(taken_by_older(allocation, rivals.older, last))
+    sentences.push(taken_by_older(allocation, taken.older, last))
   }
 
-  alongside = delivered_to(allocation, rivals.same_date)
-  if alongside > 0 {
-    together = alongside + allocation.today.deliveries[farm]
+  if taken.same_date > 0 {
+    together = taken.same_date + allocation.today.deliveries[farm]
     sentences.push("The rights of its date share {flow.text(together)}.")
   }
 
@@ -58,8 +57,7 @@ fn used_up(allocation: Allocation, limit: Limit) -> Text {
   }
 }
 
-fn taken_by_older(allocation: Allocation, older: [Size], last: Size) -> Text {
-  taken = delivered_to(allocation, older)
+fn taken_by_older(allocation: Allocation, taken: Int, last: Size) -> Text {
   farm = allocation.district.farms[last]
   holder = "{farm.name} ({priority_date(farm)})"
   if taken == allocation.today.deliveries[last] {
@@ -67,10 +65,6 @@ fn taken_by_older(allocation: Allocation, older: [Size], last: Size) -> Text {
   } else {
     "Older rights take {flow.text(taken)}, ending with {holder}."
   }
-}
-
-fn delivered_to(allocation: Allocation, farms: [Size]) -> Int {
-  farms.sum(farm => Int(allocation.today.deliveries[farm]))
 }
 
 // Says whether more supply would help a farm, or returns none if it's served in full.

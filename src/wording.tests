@@ -102,3 +102,133 @@ fn expected_tally(allocation: Allocation, farms: [Size]) -> Text {
     + "{served} served, {farms.size - served - dry} short, {dry} dry. "
     + "{cfs(farms.sum(farm => gets[farm]))} of {cfs(farms.sum(farm => owed[farm]))} cfs delivered."
 }
+
+test "every share is given exactly, with its percentage rounded down" (plan: Plan, supply: Supply) {
+  allocation = plan.at_each_scale(supply)
+  for at, gets in model.amounts(allocation.today) {
+    owed = allocation.district.farms[at].right.entitlement
+    percent = List.filled_by(100, n => n + 1).count(n => n * owed <= 100 * gets)
+    expect share(allocation, at) == match percent {
+      100 => "All of its {cfs(owed)} cfs."
+      0 if gets == 0 => "None of its {cfs(owed)} cfs."
+      0 => "{cfs(gets)} of its {cfs(owed)} cfs (under 1%)."
+      else => "{cfs(gets)} of its {cfs(owed)} cfs ({percent}%)."
+    }
+  }
+}
+
+test "every reason has the right names and figures" (plan: Plan, supply: Supply) {
+  allocation = plan.at_each_scale(supply)
+  for at, farm in allocation.district.farms {
+    if allocation.today.deliveries[at] == farm.right.entitlement {
+      expect reason(allocation, at) is none
+    } else {
+      expect reason(allocation, at) == expected_reason(allocation, at)
+    }
+  }
+}
+
+fn expected_reason(allocation: Allocation, farm: Size) -> Text {
+  district = allocation.district
+  gets = model.amounts(allocation.today)
+  days = district.farms.map(other => other.right.priority)
+  full = model.full_canal(district, gets, farm)
+  var said: Text = match full {
+    some(canal) if district.canals[canal].capacity == 0 => "Canal {canal} is shut."
+    some(canal) => "Canal {canal} is full at {cfs(district.canals[canal].capacity)} cfs."
+    none if gets.sum() == 0 => "There's no supply today."
+    none => "The supply of {cfs(gets.sum())} cfs is used up."
+  }
+
+  watered = model.farms_on(district, full).filter(other => gets[other] > 0)
+  older = watered.filter(other => days[other] < days[farm])
+  if older.max_by(other => (days[other], other)) is some(last) {
+    holder = "{district.farms[last].name} (1970-01-0{days[last] + 1})"
+    taken = cfs(older.sum(other => gets[other]))
+    said += if older.size == 1 {
+      " The older right of {holder} takes {taken}."
+    } else {
+      " Older rights take {taken}, ending with {holder}."
+    }
+  }
+
+  same_date = watered.filter(other => days[other] == days[farm])
+  if same_date.any(other => other != farm) {
+    said += " The rights of its date share {cfs(same_date.sum(other => gets[other]))}."
+  }
+
+  said
+}
+
+test "every outlook comes true at the supplies that are read out" (plan: Plan, supply: Supply) {
+  allocation = plan.at_each_scale(supply)
+  district = allocation.district
+  today = model.amounts(allocation.today)
+  ample = model.amounts(allocation.at_supply(Size.largest()).today)
+  for at, farm in district.farms {
+    said = outlook(allocation, at) else {
+      expect today[at] == farm.right.entitlement
+      continue
+    }
+
+    narrow = model.full_canal(district, ample, at).map(canal => "Canal {canal}") else "no canal"
+    if ample[at] == today[at] {
+      expect today[at] < farm.right.entitlement
+      expect said
+        == if model.full_canal(district, today, at) is none {
+          "Wouldn't help. Other rights would fill {narrow} first."
+        } else {
+          "Wouldn't help. No more can get through {narrow}."
+        }
+
+      continue
+    }
+
+    (start, end) = (figure_after("supply of ", said), figure_after("At ", said))
+    expect gets_at(allocation, at, start - 1) == today[at] < gets_at(allocation, at, start)
+    expect gets_at(allocation, at, end - 1) < ample[at] == gets_at(allocation, at, end)
+
+    most = if ample[at] == farm.right.entitlement {
+      "its full {cfs(ample[at])}"
+    } else {
+      "{cfs(ample[at])}, which is all that {narrow} has room for"
+    }
+
+    expect said == "Would help, from a supply of {cfs(start)} cfs. At {cfs(end)} it gets {most}."
+  }
+}
+
+// Returns the hundredths of a cfs that follow these words.
+fn figure_after(words: Str, sentences: Str) -> Int {
+  rest = sentences.cut_text(words).1 else ""
+  rest.cut(' ').0.replace(".", "").to_int() else panic("no figure follows {words} in {sentences}")
+}
+
+fn gets_at(allocation: Allocation, farm: Size, supply: Size) -> Int {
+  allocation.at_supply(supply).today.deliveries[farm]
+}
+
+test "every place in line counts the right rivals" (plan: Plan, supply: Supply) {
+  district = plan.district()
+  allocation = Allocation.new(district, supply)
+  gets = model.deliveries_at(district, supply)
+  days = district.farms.map(farm => farm.right.priority)
+  for at, farm in district.farms {
+    full = if gets[at] < farm.right.entitlement {
+      model.full_canal(district, gets, at)
+    } else {
+      none
+    }
+
+    older = model.farms_on(district, full).count(other => days[other] < days[at])
+    same_date = model.farms_on(district, full).count(other => days[other] == days[at]) - 1
+    var counts = "{older} older right{if older == 1 { "" } else { "s" }}"
+    if same_date > 0 { counts += " and {same_date} of the same date" }
+
+    in_all = days.count(day => day < days[at])
+    expect place_in_line(allocation, at) == match full {
+      some(canal) => "Ahead of it on Canal {canal}: {counts} ({in_all} older in the district)."
+      none => "Ahead of it in the district: {counts}."
+    }
+  }
+}
