@@ -52,6 +52,17 @@ test "a mistake in a file is reported with that file's name and line" {
   expect Log.lines == [`whose-water: "farms.csv", line 3: there's no canal called "Mian"`]
 }
 
+test "a mistake among the canals names their file, and not the farms'" {
+  Fs.files["canals.csv"].extend("East,Mian,1\n")
+  expect main() == 1
+  expect Log.lines == [`whose-water: "canals.csv", line 3: there's no canal called "Mian"`]
+}
+
+test "a command line without both files is refused" {
+  Env.arguments.truncate(each(0, 1))
+  expect main() == 2 and Stdout.out.is_empty()
+}
+
 test "a missing file is reported" {
   _ = Fs.files.swap_remove("canals.csv")
   expect main() == 1 and Log.lines == [`whose-water: "canals.csv": no such file or folder`]

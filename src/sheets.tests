@@ -1,3 +1,5 @@
+import ./model { Plan, cfs }
+
 const canals_header = "canal,fed_by,capacity\n"
 const farms_header = "farm,canal,entitlement,priority_date\n"
 
@@ -95,6 +97,27 @@ test "canals in any order keep their feeders, unless there's a loop" (choices: L
     canal = canals.first_where(found => found.name == "{at}") else panic("it's missing")
     expect (if canal.feeder is some(above) { canals[above].name } else { "{count}" }) == "{feeder}"
   }
+}
+
+test "every right keeps its canal, flow and date, and its place among its date" (plan: Plan) {
+  written = plan.district(each(1, 25_000_009))
+  var canals: Text = canals_header, farms: Text = farms_header
+  for canal in reverse written.canals {
+    feeder: Text = canal.feeder.map(at => "Canal {at}") else ""
+    canals.add("{canal.name},{feeder},{cfs(canal.capacity)}\n")
+  }
+
+  for day in reverse 0..4 {
+    for farm in written.farms.filter(farm => farm.right.priority == day) {
+      farms.add("{farm.name},Canal {farm.canal},{cfs(farm.right.entitlement)},1970-01-0{day + 1}\n")
+    }
+  }
+
+  found = read(canals, farms)
+  expect found.farms.map(farm => (farm.name, farm.right, found.canals[farm.canal].name))
+    == written.farms.map(farm => (farm.name, farm.right, written.canals[farm.canal].name))
+  expect found.canals.map(canal => (canal.name, canal.capacity)).sorted()
+    == written.canals.map(canal => (canal.name, canal.capacity))
 }
 
 test "no text makes reading panic" (canals: Text, farms: Text) {

@@ -201,6 +201,54 @@ test "a supply that's mistyped or canceled changes nothing" {
   expect desk.press(escape) == before
 }
 
+test "after a new supply is typed, each farm's page is about that farm at that supply" (
+  plan: Plan,
+  earlier: Supply,
+  supply: Supply,
+) {
+  district = plan.district()
+  expected = Allocation.new(district, supply)
+  gets = model.deliveries_at(district, supply)
+  days = district.farms.map(farm => farm.right.priority)
+
+  // The screen is wide enough that no sentence wraps.
+  var desk = Desk { app: App.new(district, earlier), session: ui.Session.new((160, 26)) }
+  _ = desk.press("s{model.cfs(supply)}" + enter)
+  for at, farm in district.farms {
+    screen = desk.press("/{farm.name}" + enter)
+    expect screen.contains("{farm.name}, right of") and screen.contains("On Canal {farm.canal}.")
+    expect screen.contains(wording.tally(expected, :supply))
+    expect screen.contains(wording.place_in_line(expected, at))
+    expect fact(screen, "Gets") == wording.share(expected, at)
+    expect fact(screen, "Why") == wording.reason(expected, at)
+    expect fact(screen, "More supply") == wording.outlook(expected, at)
+
+    full = if gets[at] < farm.right.entitlement {
+      model.full_canal(district, gets, at)
+    } else {
+      none
+    }
+
+    rivals = model.farms_on(district, full).filter(other => other != at)
+    ahead = rivals.filter(other => days[other] == days[at])
+      + rivals.filter(other => days[other] < days[at]).reversed()
+    rows = screen.lines().filter(line => line.trim().starts_with("Farm "))
+    expect rows.size == ahead.size
+    for position, other in ahead {
+      rival = district.farms[other]
+      figures =
+        "1970-01-0{days[other] + 1} {model.cfs(gets[other])} {model.cfs(rival.right.entitlement)}"
+      expect rows[position].words().list().join(" ").starts_with("{rival.name} {figures} ")
+    }
+  }
+}
+
+// Returns what a panel says about a topic.
+fn fact(screen: Str, topic: Str) -> Text? {
+  rest = try screen.cut_text("│ {topic}").1
+  rest.cut_text("│").0.trim()
+}
+
 test "no keys make it panic, on a screen of any size" (
   plan: Plan,
   supply: Supply,
