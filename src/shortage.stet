@@ -108,7 +108,6 @@ pub proof fn bottleneck_comes_true(allocation: Allocation, farm: Size, supply: S
 
   if allocation.at_supply(supply) returns flush {
     prove flush.today.deliveries == allocation.ample.deliveries
-    prove flush.today.flows == allocation.ample.flows
   }
 }
 
@@ -131,11 +130,6 @@ pub proof fn full_canal_is_final(allocation: Allocation, farm: Size) {
       }
     } by {
       canals_nest(district, full, lower, farm)
-    }
-
-    prove is_full_on_way(district, allocation.ample, full, farm)
-    if bottleneck(allocation, farm) is some(nearest) {
-      prove is_full_on_way(district, allocation.today, nearest, farm)
     }
   }
 }

@@ -1,6 +1,6 @@
 // Why a farm that's short still has a reason after the water upstream of it is rationed. If the
-// canal that blocked it loses nothing, that's still full. Otherwise a right that's at least as old
-// was cut, so the limit upstream has left nothing for any newer right.
+// canal that blocked it loses nothing, that's still full. Otherwise water that came ahead of the
+// farm's was cut, so the limit upstream has left nothing for any right that comes after it.
 part of allocation
 
 proof fn stays_blocked(district: District, before: [Flow], after: [Flow], canal: Size, farm: Size) {
@@ -20,7 +20,6 @@ proof fn stays_blocked(district: District, before: [Flow], after: [Flow], canal:
       // The farm that was cut had water from `lower`, so its right isn't newer than this one.
       prove blocks(district, after, canal, cut) and not is_newer(district, cut, farm)
       canals_nest(district, canal, lower, cut)
-      if after[farm] == before[farm] { cut_is_ahead(district, before, after, cut, farm) }
     }
   }
 }
@@ -45,39 +44,6 @@ proof fn stays_blocked_or_runs_out(
     if blocks(district, before, canal, farm) {
       blocks(district, after, canal, farm) or runs_out(district, after, supply, farm)
     }
-  } by {
-    if district.farms_below[canal].first_where(other => after[other] < before[other]) is some(cut) {
-      if after[farm] == before[farm] { cut_is_ahead(district, before, after, cut, farm) }
-    }
-  }
-}
-
-// `cut` lost water that it had a better right to than the farm. So whoever has a better right than
-// `cut` has a better one than the farm too.
-proof fn cut_is_ahead(district: District, before: [Flow], after: [Flow], cut: Size, farm: Size) {
-  require cut < district.farms.size and farm < district.farms.size
-  require is_reduction(district, before, after) and is_short(district, after, farm)
-  require after[cut] < before[cut] and after[farm] == before[farm]
-  require not jumps_ahead(district, before, cut, farm)
-  claim every other in 0..after.size {
-    if jumps_ahead(district, after, other, farm) { jumps_ahead(district, after, other, cut) }
-  } by {
-    fractions_chain(
-      (after[other], district.farms[other].right.entitlement),
-      (after[cut] + 1, district.farms[cut].right.entitlement),
-      (after[farm] + 1, district.farms[farm].right.entitlement),
-    )
-    prove (after[cut] + 1) * district.farms[farm].right.entitlement
-      <= before[cut] * district.farms[farm].right.entitlement
-  }
-}
-
-// Each pair is a numerator and a denominator.
-proof fn fractions_chain(a: (Int, Int), b: (Int, Int), c: (Int, Int)) {
-  require a.0 >= 0 and a.1 >= 0 and b.0 > 0 and b.1 >= 0 and c.0 > 0 and c.1 > 0
-  claim if a.0 > 0 and a.0 * b.1 <= b.0 * a.1 and b.0 * c.1 <= c.0 * b.1 {
-    a.0 * c.1 < c.0 * a.1
-      or (a.0 * c.1 == c.0 * a.1 and a.0 * b.1 == b.0 * a.1 and b.0 * c.1 == c.0 * b.1)
   }
 }
 

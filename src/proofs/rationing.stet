@@ -131,5 +131,7 @@ proof fn fractions_are_ordered(a: Int, b: Int, early: Int, c: Int, d: Int, late:
 
   prove a * d * steps_per_day <= b * d * early
   prove b * d * late < c * b * steps_per_day
+
+  // This is why a day needs so many steps: one step is less than any gap between two fractions.
   prove 0 < b * d < steps_per_day
 }
