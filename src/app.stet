@@ -63,6 +63,16 @@ pub fn App.entries(self) -> List<Entry> {
 }
 
 fn outlets(district: District, source: Limit) -> List<Entry> {
+  // Each canal and farm is listed under what it draws from, and nowhere else.
+  claim every at, canal in district.canals {
+    result.has(:canal(at)) == match source {
+      :supply => canal.feeder is none
+      :canal(above) => canal.feeder == above
+    }
+  }
+
+  claim every at, farm in district.farms { result.has(:farm(at)) == (source == :canal(farm.canal)) }
+
   feeder: Size? = if source is :canal(canal) { canal } else { none }
   var entries = List<Entry>()
   for at, canal in district.canals {

@@ -243,6 +243,32 @@ test "after a new supply is typed, each farm's page is about that farm at that s
   }
 }
 
+test "g reaches every gate, and each canal on the way back is explained" (
+  plan: Plan,
+  supply: Supply,
+) {
+  district = plan.district()
+  expected = Allocation.new(district, supply)
+  gets = model.deliveries_at(district, supply)
+  var desk = Desk { app: App.new(district, supply), session: ui.Session.new((160, 26)) }
+  for farm in district.farms {
+    _ = desk.press("/{farm.name}" + enter + "g")
+    expect desk.selected().starts_with("{farm.name} ")
+
+    var next: Size? = farm.canal
+    while next is some(at) {
+      canal = district.canals[at]
+      screen = desk.press(left)
+      carried = model.cfs(model.flow_into(district, gets, at))
+      expect desk.selected().starts_with("▸ {canal.name} {carried} ")
+      expect fact(screen, "Carries")
+        == "{carried} cfs, and its capacity is {model.cfs(canal.capacity)}."
+      expect fact(screen, "Below it") == wording.tally(expected, :canal(at))
+      next = canal.feeder
+    }
+  }
+}
+
 // Returns what a panel says about a topic.
 fn fact(screen: Str, topic: Str) -> Text? {
   rest = try screen.cut_text("│ {topic}").1
