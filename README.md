@@ -44,17 +44,39 @@ A farm has a row for each right that it holds. `canal` is the one that its headg
     Whitlock Ranch,Main Canal,8,1882-05-01
 
 ## What's proved
-These hold for every district and supply, whenever the calculation returns an answer. That it always does is only tested.
+These hold at every supply, for every district of up to 4 billion rights. The proofs start from the district as it was read, and stop at the figures and names that go into a sentence or a row.
 
+**The water**
 - Deliveries never exceed the supply, any canal's capacity or any farm's entitlement.
 - The flow into each canal equals the deliveries below it.
 - A newer right gets water while an older one goes short only when a full canal blocks the older one.
-- Every short farm has a cause, and it's true: the supply is used up, or a particular canal on its way is full. None of that supply or that canal's water goes to a newer right.
-- If more supply is found not to help a farm, no supply would. If it's found to help, the farm starts to gain, and reaches its most, at exactly the supplies that are worked out.
+- Rights of one date share in proportion, and each odd hundredth goes where NOTES.md says, unless a full canal is in the way of one and not of the other. Of two on the same canal, the larger right never gets less.
 - More supply never takes water from anyone.
 
+**Why a farm is short**
+- Every short farm has a cause, and it's true: the nearest full canal on its way, or if there's none, a supply that's used up. None of that water goes to a newer right.
+- What older rights take of that water, and what rights of the farm's own date take, are totaled correctly. With the farm's share, they add up to all of it.
+- The older right that's named gets some of that water, and no newer one among the older rights does.
+- The rights ahead of a farm are all the others on that canal, or in the district, that are older or of its date. Each is listed once, the nearest in date first.
+
+**Whether more supply would help**
+- If it's found not to help a farm, no supply would. If it's found to help, the farm starts to gain, and reaches its most, at exactly the supplies that are worked out.
+- A forecast names a canal just when no supply would serve the farm in full. That canal is the farm's cause once the supply is enough for all that the canals can carry. If a canal stops the farm today, it's that one, and more supply is found not to help.
+
+**The district**
+- Its rights are in order of date, and those of one date stay in the order that they were read in.
+- Each canal and farm is listed under the canal or the supply that it draws from, and under no other.
+- Whether a farm is served, short or dry is right, and so are the counts and totals for each canal and for the district.
+
+**There's always an answer.** Working out the deliveries, causes, forecasts, rights ahead and counts always ends, and never crashes, unless memory runs out. How long it takes isn't proved.
+
 ## What's only tested
-- Rights of one date share in proportion. This, the list of rights ahead and the older right that's named are compared with a model that hands out water a drop at a time.
-- Which canal is named as the one that more supply would fill.
-- Reading the files, finding a name, putting the answers into words, and the screens and keys.
+- Putting the answers into words and rows. Each sentence about a farm or a canal, and each row's status, is compared with a model's on generated districts. A farm's share, reason and outlook, the counts and the rows are also tried with entitlements of up to 3,000,000 cfs.
+- Reading the files, finding a name, and the screens and keys. That these never crash is only tested too.
 - The built program, on the sample and on a district of 10,000 canals and 100,000 rights.
+
+The deliveries are also compared with a model that hands out water a hundredth at a time.
+
+## What's checked as it runs
+- When a district is loaded: that it has no more rights than the limit above, each farm's canal exists, and each canal comes after its feeder.
+- That a screen only asks about a farm or a canal that exists.
