@@ -40,6 +40,15 @@ test "a name is found by any of its parts, however it's typed" {
   expect index.find("pena hay").is_empty()
 }
 
+test "a name is found from a plain keyboard, whatever its strokes and apostrophes" {
+  index = Index.new(["Sørensen Dairy", "Łukasz Đặng", "Kaʻu Farm", "OʼLeary Hay", "Işık Næss"])
+  expect index.find(each("sorensen", "SØRENSEN")) == [0]
+  expect index.find("lukasz dang") == [1]
+  expect index.find(each("ka'u", "kau")) == [2]
+  expect index.find(each("o'leary", "oleary")) == [3]
+  expect index.find("isik naess") == [4]
+}
+
 test "an exact match comes first" {
   expect Index.new(["Ashlee", "Leeward", "Lee"]).find("lee") == [2, 0, 1]
 }
