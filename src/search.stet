@@ -1,5 +1,6 @@
 // Finds farms by a name that's heard over the phone, so case, accents, spaces and punctuation don't
 // count.
+import text_search
 import unicode
 
 pub type Index { keys: List<Text> }
@@ -23,9 +24,10 @@ pub fn Index.find(self, query: Str) -> List<Size> {
   exact + partial
 }
 
+// `nfd` splits off the accents of any alphabet, and `fold` knows letters that don't split, as ø.
 fn key_for(name: Str) -> Text {
   var key = ""
-  for char in unicode.nfd(unicode.name_key(name)).chars {
+  for char in text_search.fold(unicode.nfd(unicode.name_key(name))).chars {
     if unicode.is_letter(char) or unicode.is_digit(char) { key.push_char(char) }
   }
 
