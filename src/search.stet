@@ -55,6 +55,12 @@ test "an exact match comes first" {
   expect Index.new(["Ashlee", "Leeward", "Lee"]).find("lee") == [2, 0, 1]
 }
 
+test "a farm that's entered as a question mark isn't listed as the oldest right" {
+  index = Index.new(["Oldest", "?"])
+  expect index.find("") == [0, 1]
+  expect index.find("?").first() == 1
+}
+
 test "every farm can be found by its own name" (names: List<Text>) {
   index = Index.new(names)
   for at, name in names { expect index.find(name).has(at) }
