@@ -65,3 +65,7 @@ test "every farm can be found by its own name" (names: List<Text>) {
   index = Index.new(names)
   for at, name in names { expect index.find(name).has(at) }
 }
+
+test "until something is typed, every name is listed in its own place" (names: List<Text>) {
+  expect Index.new(names).find(each("", " ")) == List.filled_by(names.size, at => Size(at))
+}
