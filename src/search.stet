@@ -8,13 +8,13 @@ pub type Index { keys: List<Text> }
 pub fn Index.new(names: [Text]) -> Index { Index { keys: names.map(name => key_for(name)) } }
 
 // Returns the positions of the names that contain every word of `query`. Exact matches come first,
-// and otherwise the names keep their order.
+// and otherwise the names keep their order. A blank query lists them all, and matches none exactly.
 pub fn Index.find(self, query: Str) -> List<Size> {
   whole = key_for(query)
   words = unicode.words(query).map(word => key_for(word))
   var exact = List<Size>(), partial = List<Size>()
   for at, key in @keys {
-    if key == whole {
+    if key == whole and not words.is_empty() {
       exact.push(at)
     } else if words.all(word => key.contains(word)) {
       partial.push(at)
