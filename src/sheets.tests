@@ -36,6 +36,20 @@ test "a spreadsheet's habits are accepted" {
   expect district.farms.map(farm => farm.name) == ["Lee, Ann"]
 }
 
+test "columns that aren't read may share a heading" {
+  district = read("canal,Notes,fed_by,capacity,Notes\nMain,lined,,10,rated 1990\n", farms_header)
+  expect district.canals == [Canal { name: "Main", feeder: none, capacity: 1000 }]
+}
+
+test "a table may start below an empty row" {
+  district = read(",,\n" + canals_header + "Main,,10\n", farms_header)
+  expect district.canals == [Canal { name: "Main", feeder: none, capacity: 1000 }]
+}
+
+test "a missing column is reported on the header's own line" {
+  expect read("\n\ncanal,capacity\n", farms_header) fails SheetError { line: 3, .. }
+}
+
 test "a mistake among the canals is reported with its line" {
   expect problem("Main,,1\n\nmain,,2\n") == `canals 4: the canal "main" is already on line 2`
   expect problem("Main,River,1\n") == `canals 2: there's no canal called "River"`
