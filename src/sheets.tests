@@ -134,6 +134,58 @@ test "every right keeps its canal, flow and date, and its place among its date" 
     == written.canals.map(canal => (canal.name, canal.capacity))
 }
 
+// Something in a sheet that isn't part of the district. `at` chooses where it goes.
+type Clutter = column(at: u8, heading: u8) | blank_row(at: u8, cells: u8)
+
+// Returns the lines of a file that has `table`, with the clutter around it and inside it.
+fn cluttered(table: [Str], clutter: [Clutter]) -> List<Text> {
+  headings = ["", "Notes", "notes ", "Acres"]
+  blanks = ["", " ", "\u{a0}"]
+  var rows: List<List<Text>> = table.map(line => line.split(',').map(cell => copy cell))
+  for item in clutter {
+    match item {
+      :column(at, heading) => {
+        // The column repeats its heading all the way down.
+        for edit row in rows {
+          if row.all(cell => blanks.has(cell)) { continue }
+          row.insert(Int(at) % (row.size + 1), headings[heading % 4])
+        }
+      }
+      :blank_row(at, cells) => {
+        rows.insert(Int(at) % (rows.size + 1), List<Text>.filled(cells % 8, blanks[cells % 3]))
+      }
+    }
+  }
+
+  rows.map(row => row.join(","))
+}
+
+test "other columns and blank rows change nothing, wherever they are" (clutter: List<Clutter>) {
+  canals = [canals_header.trim(), "Main,,10", "East,Main,4"]
+  farms = [farms_header.trim(), "Lee,East,2,1902-05-31", "Kim,Main,3,1890-01-02"]
+  plain = read(canals.join("\n"), farms.join("\n"))
+  found = read(cluttered(canals, clutter).join("\n"), cluttered(farms, clutter).join("\n"))
+  expect found.canals == plain.canals and found.farms == plain.farms
+}
+
+test "among other columns and blank rows, a mistake is found on its line" (clutter: List<Clutter>) {
+  (header, row, culprit, message) = each(
+    ("canal,capacity", "Main,1", "canal", "there's no column called fed_by"),
+    ("canal,fed_by,capacity,Capacity", "Main,,1,2", "canal", "two columns"),
+    ("canal,fed_by,capacity", "Main,,1,200", "Main", "a different number of cells"),
+    ("canal,fed_by,capacity", "Main,1", "Main", "a different number of cells"),
+    ("canal,fed_by,capacity", "Main,,lots", "Main", "\"lots\" isn't"),
+  )
+
+  lines = cluttered([header, row], clutter)
+  _ = read(lines.join("\n"), farms_header) catch e {
+    expect e.message.contains(message) and lines[e.line - 1].contains(culprit)
+    return
+  }
+
+  panic("the mistake was accepted")
+}
+
 test "no text makes reading panic" (canals: Text, farms: Text) {
   _ = problem(canals)
   _ = problem("Main,,1\n", farms)
