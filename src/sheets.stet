@@ -9,7 +9,8 @@ import ./rationing { Right }
 pub type Sheet = canals | farms
 pub data SheetError { sheet: Sheet, line: Size, message: Text }
 
-// `cells` has the columns that were asked for, in that order, without the spaces around them.
+// Below the header, `cells` has the columns that were asked for, in that order, without the spaces
+// around them.
 data Row { sheet: Sheet, line: Size, cells: List<Text> }
 
 pub fn read(canals_csv: Str, farms_csv: Str) -> District {
@@ -98,19 +99,21 @@ fn read_farms(text: Str, canals: [Canal]) -> List<Farm> {
 fn read_rows(sheet: Sheet, text: Str, columns: [Str]) -> List<Row> {
   var rows = List<Row>()
   {
-    var reader = csv.named_reader(text, ',')
-    reader.rename_columns(name => name.trim().lower_ascii().replace(" ", "_"))
-    var positions = List<Size>()
-    for column in columns {
-      position = reader.names.find_where(name => name == column)
-        else fail SheetError { sheet, line: 1, message: "there's no column called {column}" }
-
-      positions.push(position)
+    var reader = csv.reader(text, ',')
+    if not next_filled_row(edit reader) {
+      fail SheetError { sheet, line: 1, message: "there's no header row" }
     }
 
-    while reader.next() {
-      // Spreadsheets save an empty row as a row of commas.
-      if reader.row.all(cell => cell.is_blank()) { continue }
+    headings = reader.row.map(cell => unicode.trim(cell).lower_ascii().replace(" ", "_"))
+    header = Row { sheet, line: reader.line, cells: headings }
+    var positions = List<Size>()
+    for column in columns { positions.push(header.find_column(column)) }
+
+    while next_filled_row(edit reader) {
+      if reader.row.size != header.cells.size {
+        fail csv.ParseError { line: reader.line, kind: :wrong_cell_count }
+      }
+
       cells: List<Text> = positions.map(at => copy unicode.trim(reader.row[at]))
       rows.push(Row { sheet, line: reader.line, cells })
     }
@@ -121,8 +124,22 @@ fn read_rows(sheet: Sheet, text: Str, columns: [Str]) -> List<Row> {
   rows
 }
 
+// Spreadsheets save an empty row as a row of commas. Returns false at the end of the file.
+fn next_filled_row(edit reader: csv.Reader) -> Bool {
+  while reader.next() {
+    if reader.row.any(cell => not unicode.trim(cell).is_empty()) { return true }
+  }
+
+  false
+}
+
 fn Row.error(self, take message: Text) -> SheetError {
   SheetError { sheet: @sheet, line: @line, message }
+}
+
+fn Row.find_column(self, heading: Str) -> Size {
+  if @cells.count(cell => cell == heading) > 1 { fail @error("two columns are called {heading}") }
+  @cells.find_where(cell => cell == heading) else fail @error("there's no column called {heading}")
 }
 
 fn Row.name(self, column: Size) -> Str {
