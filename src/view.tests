@@ -135,6 +135,23 @@ test "two farms with one name are told apart by their canals" {
   expect desk.press(down).contains("On Slough Ditch.")
 }
 
+test "a long name hides neither its own end nor the date of its right" {
+  name = "The Robert and Margaret Whitlock Family Revocable Trust"
+    + each(" Parcel 4", " of Mesa County, Colorado, Parcel 4")
+  var desk = Desk.new(farms: sample_farms + "\"{name}\",Main Canal,1,1990-07-23\n")
+  screen = desk.press("/trust" + enter)
+  expect screen.contains("1990-07-23") and screen.contains("Parcel 4")
+}
+
+test "the district's totals aren't cut off" {
+  var farms = "farm,canal,entitlement,priority_date\n"
+  for at in 0..30_000 { farms.add("Farm {at},Main,100,190{at % 3}-01-01\n") }
+  var desk = Desk.new("canal,fed_by,capacity\nMain,,2000000", farms, 1_500_000_00)
+
+  // This page has no panel that could repeat the figure.
+  expect desk.press("/zzz").contains("3000000.00")
+}
+
 test "a name can't send codes to the terminal" {
   var desk = Desk.new(farms: sample_farms + "\"Odd\x1b[2J\nFarm\",Main Canal,99,1700-01-01\n")
   screen = desk.press("/" + each("odd", "baca") + enter)
