@@ -1,5 +1,6 @@
 // These tests run the view on the sample district, with no terminal.
 import extra/tui
+import ./district { Canal, Farm }
 import ./model { Plan, Supply }
 import ./sheets
 
@@ -285,6 +286,42 @@ test "g reaches every gate, and each canal on the way back is explained" (
     }
   }
 }
+
+type NameLength = Int where 0 <= it <= 80
+
+test "at 80 by 24, all that's read out is on the screen, however long the names are" (
+  plan: Plan,
+  supply: Supply,
+  length: NameLength,
+) {
+  scale = each(1, 25_000_009)
+  plain = plan.district(scale)
+  owner = "The Whitlock Family Trust ".repeat(4).first_bytes(length)
+  district = District.new(
+    plain.canals.map(canal => Canal { ..canal, name: owner + canal.name }),
+    plain.farms.map(farm => Farm { ..farm, name: owner + farm.name }),
+  )
+
+  var desk = Desk { app: App.new(district, supply * scale / 2), session: ui.Session.new((80, 24)) }
+  expected = Allocation.new(district, supply * scale / 2)
+  for at, farm in district.farms {
+    canal = district.canals[farm.canal]
+    page = unwrapped(desk.press("/{plain.farms[at].name}" + enter))
+    expect page.contains(wording.tally(expected, :supply))
+    expect page.contains("{farm.name}, right of {wording.priority_date(farm)}")
+    expect page.contains("On {canal.name}.") and page.contains(wording.share(expected, at))
+    expect page.contains(wording.reason(expected, at) else "")
+    expect page.contains(wording.outlook(expected, at) else "")
+    expect page.contains(wording.place_in_line(expected, at))
+
+    upstream = unwrapped(desk.press("g" + left))
+    expect upstream.contains(canal.name)
+    expect upstream.contains(wording.tally(expected, :canal(farm.canal)))
+  }
+}
+
+// Joins the screen's lines, so that a sentence can be found wherever it wraps.
+fn unwrapped(screen: Str) -> Text { screen.replace("│", " ").words().list().join(" ") }
 
 // Returns what a panel says about a topic.
 fn fact(screen: Str, topic: Str) -> Text? {
