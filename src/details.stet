@@ -1,14 +1,18 @@
 // The panels that explain one canal or one farm.
+import unicode
 import extra/term_ui as ui
 import extra/tui { Style }
 import ./allocation { Allocation }
 import ./flow
 import ./wording
 
+// A corner and a space on each side of a panel's title.
+const title_margins = 4
+
 pub fn show_canal(allocation: Allocation, at: Size) {
   canal = allocation.district.canals[at]
   carried = allocation.today.flows[at]
-  ui.panel(canal.name, padding: (1, 0), () => {
+  panel(canal.name, () => {
     fact("Carries", "{flow.text(carried)} cfs, and its capacity is {flow.text(canal.capacity)}.")
     fact("Below it", wording.tally(allocation, :canal(at)))
   })
@@ -16,11 +20,22 @@ pub fn show_canal(allocation: Allocation, at: Size) {
 
 pub fn show_farm(allocation: Allocation, at: Size) {
   farm = allocation.district.farms[at]
-  ui.panel("{farm.name}, right of {wording.priority_date(farm)}", padding: (1, 0), () => {
+  panel("{farm.name}, right of {wording.priority_date(farm)}", () => {
     fact("Headgate", "On {allocation.district.canals[farm.canal].name}.")
     fact("Gets", wording.share(allocation, at))
     if wording.reason(allocation, at) is some(reason) { fact("Why", reason) }
     if wording.outlook(allocation, at) is some(outlook) { fact("More supply", outlook) }
+  })
+}
+
+// A title that's too long for the border is wrapped inside the panel, so that none of it is lost.
+fn panel(title: Str, children: fn()) {
+  ui.with_size(height: :fit, (columns, _) => {
+    fits = unicode.display_width(title) <= columns - title_margins
+    ui.panel(if fits { title } else { "" }, padding: (1, 0), () => {
+      if not fits { ui.text(title, style: Style { bold: true }) }
+      children()
+    })
   })
 }
 

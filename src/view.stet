@@ -34,7 +34,7 @@ fn header(allocation: Allocation) {
     ui.label("Supply {flow.text(allocation.supply)} cfs", style: banner)
   })
 
-  ui.label(" {wording.tally(allocation, :supply)}")
+  ui.column(padding: (1, 0), () => ui.text(wording.tally(allocation, :supply)))
   ui.separator()
 }
 
