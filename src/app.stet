@@ -63,7 +63,7 @@ pub fn App.entries(self) -> List<Entry> {
 }
 
 fn outlets(district: District, source: Limit) -> List<Entry> {
-  // Each canal and farm is listed under what it draws from, and nowhere else.
+  // Each canal and farm is listed once under what it draws from, and nowhere else.
   claim every at, canal in district.canals {
     result.has(:canal(at)) == match source {
       :supply => canal.feeder is none
@@ -72,14 +72,23 @@ fn outlets(district: District, source: Limit) -> List<Entry> {
   }
 
   claim every at, farm in district.farms { result.has(:farm(at)) == (source == :canal(farm.canal)) }
+  claim every at, entry in result {
+    every above in 0..at { result[above] != entry }
+  }
 
   feeder: Size? = if source is :canal(canal) { canal } else { none }
   var entries = List<Entry>()
   for at, canal in district.canals {
+    invariant every entry in entries { entry is :canal(listed) and listed < at }
+
     if canal.feeder == feeder { entries.push(:canal(at)) }
   }
 
   for at, farm in district.farms {
+    invariant every entry in entries {
+      if entry is :farm(listed) { listed < at }
+    }
+
     if farm.canal == feeder { entries.push(:farm(at)) }
   }
 

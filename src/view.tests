@@ -111,6 +111,17 @@ test "Page Down reaches the oldest right ahead, on a list that's longer than the
   expect desk.selected().starts_with("Peña Family Farm")
 }
 
+test "every right ahead can be reached, however many there are" {
+  var farms = "farm,canal,entitlement,priority_date\n"
+  for at in 0..=120 { farms.add("Farm {at},Main Canal,1,{1880 + at}-01-01\n") }
+  var desk = Desk.new(farms: farms)
+  _ = desk.press("/120" + enter)
+  for at in reverse 0..120 {
+    expect desk.selected().starts_with("Farm {at} ")
+    _ = desk.press(down)
+  }
+}
+
 test "a right of the same date is listed, and a newer one isn't" {
   var desk = Desk.new()
   screen = desk.press(down + enter + enter)
@@ -185,6 +196,8 @@ test "from a farm's page, g goes to its gate, and going back leads upstream" {
     _ = desk.press(left)
     expect desk.selected().starts_with("▸ {canal}")
   }
+
+  expect not desk.app.can_go_back()
 }
 
 test "nobody is shown as dry before a supply has been entered" {
