@@ -2,6 +2,9 @@
 
 ## Open questions
 - **How do rights with the same priority date share a shortage?** The spec doesn't say. Here they get the same fraction of their entitlements, as far as their canals allow, so that the order of a file doesn't dry up a farm. If the district ranks such rights by a filing number, this has to change.
+- **Should rounding favor the large rights of a date?** It does here. Each small right can lose up to 0.01 cfs of its exact share, and a large one collects those hundredths. If one right of 10 cfs and 200 of 0.05 share 9.99, the large one gets 5.99 (60%) and each small one 0.02 (40%). Rounding by the largest remainder would keep every right within 0.01 of its exact share, but more supply could then take a hundredth from a farm, against rule 6.
+- **Are "O'Leary Hay" and "O’Leary  Hay" one farm?** In the files they're two, since spaces inside a name and punctuation count there. So a right that's entered again in another spelling is counted twice. Comparing names as a search does would catch that, but would also refuse "Lot 1-12" beside "Lot 11-2".
+- **May a cell span lines?** Here it may, as in any CSV. So in a file that's typed by hand, two ditto marks (`"`) in a column of notes make one cell of everything between them, and those rights are left out with no warning. Refusing such cells would also refuse a spreadsheet's notes of two lines.
 - **What unit does the district use?** Here it's cubic feet per second (cfs), to two decimal places.
 - **Do canals lose water?** Here they don't, since the spec says that a canal's flow equals the deliveries below it.
 
@@ -22,5 +25,8 @@
 - The rights ahead of a farm are those on the full canal that stops it, or else those of the whole district. Rights of its own date are listed first, and then the older ones from newest to oldest.
 - A search ignores case, accents, spaces and punctuation. Exact matches come first, and then the oldest rights.
 - Canals' names must differ by more than case. Farms may share a name, but a second row with the same farm, canal and date is refused as a duplicate.
-- A flow is from 0 to 10,000,000 cfs, which keeps the arithmetic exact. One with more than two decimals is refused, not rounded. Dates are written as 1902-05-31, and one in the future is just a very new right.
+- A flow is from 0 to 10,000,000 cfs, which keeps the arithmetic exact. One with more than two decimals is refused, not rounded. If a district's rights total more than 10,000,000 cfs, a forecast can name a supply that's too large to enter. Dates are written as 1902-05-31, and one in the future is just a very new right.
+- Blank rows are skipped, even above the header. Only the columns that are read need headings of their own.
+- A row of a list shortens a long name. A panel gives the whole name, and the right's date.
+- A new supply keeps the page and the position in its list. On a farm's page the rights ahead may change, so another right may then be selected.
 - The first mistake in a file stops the program with that file's name and line, and exit code 1. A bad command line exits with 2.

@@ -44,13 +44,13 @@ A farm has a row for each right that it holds. `canal` is the one that its headg
     Whitlock Ranch,Main Canal,8,1882-05-01
 
 ## What's proved
-These hold at every supply, for every district of up to 4 billion rights. The proofs start from the district as it was read, and stop at the figures and names that go into a sentence or a row.
+These hold at every supply, for every district of up to 4 billion rights. The proofs start from the district and the supply as they were read, and stop at the figures and names that go into a sentence or a row.
 
 **The water**
 - Deliveries never exceed the supply, any canal's capacity or any farm's entitlement.
 - The flow into each canal equals the deliveries below it.
 - A newer right gets water while an older one goes short only when a full canal blocks the older one.
-- Rights of one date share in proportion, and each odd hundredth goes where NOTES.md says, unless a full canal is in the way of one and not of the other. Of two on the same canal, the larger right never gets less.
+- Rights of one date share in proportion, and each odd hundredth goes where NOTES.md says, unless a full canal is in the way of one and not of the other. Of two on the same canal, the larger right never gets less. The odd hundredths can add up, so a large right among many small ones can get well over its exact share.
 - More supply never takes water from anyone.
 
 **Why a farm is short**
@@ -65,7 +65,7 @@ These hold at every supply, for every district of up to 4 billion rights. The pr
 
 **The district**
 - Its rights are in order of date, and those of one date stay in the order that they were read in.
-- Each canal and farm is listed under the canal or the supply that it draws from, and under no other.
+- Each canal and farm is listed once under the canal or the supply that it draws from, and under no other.
 - Whether a farm is served, short or dry is right, and so are the counts and totals for each canal and for the district.
 
 **There's always an answer.** Working out the deliveries, causes, forecasts, rights ahead and counts always ends, and never crashes, unless memory runs out. How long it takes isn't proved.
@@ -73,6 +73,7 @@ These hold at every supply, for every district of up to 4 billion rights. The pr
 ## What's only tested
 - Putting the answers into words and rows. Each sentence about a farm or a canal, and each row's status, is compared with a model's on generated districts. A farm's share, reason and outlook, the counts and the rows are also tried with entitlements of up to 3,000,000 cfs.
 - Reading the files, finding a name, and the screens and keys. That these never crash is only tested too.
+- That all that's read out about a farm or a canal fits on an 80 by 24 screen, with names of up to 80 letters.
 - The built program, on the sample and on a district of 10,000 canals and 100,000 rights.
 
 The deliveries are also compared with a model that hands out water a hundredth at a time.
