@@ -58,6 +58,14 @@ test "a mistake among the canals names their file, and not the farms'" {
   expect Log.lines == [`whose-water: "canals.csv", line 3: there's no canal called "Mian"`]
 }
 
+test "rows that a quote mark has joined stop the program" {
+  Fs.files["farms.csv"].extend("\",Main,4,1910-01-01\n\",Main,4,1920-01-01\n")
+  Terminal.attached = false  // If the file were accepted, the program would wait for a key.
+  expect main() == 1
+  expect Log.lines
+    == [`whose-water: "farms.csv", line 3: a quote mark may have joined several rows into this one`]
+}
+
 test "a command line without both files is refused" {
   Env.arguments.truncate(each(0, 1))
   expect main() == 2 and Stdout.out.is_empty()

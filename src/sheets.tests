@@ -1,3 +1,4 @@
+import ./allocation { Allocation }
 import ./model { Plan, cfs }
 
 const canals_header = "canal,fed_by,capacity\n"
@@ -5,9 +6,11 @@ const farms_header = "farm,canal,entitlement,priority_date\n"
 
 // Reads these rows below the usual headers, and returns the error.
 fn problem(canals: Str, farms: Str = "") -> Text {
-  _ = read(canals_header + canals, farms_header + farms) catch e {
-    return "{e.sheet.name} {e.line}: {e.message}"
-  }
+  problem_in_files(canals_header + canals, farms_header + farms)
+}
+
+fn problem_in_files(canals: Str, farms: Str) -> Text {
+  _ = read(canals, farms) catch e { return "{e.sheet.name} {e.line}: {e.message}" }
 
   "none"
 }
@@ -184,6 +187,53 @@ test "among other columns and blank rows, a mistake is found on its line" (clutt
   }
 
   panic("the mistake was accepted")
+}
+
+const main_canal = "canal,fed_by,capacity\nMain,,100\n"
+const noted_header = "farm,canal,entitlement,priority_date,notes\n"
+const joined = "a quote mark may have joined several rows into this one"
+
+// Reads the files, and returns what each right gets, oldest first.
+fn shares(canals: Str, farms: Str, supply: Flow) -> List<(Text, Int)> {
+  allocation = Allocation.new(Frozen.of(read(canals, farms)), supply)
+  List.filled_by(allocation.district.farms.size, at => {
+    (allocation.district.farms[at].name, Int(allocation.today.deliveries[at]))
+  })
+}
+
+test "ditto marks among the notes don't lose a right" {
+  farms = """
+    farm,canal,entitlement,priority_date,notes
+    Ash,Main,4,1880-01-01,decree 12
+    Birch,Main,4,1890-01-01,"
+    Cedar,Main,4,1900-01-01,"
+    Dogwood,Main,4,1910-01-01,
+    """
+
+  expect problem_in_files(main_canal, farms) == "farms 3: {joined}"
+  expect shares(main_canal, farms.replace("\"", ""), 1200)
+    == [("Ash", 400), ("Birch", 400), ("Cedar", 400), ("Dogwood", 0)]
+}
+
+test "ditto marks among the names don't lose a right" {
+  farms = "Ash,Main,4,1880-01-01\n\",Main,4,1890-01-01\n\",Main,4,1900-01-01\n"
+  expect problem("Main,,100\n", farms) == "farms 3: {joined}"
+}
+
+test "ditto marks don't lose a canal" {
+  canals = "canal,fed_by,capacity,notes\nMain,,100,lined\nEast,Main,5,\"\nWest,Main,5,\"\n"
+  expect problem_in_files(canals, farms_header) == "canals 3: {joined}"
+}
+
+test "a note of two lines loads, until its row has the commas of two rows" {
+  (note, expected) = each(
+    ("Call Ann, Bo, or Cy\nDog, at gate", "none"),
+    ("Call Ann, Bo, or Cy\nDog, at gate, bites", "farms 2: {joined}"),
+    ("Ann, ".repeat(20), "none"),
+  )
+
+  expect problem_in_files(main_canal, "{noted_header}Ash,Main,4,1880-01-01,\"{note}\"\n")
+    == expected
 }
 
 test "no text makes reading panic" (canals: Text, farms: Text) {
