@@ -236,6 +236,126 @@ test "a note of two lines loads, until its row has the commas of two rows" {
     == expected
 }
 
+// The ways that someone might put quote marks in a cell.
+type Mark = ditto | opening | closing | around | around_comma
+
+fn Mark.put_in(self, cell: Str) -> Text {
+  match self {
+    :ditto => "\""
+    :opening => "\"{cell}"
+    :closing => "{cell}\""
+    :around => "\"{cell}\""
+    :around_comma => "\"{cell}, too\""
+  }
+}
+
+// Puts each mark in a cell of `lines`, counting across and then down. The file must then be
+// refused, or give a canal or a right for each line below the header that isn't blank.
+fn is_refused_or_whole(sheet: Sheet, lines: [Str], ending: Str, marks: [(u8, Mark)]) -> Bool {
+  var cells: List<Text> = lines.join(",").split(',').map(cell => copy cell)
+  for (place, mark) in marks {
+    at = Int(place) % cells.size
+    cells[at] = mark.put_in(cells[at])
+  }
+
+  rows = cells.chunks(cells.size / lines.size).list()
+  text = rows.map(row => row.join(",")).join(ending)
+  found = {
+    match sheet {
+      :canals => read(text, farms_header).canals.size
+      :farms => read(main_canal, text).farms.size
+    }
+  } catch SheetError(_) {
+    return true
+  }
+
+  found == rows.count(row => row.any(cell => cell != "" and cell != `""`)) - 1
+}
+
+// Every line has a cell for each column.
+const full_tables: List<(Sheet, List<Str>)> = [
+  (:canals, ["canal,fed_by,capacity", "A,,1", "B,,2", "C,A,3"]),
+  (:canals, ["no,canal,fed_by,capacity,notes", "1,A,,1,old", ",,,,", "2,B,,2,"]),
+  (:canals, [",,,", ",,,", "canal,fed_by,capacity,notes", "A,,1,"]),
+  (:farms, ["farm,canal,entitlement,priority_date", "A,Main,1,1901-01-01", "B,Main,2,1902-01-01"]),
+  (
+    :farms,
+    [
+      "farm,canal,entitlement,priority_date,notes",
+      "A,Main,1,1901-01-01,old",
+      "B,Main,2,1902-01-01,",
+      "C,Main,3,1903-01-01,",
+    ],
+  ),
+]
+
+test "no line is left out in silence, wherever two quote marks are" {
+  (sheet, table) = each(full_tables)
+  lines = table.first_items(each(2..=4))
+  ending = each("\n", "\r\n", "\r")
+  (first, second) = (each(Mark.ditto, Mark.opening), each(Mark.ditto, Mark.closing))
+  for end in 0..u8(lines.sum(line => line.count(",") + 1)) {
+    for start in 0..end {
+      expect is_refused_or_whole(sheet, lines, ending, [(start, first), (end, second)])
+    }
+  }
+}
+
+test "no line is left out in silence, however many quote marks there are" (marks: [(u8, Mark)]) {
+  for (sheet, table) in full_tables {
+    for size in 2..=table.size {
+      expect is_refused_or_whole(sheet, table[..size], "\n", marks)
+    }
+  }
+}
+
+test "a header that has swallowed a row isn't taken for the header of a wider file" {
+  header = "farm,canal,entitlement,priority_date,\"\n"
+  rows = each(
+    "\",Main,4,1880-01-01,\n",
+    "\",Main,4,1880-01-01,\"Ann, Bo, Cy, Di, Ed\"\n\n,,\n",
+    "\",Main,4,1880-01-01,\nBirch,Main,4,1890-01-01,\n",
+    "\",Main,4,1880-01-01,\nBirch,Main,4,1890-01-01,\"\n\",Main,4,1900-01-01,\n",
+  )
+
+  expect problem_in_files(main_canal, header + rows) == "farms 1: {joined}"
+}
+
+test "a heading of two lines loads, even if no row is on one line" {
+  farms = each(
+    "farm,canal,entitlement,priority_date,\"Office\nnotes\"\n",
+    "\"Office\nnotes\",farm,canal,entitlement,priority_date\n",
+    "farm,canal,\"Office\nnotes\",entitlement,priority_date\nAsh,Main,\"Call\nAnn\",4,1880-01-01\n",
+    "farm,canal,entitlement,priority_date,\"Postal\naddress\",acres,crop,phone,fax,mail\n"
+      + "Ash,Main,4,1880-01-01,\"1 Elm Road\nAlder\",40,hay,,,\n",
+    "farm,canal,entitlement,priority_date,\"Acres\nsown\",crop,phone,mail,address\n"
+      + "Ash,Main,4,1880-01-01,40,hay,,,\"1 Elm Road\nAlder\"\n",
+  )
+
+  expect problem_in_files(main_canal, farms) == "none"
+}
+
+test "a note or a heading is refused just when it spans lines with the commas of two rows" {
+  width = each(4..=8)
+  (line, column) = (each(1..=3), each(0..width))
+  line_break = each("", "\n", "\r\n", "\n\n")
+  for commas in 0..=width {
+    var rows: List<List<Text>> = [["canal", "fed_by", "capacity"], ["A", "", "1"], ["B", "A", "2"]]
+    for edit row in rows {
+      row.grow_to(width - 1, "other")
+      row.insert(column, "note")
+    }
+
+    rows[line - 1][column] = "\"Call{", Ann".repeat(commas)}{line_break} first\""
+    canals = rows.map(row => row.join(",")).join("\n")
+    if line_break == "" or commas < width - 1 {
+      expect read(canals, farms_header).canals.map(canal => canal.name) == ["A", "B"]
+    } else {
+      expect problem_in_files(canals, farms_header) == "canals {line}: {joined}"
+    }
+  }
+}
+
 test "no text makes reading panic" (canals: Text, farms: Text) {
   _ = problem(canals)
   _ = problem("Main,,1\n", farms)
