@@ -4,7 +4,6 @@
 - **How do rights with the same priority date share a shortage?** The spec doesn't say. Here they get the same fraction of their entitlements, as far as their canals allow, so that the order of a file doesn't dry up a farm. If the district ranks such rights by a filing number, this has to change.
 - **Should rounding favor the large rights of a date?** It does here. Each small right can lose up to 0.01 cfs of its exact share, and a large one collects those hundredths. If one right of 10 cfs and 200 of 0.05 share 9.99, the large one gets 5.99 (60%) and each small one 0.02 (40%). Rounding by the largest remainder would keep every right within 0.01 of its exact share, but more supply could then take a hundredth from a farm, against rule 6.
 - **Are "O'Leary Hay" and "O’Leary  Hay" one farm?** In the files they're two, since spaces inside a name and punctuation count there. So a right that's entered again in another spelling is counted twice. Comparing names as a search does would catch that, but would also refuse "Lot 1-12" beside "Lot 11-2".
-- **May a cell span lines?** Here it may, as in any CSV. So in a file that's typed by hand, two ditto marks (`"`) in a column of notes make one cell of everything between them, and those rights are left out with no warning. Refusing such cells would also refuse a spreadsheet's notes of two lines.
 - **What unit does the district use?** Here it's cubic feet per second (cfs), to two decimal places.
 - **Do canals lose water?** Here they don't, since the spec says that a canal's flow equals the deliveries below it.
 
@@ -16,6 +15,7 @@
 5. A farm goes short only if the supply is used up or a canal on its way is full, and the reason that it's given is the true one.
 6. A farmer who is told that more supply would help, or wouldn't, is told the truth. More supply never takes water from anyone.
 7. Rights with the same date share a shortage in proportion to their entitlements.
+8. If each line of a file has a cell for every column, then each becomes a canal or a right, or the file is refused. None is left out in silence, wherever its quote marks are. The header and blank rows are the only exceptions.
 
 ## Other rules
 - There's one supply, which all the canals with no feeder share. Canals branch and never rejoin.
@@ -27,6 +27,8 @@
 - Canals' names must differ by more than case. Farms may share a name, but a second row with the same farm, canal and date is refused as a duplicate.
 - A flow is from 0 to 10,000,000 cfs, which keeps the arithmetic exact. One with more than two decimals is refused, not rounded. If a district's rights total more than 10,000,000 cfs, a forecast can name a supply that's too large to enter. Dates are written as 1902-05-31, and one in the future is just a very new right.
 - Blank rows are skipped, even above the header. Only the columns that are read need headings of their own.
+- The limit on commas in a row of several lines goes for the header too, and for a row whose cells are all blank.
+- A header that's joined to a row can gain its cells, and so get under that limit. To keep rule 8, a header of several lines is also refused if every line of the file could be a whole row. That is, each line that isn't blank has enough commas for the columns that are read, and as many as any line has outside quotes.
 - A row of a list shortens a long name. A panel gives the whole name, and the right's date.
 - A new supply keeps the page and the position in its list. On a farm's page the rights ahead may change, so another right may then be selected.
 - The first mistake in a file stops the program with that file's name and line, and exit code 1. A bad command line exits with 2.

@@ -43,6 +43,8 @@ A farm has a row for each right that it holds. `canal` is the one that its headg
     farm,canal,entitlement,priority_date
     Whitlock Ranch,Main Canal,8,1882-05-01
 
+**Quote marks.** A quoted cell may run over several lines, so two ditto marks (`"`) would make one cell of the rows between them. A row that runs over more than one line is therefore refused if it holds enough commas for two rows, counting those inside quotes. In a file of five columns, that's eight or more. If a real note is refused, put it on one line, where it may have any number of commas. A header that runs over lines is also refused if every line of the file could be a whole row.
+
 ## What's proved
 These hold at every supply, for every district of up to 4 billion rights. The proofs start from the district and the supply as they were read, and stop at the figures and names that go into a sentence or a row.
 

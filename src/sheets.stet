@@ -100,16 +100,19 @@ fn read_rows(sheet: Sheet, text: Str, columns: [Str]) -> List<Row> {
   var rows = List<Row>()
   {
     var reader = csv.reader(text, ',')
-    if not next_filled_row(edit reader) {
-      fail SheetError { sheet, line: 1, message: "there's no header row" }
+    written = read_header(sheet, edit reader)
+    if spans_lines(written.cells) and each_line_could_be_a_row(text, columns.size) {
+      fail joined_rows(sheet, written.line)
     }
 
-    headings = reader.row.map(cell => unicode.trim(cell).lower_ascii().replace(" ", "_"))
-    header = Row { sheet, line: reader.line, cells: headings }
+    headings = written.cells.map(cell => unicode.trim(cell).lower_ascii().replace(" ", "_"))
+    header = Row { ..written, cells: headings }
     var positions = List<Size>()
     for column in columns { positions.push(header.find_column(column)) }
 
-    while next_filled_row(edit reader) {
+    while reader.next() {
+      if may_be_joined(reader.row, header.cells.size) { fail joined_rows(sheet, reader.line) }
+      if is_blank(reader.row) { continue }
       if reader.row.size != header.cells.size {
         fail csv.ParseError { line: reader.line, kind: :wrong_cell_count }
       }
@@ -124,13 +127,58 @@ fn read_rows(sheet: Sheet, text: Str, columns: [Str]) -> List<Row> {
   rows
 }
 
-// Spreadsheets save an empty row as a row of commas. Returns false at the end of the file.
-fn next_filled_row(edit reader: csv.Reader) -> Bool {
+// Returns the first row that isn't blank, as it's written.
+fn read_header(sheet: Sheet, edit reader: csv.Reader) -> Row {
+  // No row can be checked until the header has said how many columns there are.
+  var unchecked = List<Row>()
   while reader.next() {
-    if reader.row.any(cell => not unicode.trim(cell).is_empty()) { return true }
+    row = Row { sheet, line: reader.line, cells: reader.row }
+    unchecked.push(row)
+    if is_blank(row.cells) { continue }
+    if unchecked.first_where(seen => may_be_joined(seen.cells, row.cells.size)) is some(suspect) {
+      fail joined_rows(sheet, suspect.line)
+    }
+
+    return row
   }
 
-  false
+  fail SheetError { sheet, line: 1, message: "there's no header row" }
+}
+
+// Spreadsheets save an empty row as a row of commas.
+fn is_blank(cells: [Text]) -> Bool { cells.all(cell => unicode.trim(cell).is_empty()) }
+
+fn spans_lines(cells: [Text]) -> Bool { cells.any(cell => cell.has('\n') or cell.has('\r')) }
+
+// To CSV, all that's between two ditto marks is one cell. Only the commas of the rows that it has
+// swallowed tell it from a note of two lines.
+fn may_be_joined(cells: [Text], column_count: Size) -> Bool {
+  spans_lines(cells) and cells.join(",").count(",") >= 2 * (column_count - 1)
+}
+
+// A header that's joined to a row can gain that row's cells, and then `may_be_joined` counts too
+// many columns. So this counts them without the header, as the most cells that are on any one line.
+fn each_line_could_be_a_row(text: Str, min_columns: Size) -> Bool {
+  var column_count = min_columns, cells: Size = 1, is_quoted = false
+  for byte in text.bytes {
+    match byte {
+      '"' => is_quoted = not is_quoted
+      ',' if not is_quoted => cells += 1
+      '\n' | '\r' => cells = 1
+      else => {}
+    }
+
+    column_count = max(column_count, cells)
+  }
+
+  text.lines().all(line => {
+    parts: List<Text> = line.split(',').map(part => copy part)
+    parts.size >= column_count or is_blank(parts)
+  })
+}
+
+fn joined_rows(sheet: Sheet, line: Size) -> SheetError {
+  SheetError { sheet, line, message: "a quote mark may have joined several rows into this one" }
 }
 
 fn Row.error(self, take message: Text) -> SheetError {
