@@ -356,6 +356,30 @@ test "a note or a heading is refused just when it spans lines with the commas of
   }
 }
 
+test "a right that's entered again in another spelling is a duplicate" {
+  farms = """
+    farm,canal,entitlement,priority_date
+    O'Leary Hay,Main,5,1902-05-31
+    O’Leary  Hay,Main,5,1902-05-31
+    Birch,Main,5,1910-01-01
+    """
+
+  expect problem_in_files(main_canal, farms)
+    == `farms 3: "O’Leary  Hay" already has a right of this date on this canal, on line 2`
+  expect shares(main_canal, farms.replace("1902-05-31\nBirch", "1905-05-31\nBirch"), 1000)
+    == [("O'Leary Hay", 500), ("O’Leary  Hay", 500), ("Birch", 0)]
+}
+
+test "names that differ in other punctuation are two farms" {
+  farms = "Lot 1-12,Main,5,1902-05-31\nLot 11-2,Main,5,1902-05-31\n"
+  expect shares(main_canal, farms_header + farms, 700) == [("Lot 1-12", 350), ("Lot 11-2", 350)]
+}
+
+test "a canal that's entered again in another spelling is a duplicate" {
+  expect problem("O'Leary Ditch,,5\no’leary  ditch,,5\n")
+    == `canals 3: the canal "o’leary  ditch" is already on line 2`
+}
+
 test "no text makes reading panic" (canals: Text, farms: Text) {
   _ = problem(canals)
   _ = problem("Main,,1\n", farms)

@@ -68,6 +68,21 @@ test "going back returns to the row that was opened, and stops at the supply" {
   expect desk.press(back) == before and desk.selected().contains("Acequia Madre")
 }
 
+test "farms share a canal however they spell it, and it's shown as its own row has it" {
+  farms = """
+    farm,canal,entitlement,priority_date
+    Ash,O'Leary Ditch,5,1901-05-31
+    Birch,o’leary  ditch,5,1902-05-31
+    """
+
+  var desk = Desk.new("canal,fed_by,capacity\nO'Leary Ditch,,5", farms, 10_00)
+  _ = desk.press(enter)
+  expect desk.selected() == "Ash 1901-05-31 5.00 5.00 ━━━━━━━━ served"
+  screen = desk.press(down + enter)
+  expect screen.contains("None of its 5.00 cfs.") and screen.contains("On O'Leary Ditch.")
+  expect screen.contains("O'Leary Ditch is full at 5.00 cfs.")
+}
+
 test "a canal with nothing on it says so" {
   var desk = Desk.new(farms: "farm,canal,entitlement,priority_date")
   expect desk.press(down + enter + enter + down).contains("Nothing draws from here.")
