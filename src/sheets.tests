@@ -380,6 +380,71 @@ test "a canal that's entered again in another spelling is a duplicate" {
     == `canals 3: the canal "o’leary  ditch" is already on line 2`
 }
 
+// The pieces of a name. Those in one list are the same, and those in different lists aren't.
+const pieces: List<List<Str>> = [
+  [" ", "  ", "\t", "\u{a0}", "\u{202f}", "\u{2007}", " \t\u{a0}"],
+  ["'", "’", "‘", "ʼ", "ʻ"],
+  ["n", "N"],
+  ["ñ", "Ñ", "n\u{303}"],
+  ["o", "O"],
+  ["ø", "Ø"],
+  ["ı", "I", "i", "İ"],  // Each is the other case of the next, in Turkish or in English.
+  ["í", "Í"],
+  ["1"],
+  ["-"],
+  ["–"],
+  ["."],
+  ["`"],
+  ["”"],
+]
+
+// Tries two spellings of one name in each place where a name is written.
+fn expect_one_name(first: Str, second: Str) {
+  expect problem("Main,,9\n", "{first},Main,5,1902-05-31\n{second},Main,4,1902-05-31\n")
+    == "farms 3: \"{second}\" already has a right of this date on this canal, on line 2"
+  expect problem("{first},,9\n", "Lee,{first},5,1902-05-31\nLee,{second},5,1902-05-31\n")
+    == `farms 3: "Lee" already has a right of this date on this canal, on line 2`
+  expect problem("{first},,9\n{second},,9\n")
+    == "canals 3: the canal \"{second}\" is already on line 2"
+
+  district = read(
+    "{canals_header}Tail,{second},1\n{first},,9\n",
+    "{farms_header}{first},{second},5,1902-05-31\n{second},{first},5,1905-05-31\n",
+  )
+
+  expect district.canals.map(canal => (canal.name, canal.feeder)) == [(first, none), ("Tail", 0)]
+  expect district.farms.map(farm => (farm.name, farm.canal)) == [(first, 0), (second, 0)]
+}
+
+test "a name is the same in any case, spacing and apostrophes" (choices: [(u8, u8, u8)]) {
+  var first = "", second = ""
+  for (piece, one, other) in choices {
+    spellings = pieces[Int(piece) % pieces.size]
+    first.add(spellings[Int(one) % spellings.size])
+    second.add(spellings[Int(other) % spellings.size])
+  }
+
+  expect_one_name("A{first}z", "a{second}Z")
+}
+
+test "two names are the same just when they differ in case, spacing or apostrophes" {
+  // The last choice leaves the piece out.
+  choices = pieces + [[""]]
+  (one, other) = (each(choices), each(choices))
+  for first in one.map(piece => "A{piece}z") {
+    for second in other.map(piece => "A{piece}z") {
+      if one == other {
+        expect_one_name(first, second)
+      } else {
+        farms = [(first, first), (second, first), (first, second)].map(
+          ((farm, canal)) => "{farm},{canal},5,1902-05-31"
+        )
+        expect problem("{first},,9\n{second},,9\n", farms.join("\n")) == "none"
+      }
+    }
+  }
+}
+
 test "no text makes reading panic" (canals: Text, farms: Text) {
   _ = problem(canals)
   _ = problem("Main,,1\n", farms)

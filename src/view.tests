@@ -83,6 +83,20 @@ test "farms share a canal however they spell it, and it's shown as its own row h
   expect screen.contains("O'Leary Ditch is full at 5.00 cfs.")
 }
 
+test "each right of a farm is shown as its own row spells it" {
+  farms = """
+    farm,canal,entitlement,priority_date
+    O'Leary Hay,ka'u ditch,5,1902-05-31
+    O’LEARY  Hay,ka'u ditch,5,1905-05-31
+    """
+
+  var desk = Desk.new("canal,fed_by,capacity\nKaʻu  Ditch,,5", farms, 10_00)
+  found = desk.press("/oleary")
+  expect found.contains("O'Leary Hay") and found.contains("O’LEARY  Hay")
+  page = desk.press(down + enter)
+  expect page.contains("O’LEARY  Hay, right of 1905-05-31") and page.contains("On Kaʻu  Ditch.")
+}
+
 test "a canal with nothing on it says so" {
   var desk = Desk.new(farms: "farm,canal,entitlement,priority_date")
   expect desk.press(down + enter + enter + down).contains("Nothing draws from here.")
