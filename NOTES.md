@@ -3,7 +3,6 @@
 ## Open questions
 - **How do rights with the same priority date share a shortage?** The spec doesn't say. Here they get the same fraction of their entitlements, as far as their canals allow, so that the order of a file doesn't dry up a farm. If the district ranks such rights by a filing number, this has to change.
 - **Should rounding favor the large rights of a date?** It does here. Each small right can lose up to 0.01 cfs of its exact share, and a large one collects those hundredths. If one right of 10 cfs and 200 of 0.05 share 9.99, the large one gets 5.99 (60%) and each small one 0.02 (40%). Rounding by the largest remainder would keep every right within 0.01 of its exact share, but more supply could then take a hundredth from a farm, against rule 6.
-- **Are "O'Leary Hay" and "O’Leary  Hay" one farm?** In the files they're two, since spaces inside a name and punctuation count there. So a right that's entered again in another spelling is counted twice. Comparing names as a search does would catch that, but would also refuse "Lot 1-12" beside "Lot 11-2".
 - **What unit does the district use?** Here it's cubic feet per second (cfs), to two decimal places.
 - **Do canals lose water?** Here they don't, since the spec says that a canal's flow equals the deliveries below it.
 
@@ -16,6 +15,7 @@
 6. A farmer who is told that more supply would help, or wouldn't, is told the truth. More supply never takes water from anyone.
 7. Rights with the same date share a shortage in proportion to their entitlements.
 8. If each line of a file has a cell for every column, then each becomes a canal or a right, or the file is refused. None is left out in silence, wherever its quote marks are. The header and blank rows are the only exceptions.
+9. A right is never counted twice because its farm or its canal was written with other case, spacing or apostrophes.
 
 ## Other rules
 - There's one supply, which all the canals with no feeder share. Canals branch and never rejoin.
@@ -24,7 +24,8 @@
 - If a canal on a short farm's way is full, that's given as the cause even when the supply is used up too. Of several full canals, it's the one nearest the farm.
 - The rights ahead of a farm are those on the full canal that stops it, or else those of the whole district. Rights of its own date are listed first, and then the older ones from newest to oldest.
 - A search ignores case, accents, spaces and punctuation. Exact matches come first, and then the oldest rights.
-- Canals' names must differ by more than case. Farms may share a name, but a second row with the same farm, canal and date is refused as a duplicate.
+- Farms may share a name. A second row with the same farm, canal and date is a duplicate even if its entitlement differs.
+- In the files' names, I, i and the Turkish İ and ı are one letter, so that "IŞIK" is "Işık" in another case. That also makes "Kır" the same as "Kir".
 - A flow is from 0 to 10,000,000 cfs, which keeps the arithmetic exact. One with more than two decimals is refused, not rounded. If a district's rights total more than 10,000,000 cfs, a forecast can name a supply that's too large to enter. Dates are written as 1902-05-31, and one in the future is just a very new right.
 - Blank rows are skipped, even above the header. Only the columns that are read need headings of their own.
 - The limit on commas in a row of several lines goes for the header too, and for a row whose cells are all blank.

@@ -43,6 +43,8 @@ A farm has a row for each right that it holds. `canal` is the one that its headg
     farm,canal,entitlement,priority_date
     Whitlock Ranch,Main Canal,8,1882-05-01
 
+**Names.** Two names are the same if they differ only in case, in how much space is between their words, or in the style of an apostrophe (' ’ ‘ ʼ ʻ). Tabs and no-break spaces are space. This goes for farms, and for canals wherever they're written. A second row for the same canal is refused, and so is one for the same farm, canal and date. Other spellings aren't caught: other punctuation counts, as do accents and whether there's a space at all, so a right that's entered for both "O'Leary" and "OLeary" is counted twice. The screens show each name as its own row spells it.
+
 **Quote marks.** A quoted cell may run over several lines, so two ditto marks (`"`) would make one cell of the rows between them. A row that runs over more than one line is therefore refused if it holds enough commas for two rows, counting those inside quotes. In a file of five columns, that's eight or more. If a real note is refused, put it on one line, where it may have any number of commas. A header that runs over lines is also refused if every line of the file could be a whole row.
 
 ## What's proved

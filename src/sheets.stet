@@ -22,7 +22,7 @@ fn read_canals(text: Str) -> List<Canal> {
   rows = read_rows(:canals, text, ["canal", "fed_by", "capacity"])
   var positions = Map<Text, Size>()
   for at, row in rows {
-    key = unicode.name_key(row.name(0))
+    key = name_key(row.name(0))
     if positions.get(key) is some(first) {
       fail row.error("the canal \"{row.cells[0]}\" is already on line {rows[first].line}")
     }
@@ -75,7 +75,7 @@ fn loop_above(canals: [Canal], start: Size) -> Size {
 
 fn read_farms(text: Str, canals: [Canal]) -> List<Farm> {
   var positions = Map<Text, Size>()
-  for at, canal in canals { positions[unicode.name_key(canal.name)] = at }
+  for at, canal in canals { positions[name_key(canal.name)] = at }
 
   var farms = List<Farm>(), lines = Map<(Text, Size, Int), Size>()
   for row in read_rows(:farms, text, ["farm", "canal", "entitlement", "priority_date"]) {
@@ -84,7 +84,7 @@ fn read_farms(text: Str, canals: [Canal]) -> List<Farm> {
     right = Right { entitlement: row.flow(2), priority: row.date(3).day_number() }
 
     // A farm may hold several rights, but a row that's pasted twice would double one of them.
-    key = (unicode.name_key(name), canal, Int(right.priority))
+    key = (name_key(name), canal, Int(right.priority))
     if lines.get(key) is some(first) {
       fail row.error("\"{name}\" already has a right of this date on this canal, on line {first}")
     }
@@ -94,6 +94,24 @@ fn read_farms(text: Str, canals: [Canal]) -> List<Farm> {
   }
 
   farms
+}
+
+// Two names in the files are the same if their keys are. A search ignores more than this does, and
+// would take "Lot 1-12" for "Lot 11-2".
+fn name_key(name: Str) -> Text {
+  var key = ""
+  for char in unicode.name_key(name).chars {
+    match char {
+      '’' | '‘' | 'ʼ' | 'ʻ' => key.push('\'')
+      // Turkish pairs ı with I, and i with İ, which comes here as an i and a dot.
+      'ı' => key.push('i')
+      '\u{307}' if key.ends_with("i") => {}
+      _ if char.is_space() => if not key.ends_with(" ") { key.push(' ') }
+      else => key.push_char(char)
+    }
+  }
+
+  key
 }
 
 fn read_rows(sheet: Sheet, text: Str, columns: [Str]) -> List<Row> {
@@ -197,7 +215,7 @@ fn Row.name(self, column: Size) -> Str {
 
 fn Row.canal(self, column: Size, positions: Map<Text, Size>) -> Size {
   name = @cells[column]
-  positions.get(unicode.name_key(name)) else fail @error("there's no canal called \"{name}\"")
+  positions.get(name_key(name)) else fail @error("there's no canal called \"{name}\"")
 }
 
 fn Row.flow(self, column: Size) -> Flow {

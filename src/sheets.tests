@@ -445,6 +445,16 @@ test "two names are the same just when they differ in case, spacing or apostroph
   }
 }
 
+test "every letter is the same in its other case" {
+  for code in 0..u32(0x11_0000) {
+    char = Char.of(code) else continue
+    if not unicode.is_upper(char) and not unicode.is_lower(char) { continue }
+    name = "A{char}z"
+    expect name_key(unicode.upper(name)) == name_key(name)
+    expect name_key(unicode.lower(name)) == name_key(name)
+  }
+}
+
 test "no text makes reading panic" (canals: Text, farms: Text) {
   _ = problem(canals)
   _ = problem("Main,,1\n", farms)
