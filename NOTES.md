@@ -1,10 +1,7 @@
 # Notes
 
 ## Open questions
-- **How do rights with the same priority date share a shortage?** The spec doesn't say. Here they get the same fraction of their entitlements, as far as their canals allow, so that the order of a file doesn't dry up a farm. If the district ranks such rights by a filing number, this has to change.
-- **Should rounding favor the large rights of a date?** It does here. Each small right can lose up to 0.01 cfs of its exact share, and a large one collects those hundredths. If one right of 10 cfs and 200 of 0.05 share 9.99, the large one gets 5.99 (60%) and each small one 0.02 (40%). Rounding by the largest remainder would keep every right within 0.01 of its exact share, but more supply could then take a hundredth from a farm, against rule 6.
-- **What unit does the district use?** Here it's cubic feet per second (cfs), to two decimal places.
-- **Do canals lose water?** Here they don't, since the spec says that a canal's flow equals the deliveries below it.
+None.
 
 ## Rules that must always hold
 1. The district never hands out more than today's supply, and no canal carries more than its capacity.
@@ -18,9 +15,10 @@
 9. A right is never counted twice because its farm or its canal was written with other case, spacing or apostrophes.
 
 ## Other rules
+- The unit is cubic feet per second (cfs), and canals lose no water.
 - There's one supply, which all the canals with no feeder share. Canals branch and never rejoin.
 - A farm is *served* if it gets its whole entitlement (even one of 0), *short* if it gets part, and *dry* if it gets none. A canal with a capacity of 0 is *shut*.
-- Rights of one date share in whole hundredths of a cfs. An odd hundredth goes to the right that it leaves with the smallest fraction of its entitlement, and in a tie to the one that's first in the file.
+- Rights of one date share in whole hundredths of a cfs. An odd hundredth goes to the right that it leaves with the smallest fraction of its entitlement, and in a tie to the one that's first in the file. This can favor a large right: if one of 10 cfs and 200 of 0.05 share 9.99, it gets 60% and they get 40%. It matters more that a rising supply never takes water from anyone.
 - If a canal on a short farm's way is full, that's given as the cause even when the supply is used up too. Of several full canals, it's the one nearest the farm.
 - The rights ahead of a farm are those on the full canal that stops it, or else those of the whole district. Rights of its own date are listed first, and then the older ones from newest to oldest.
 - A search ignores case, accents, spaces and punctuation. Exact matches come first, and then the oldest rights.

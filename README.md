@@ -77,6 +77,7 @@ These hold at every supply, for every district of up to 4 billion rights. The pr
 ## What's only tested
 - Putting the answers into words and rows. Each sentence about a farm or a canal, and each row's status, is compared with a model's on generated districts. A farm's share, reason and outlook, the counts and the rows are also tried with entitlements of up to 3,000,000 cfs.
 - Reading the files, finding a name, and the screens and keys. That these never crash is only tested too.
+- That no line of a file is lost to its quote marks, and no right is counted twice for its case, spacing or apostrophes. Quote marks are tried in every pair of cells of some small files, and at random. Generated spellings are tried in each place where a name is written.
 - That all that's read out about a farm or a canal fits on an 80 by 24 screen, with names of up to 80 letters.
 - The built program, on the sample and on a district of 10,000 canals and 100,000 rights.
 
