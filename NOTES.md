@@ -27,7 +27,7 @@ None.
 - A flow is from 0 to 10,000,000 cfs, which keeps the arithmetic exact. One with more than two decimals is refused, not rounded. If a district's rights total more than 10,000,000 cfs, a forecast can name a supply that's too large to enter. Dates are written as 1902-05-31, and one in the future is just a very new right.
 - Blank rows are skipped, even above the header. Only the columns that are read need headings of their own.
 - The limit on commas in a row of several lines goes for the header too, and for a row whose cells are all blank.
-- A header that's joined to a row can gain its cells, and so get under that limit. To keep rule 8, a header of several lines is also refused if every line of the file could be a whole row. That is, each line that isn't blank has enough commas for the columns that are read, and as many as any line has outside quotes.
+- A header that's joined to a row can gain its cells, and so get under that limit. To keep rule 8, a header of several lines is also refused if every line of the file could be a whole row. That is, each line that isn't blank has enough commas for the columns that are read, and for the cells of any one line when that's read by itself.
 - A row of a list shortens a long name. A panel gives the whole name, and the right's date.
 - A new supply keeps the page and the position in its list. On a farm's page the rights ahead may change, so another right may then be selected.
 - The first mistake in a file stops the program with that file's name and line, and exit code 1. A bad command line exits with 2.

@@ -13,6 +13,8 @@ pub data SheetError { sheet: Sheet, line: Size, message: Text }
 // around them.
 data Row { sheet: Sheet, line: Size, cells: List<Text> }
 
+const line_breaks = ascii_set("\r\n")
+
 pub fn read(canals_csv: Str, farms_csv: Str) -> District {
   canals = read_canals(canals_csv)
   District.new(canals, read_farms(farms_csv, canals))
@@ -166,7 +168,7 @@ fn read_header(sheet: Sheet, edit reader: csv.Reader) -> Row {
 // Spreadsheets save an empty row as a row of commas.
 fn is_blank(cells: [Text]) -> Bool { cells.all(cell => unicode.trim(cell).is_empty()) }
 
-fn spans_lines(cells: [Text]) -> Bool { cells.any(cell => cell.has('\n') or cell.has('\r')) }
+fn spans_lines(cells: [Text]) -> Bool { cells.any(cell => cell.find_in(line_breaks) is not none) }
 
 // To CSV, all that's between two ditto marks is one cell. Only the commas of the rows that it has
 // swallowed tell it from a note of two lines.
@@ -177,22 +179,25 @@ fn may_be_joined(cells: [Text], column_count: Size) -> Bool {
 // A header that's joined to a row can gain that row's cells, and then `may_be_joined` counts too
 // many columns. So this counts them without the header, as the most cells that are on any one line.
 fn each_line_could_be_a_row(text: Str, min_columns: Size) -> Bool {
-  var column_count = min_columns, cells: Size = 1, is_quoted = false
-  for byte in text.bytes {
-    match byte {
-      '"' => is_quoted = not is_quoted
-      ',' if not is_quoted => cells += 1
-      '\n' | '\r' => cells = 1
-      else => {}
-    }
+  lines = text.split_in(line_breaks).list()
+  var column_count: Int = min_columns
+  for line in lines { column_count = max(column_count, count_cells(line)) }
 
-    column_count = max(column_count, cells)
-  }
-
-  text.lines().all(line => {
+  lines.all(line => {
     parts: List<Text> = line.split(',').map(part => copy part)
     parts.size >= column_count or is_blank(parts)
   })
+}
+
+// Reads the line by itself. If its quote marks don't pair up, all that's between the first and the
+// last stray one may be a single cell, and is counted as one.
+fn count_cells(line: Str) -> Int {
+  (csv.rows(line, ',').sum(row => row.size)) catch csv.ParseError(_) {
+    is_stray = line.split(',').map(part => part.count("\"") % 2 == 1)
+    first = is_stray.find(true) else return is_stray.size
+    last = is_stray.find_last_where(stray => stray) else first
+    is_stray.size - (last - first)
+  }
 }
 
 fn joined_rows(sheet: Sheet, line: Size) -> SheetError {

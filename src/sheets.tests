@@ -313,6 +313,7 @@ test "a header that has swallowed a row isn't taken for the header of a wider fi
   header = "farm,canal,entitlement,priority_date,\"\n"
   rows = each(
     "\",Main,4,1880-01-01,\n",
+    "Ash,Main,4,1880-01-01,\",,,,,\"\nBirch,Main,4,1890-01-01,\"\n",
     "\",Main,4,1880-01-01,\"Ann, Bo, Cy, Di, Ed\"\n\n,,\n",
     "\",Main,4,1880-01-01,\nBirch,Main,4,1890-01-01,\n",
     "\",Main,4,1880-01-01,\nBirch,Main,4,1890-01-01,\"\n\",Main,4,1900-01-01,\n",
@@ -321,10 +322,12 @@ test "a header that has swallowed a row isn't taken for the header of a wider fi
   expect problem_in_files(main_canal, header + rows) == "farms 1: {joined}"
 }
 
-test "a heading of two lines loads, even if no row is on one line" {
+test "a heading of two lines loads, whether or not any row is on one line" {
   farms = each(
     "farm,canal,entitlement,priority_date,\"Office\nnotes\"\n",
     "\"Office\nnotes\",farm,canal,entitlement,priority_date\n",
+    "farm,canal,entitlement,priority_date,\"Acres\nsown\",crop,phone,mail,address\n"
+      + "\"Lee, Ann\",Main,4,1880-01-01,40,hay,,,\"1 Elm Road, Alder\"\n",
     "farm,canal,\"Office\nnotes\",entitlement,priority_date\nAsh,Main,\"Call\nAnn\",4,1880-01-01\n",
     "farm,canal,entitlement,priority_date,\"Postal\naddress\",acres,crop,phone,fax,mail\n"
       + "Ash,Main,4,1880-01-01,\"1 Elm Road\nAlder\",40,hay,,,\n",
