@@ -1,7 +1,7 @@
 # Notes
 
 ## Open questions
-None.
+- **May a header be refused that's under the limit on commas?** The owner asked for that one limit, but it can't keep rule 8 alone, so headers have a second check, below. That can refuse a good file, but only if a heading spans lines and so does every row. Putting the heading on one line mends it.
 
 ## Rules that must always hold
 1. The district never hands out more than today's supply, and no canal carries more than its capacity.

@@ -189,14 +189,13 @@ fn each_line_could_be_a_row(text: Str, min_columns: Size) -> Bool {
   })
 }
 
-// Reads the line by itself. If its quote marks don't pair up, all that's between the first and the
-// last stray one may be a single cell, and is counted as one.
+// Reads the line by itself. If it isn't CSV, all that's between its first and last quote marks may
+// be a single cell, and is counted as one. Counting too many could let a joined header through.
 fn count_cells(line: Str) -> Int {
   (csv.rows(line, ',').sum(row => row.size)) catch csv.ParseError(_) {
-    is_stray = line.split(',').map(part => part.count("\"") % 2 == 1)
-    first = is_stray.find(true) else return is_stray.size
-    last = is_stray.find_last_where(stray => stray) else first
-    is_stray.size - (last - first)
+    (before, _) = line.cut('"')
+    (_, after) = line.cut_last('"')
+    before.count(",") + (after else "").count(",") + 1
   }
 }
 

@@ -313,6 +313,7 @@ test "a header that has swallowed a row isn't taken for the header of a wider fi
   header = "farm,canal,entitlement,priority_date,\"\n"
   rows = each(
     "\",Main,4,1880-01-01,\n",
+    "\"\", too\",Main,4,1880-01-01,old\n",
     "Ash,Main,4,1880-01-01,\",,,,,\"\nBirch,Main,4,1890-01-01,\"\n",
     "\",Main,4,1880-01-01,\"Ann, Bo, Cy, Di, Ed\"\n\n,,\n",
     "\",Main,4,1880-01-01,\nBirch,Main,4,1890-01-01,\n",
