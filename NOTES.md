@@ -1,23 +1,28 @@
 # Notes
 
 ## Open questions
-- **May a header be refused that's under the limit on commas?** The owner asked for that one limit, but it can't keep rule 8 alone, so headers have a second check, below. That can refuse a good file, but only if a heading spans lines and so does every row. Putting the heading on one line mends it.
+- **Should a day file with other columns be refused?** The ticket says that it has just four columns, but also that it's read by the other files' rules, which ignore other columns. It's refused, since the next save would wipe them out. That also keeps a district's own file from ever being taken for a day file.
 
 ## Rules that must always hold
-1. The district never hands out more than today's supply, and no canal carries more than its capacity.
-2. No farm gets more than its entitlement.
+1. The district never hands out more than today's supply, and no canal carries more than its capacity, or than today's limit.
+2. No farm gets more than its entitlement, or than today's order.
 3. A newer right gets water while an older one goes short only when a full canal blocks the older one.
 4. The flow into each canal equals the deliveries below it.
 5. A farm goes short only if the supply is used up or a canal on its way is full, and the reason that it's given is the true one.
 6. A farmer who is told that more supply would help, or wouldn't, is told the truth. More supply never takes water from anyone.
-7. Rights with the same date share a shortage in proportion to their entitlements.
-8. If each line of a file has a cell for every column, then each becomes a canal or a right, or the file is refused. None is left out in silence, wherever its quote marks are. The header and blank rows are the only exceptions.
+7. Rights with the same date share a shortage in proportion to their entitlements, whatever they order. Each stops at its order, and the rest share what's left.
+8. If each line of a file has a cell for every column, then each becomes a canal, a right or one of today's figures, or the file is refused. None is left out in silence, wherever its quote marks are. The header and blank rows are the only exceptions.
 9. A right is never counted twice because its farm or its canal was written with other case, spacing or apostrophes.
+10. Lowering an order never takes water from another right. If the new order still covers what the right was getting, nobody's water changes.
+11. Starting again with the same day file and supply gives everyone the same water as before, whatever their names.
+12. The district's two files are never written.
+
+In these rules, *short* means short of today's order, and a canal is *full* at today's limit. A right with no order wants its entitlement, and a canal with no limit can carry its capacity.
 
 ## Other rules
 - The unit is cubic feet per second (cfs), and canals lose no water.
 - There's one supply, which all the canals with no feeder share. Canals branch and never rejoin.
-- A farm is *served* if it gets its whole entitlement (even one of 0), *short* if it gets part, and *dry* if it gets none. A canal with a capacity of 0 is *shut*.
+- A farm is *off* if it orders 0. Otherwise it's *served* if it gets its whole order, *short* if it gets part, and *dry* if it gets none. An entitlement of 0 can't be lowered, so that right is served, and never off. A canal with a capacity or a limit of 0 is *shut*.
 - Rights of one date share in whole hundredths of a cfs. An odd hundredth goes to the right that it leaves with the smallest fraction of its entitlement, and in a tie to the one that's first in the file. This can favor a large right: if one of 10 cfs and 200 of 0.05 share 9.99, it gets 60% and they get 40%. It matters more that a rising supply never takes water from anyone.
 - If a canal on a short farm's way is full, that's given as the cause even when the supply is used up too. Of several full canals, it's the one nearest the farm.
 - The rights ahead of a farm are those on the full canal that stops it, or else those of the whole district. Rights of its own date are listed first, and then the older ones from newest to oldest.
@@ -28,6 +33,11 @@
 - Blank rows are skipped, even above the header. Only the columns that are read need headings of their own.
 - The limit on commas in a row of several lines goes for the header too, and for a row whose cells are all blank.
 - A header that's joined to a row can gain its cells, and so get under that limit. To keep rule 8, a header of several lines is also refused if every line of the file could be a whole row. That is, each line that isn't blank has enough commas for the columns that are read, and for the cells of any one line when that's read by itself.
-- A row of a list shortens a long name. A panel gives the whole name, and the right's date.
-- A new supply keeps the page and the position in its list. On a farm's page the rights ahead may change, so another right may then be selected.
+- A row of a list shortens a long name in the middle, and so does its status, if that names a canal. A panel gives the whole name, and the right's date.
+- A new supply, order or limit keeps the page and the position in its list. The list may change, so another row may then be selected.
+- Any entry that's accepted is the last one for `w`, even if it repeats the figure that was there. One that's refused, canceled or can't be saved isn't, and nor is loading the day file.
+- Limits are listed and saved with each canal after its feeder.
+- In a day file, a row with the full figure is no order or limit, but still counts as that right's or canal's one row. A blank figure is refused, and so is a row with a farm and no date, or a date and no farm.
+- A line break in a name is saved as a space, which is the same name. Otherwise the limit on commas could refuse the program's own day file.
+- The day file is only read at the start. If it's edited while the program runs, or by a second copy of the program, the last save wins.
 - The first mistake in a file stops the program with that file's name and line, and exit code 1. A bad command line exits with 2.
