@@ -1,7 +1,7 @@
 // What the screen shows, and what each key does.
 import unicode
 import extra/term_ui as ui
-import extra/tui { Style }
+import extra/tui { Run, Style }
 import ./allocation { Allocation }
 import ./app { App, Page, SupplyPrompt }
 import ./details
@@ -24,7 +24,15 @@ fn current_page(edit app: App) {
   entry_list(edit app)
   if app.place.page is not :farm(_) { selection_details(app) }
   shortcuts(edit app)
-  ui.key_help()
+  if app.place.page is :search(_) { help_while_typing("open") } else { ui.key_help() }
+}
+
+// A text field takes Enter for itself, so `key_help` leaves that key out.
+fn help_while_typing(enter_help: Str) {
+  ui.row(gap: 2, () => {
+    ui.styled_text([Run { text: "enter " }, Run { text: enter_help, style: ui.theme().muted }])
+    ui.key_help()
+  })
 }
 
 fn header(allocation: Allocation) {
@@ -123,6 +131,6 @@ fn supply_dialog(edit app: App) {
       if app.has_supply { app.supply_prompt = none } else { ui.quit() }
     }
 
-    ui.key_help()
+    help_while_typing("accept")
   })
 }

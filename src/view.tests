@@ -205,6 +205,23 @@ test "the letters of a name aren't shortcuts" {
   expect not desk.session.has_quit()
 }
 
+test "each page's help shows all of its keys at 80 columns" {
+  (keys, help) = each(
+    ("", "enter open  / find a farm  s supply  q quit"),
+    (enter, "enter open  escape back  / find a farm  s supply  q quit"),
+    ("/", "enter open  escape back"),
+    ("/ito" + enter, "enter open  escape back  g go to its gate  / find a farm  s supply  q quit"),
+  )
+
+  var desk = Desk.new()
+  expect desk.press(keys).trim_end().ends_with("\n{help}")
+}
+
+test "a question's help shows Enter too" {
+  var desk = Desk.new()
+  expect desk.press("s").contains("│ enter accept  escape cancel ")
+}
+
 test "a search that finds nothing says so" {
   var desk = Desk.new()
   expect desk.press("/zzz" + enter).contains("No farm has that name.")
