@@ -1,4 +1,5 @@
 // The table of canals and farms that fills most of each page.
+import unicode
 import extra/term_ui as ui
 import extra/tui { Color, Style }
 import ./allocation { Allocation }
@@ -31,13 +32,35 @@ pub fn show(allocation: Allocation, entries: [Entry], selected: Size) -> Size {
 
 fn show_cell(row: Row, column: Size) {
   match column {
-    0 => ui.label(row.name)
+    0 => shortened_label(row.name)
     1 => ui.label(row.priority)
     2 => ui.label(flow.text(row.flow), align: :right)
     3 => ui.label(flow.text(row.most), align: :right)
     4 => ui.label(gauge(row.flow, row.most), style: Style { color: :cyan })
-    else => ui.label(row.status, style: Style { color: row.color })
+    else => shortened_label(row.status, Style { color: row.color })
   }
+}
+
+fn shortened_label(text: Str, style: Style = Style {}) {
+  ui.with_size(height: :fixed(1), (width, _) => ui.label(shorten(text, width), style: style))
+}
+
+// Long names often differ only at the end, so it's the middle that's left out. The start gets the
+// larger part, since it also holds a row's arrow or status.
+fn shorten(text: Str, width: Size) -> Text {
+  // A label would widen tabs and other control characters after they'd been measured.
+  var plain = ""
+  for char in text.chars {
+    match char {
+      '\t' => plain.push(' ')
+      '\0'..='\x1f' | '\x7f'..='\u{9f}' | '\u{2028}' | '\u{2029}' => plain.push('?')
+      else => plain.push_char(char)
+    }
+  }
+
+  if unicode.display_width(plain) <= width { return plain }
+  end = unicode.truncate_start(plain, width * 2 / 5, ellipsis: "")
+  unicode.truncate(plain, width - unicode.display_width(end)) + end
 }
 
 fn row_for(allocation: Allocation, entry: Entry) -> Row {

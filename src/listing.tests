@@ -34,3 +34,14 @@ test "every canal's row has its own figures and status" (plan: Plan, supply: Sup
     }
   }
 }
+
+test "a long name loses its middle" {
+  expect shorten("Highline No. 12", each(15, 16)) == "Highline No. 12"
+  expect shorten("Highline No. 12", 14) == "Highline…o. 12"
+  expect shorten("北の用水路の第十二", 12) == "北の用…十二"
+  expect shorten("Lot\t\x1b12", 20) == "Lot ?12"
+}
+
+test "a shortened name fits its column" (name: Text, width: u8) {
+  expect unicode.display_width(shorten(name, width)) <= width
+}

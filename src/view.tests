@@ -184,6 +184,22 @@ test "a long name hides neither its own end nor the date of its right" {
   expect screen.contains("1990-07-23") and screen.contains("Parcel 4")
 }
 
+test "long names that differ at the end are told apart in a list" {
+  lateral = "North Fork Highline Canal Lateral No."
+  var desk = Desk.new(
+    "canal,fed_by,capacity\n{lateral} 12,,1\n{lateral} 13,,1",
+    "farm,canal,entitlement,priority_date\nFarm on {lateral} 13,{lateral} 13,2,1902-05-31",
+  )
+
+  _ = desk.press("")
+  expect desk.selected() == "▸ North Fork…l No. 12 0.00 1.00 ········ 1.00 to spare"
+  _ = desk.press(down)
+  expect desk.selected() == "▸ North Fork…l No. 13 1.00 1.00 ━━━━━━━━ full"
+  _ = desk.press(enter)
+  expect desk.selected()
+    == "Farm on No…l No. 13 1902-05-31 1.00 2.00 ━━━━···· short: North …l No. 13"
+}
+
 test "the district's totals aren't cut off" {
   var farms = "farm,canal,entitlement,priority_date\n"
   for at in 0..30_000 { farms.add("Farm {at},Main,100,190{at % 3}-01-01\n") }
