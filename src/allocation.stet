@@ -1,7 +1,7 @@
 // Who gets how much at a given supply.
 //
-// Every farm starts with its entitlement. Each canal, from the smallest branches up, then rations
-// its capacity among the farms below it, and last of all the supply is rationed among everyone.
+// Every farm starts with today's order. Each canal, from the smallest branches up, then rations
+// today's limit among the farms below it, and last of all the supply is rationed among everyone.
 part proofs/allocation
 
 import ./district { District, canals_nest }
@@ -62,20 +62,21 @@ pub type Allocation {
     }
   }
 
-// No farm gets more than its entitlement. Each canal's flow equals the deliveries below it, and is
-// within its capacity.
+// No farm gets more than its order or its entitlement. Each canal's flow equals the deliveries
+// below it, and is within its limit and its capacity.
 spec fn is_deliverable(district: District, water: Water) -> Bool {
-  is_within_entitlements(district, water.deliveries)
+  is_within_orders(district, water.deliveries)
     and water.flows.size == district.canals.size
     and every at, canal in district.canals {
       water.flows[at] == delivered_below(district, water.deliveries, at)
-        and water.flows[at] <= canal.capacity
+        and water.flows[at] <= district.limits[at] <= canal.capacity
     }
 }
 
-spec fn is_within_entitlements(district: District, amounts: [Flow]) -> Bool {
-  amounts.size == district.farms.size
-    and every at, farm in district.farms { amounts[at] <= farm.right.entitlement }
+spec fn is_within_orders(district: District, amounts: [Flow]) -> Bool {
+  amounts.size == district.farms.size and every at, farm in district.farms {
+    amounts[at] <= district.orders[at] <= farm.right.entitlement
+  }
 }
 
 pub spec fn delivered_below(district: District, amounts: [Flow], canal: Size) -> Int {
@@ -87,7 +88,7 @@ pub spec fn delivered_below(district: District, amounts: [Flow], canal: Size) ->
 pub spec fn is_short(district: District, amounts: [Flow], farm: Size) -> Bool {
   require farm < amounts.size and amounts.size == district.farms.size
 
-  amounts[farm] < district.farms[farm].right.entitlement
+  amounts[farm] < district.orders[farm]
 }
 
 pub spec fn is_newer(district: District, farm: Size, than: Size) -> Bool {
@@ -123,7 +124,7 @@ pub spec fn blocks(district: District, amounts: [Flow], canal: Size, farm: Size)
   require canal < district.canals.size and amounts.size == district.farms.size
 
   district.farms_below[canal].has(farm)
-    and delivered_below(district, amounts, canal) == district.canals[canal].capacity
+    and delivered_below(district, amounts, canal) == district.limits[canal]
     and every other in district.farms_below[canal] {
       not jumps_ahead(district, amounts, other, farm)
     }
@@ -167,6 +168,30 @@ pub fn Allocation.at_supply(self, supply: Size) -> Allocation {
   Allocation { ..self, supply, today: Frozen.of(today) }
 }
 
+pub fn Allocation.with_order(self, farm: Size, order: Flow) -> Allocation {
+  require farm < @district.farms.size and order <= @district.farms[farm].right.entitlement
+  claim never panics
+  claim terminates
+  claim result.supply == @supply and result.district.limits == @district.limits
+  claim result.district.orders == @district.orders.with_item_at(farm, order)
+
+  var district = @district.value
+  district.set_order(farm, order)
+  Allocation.new(district, @supply)
+}
+
+pub fn Allocation.with_limit(self, canal: Size, limit: Flow) -> Allocation {
+  require canal < @district.canals.size and limit <= @district.canals[canal].capacity
+  claim never panics
+  claim terminates
+  claim result.supply == @supply and result.district.orders == @district.orders
+  claim result.district.limits == @district.limits.with_item_at(canal, limit)
+
+  var district = @district.value
+  district.set_limit(canal, limit)
+  Allocation.new(district, @supply)
+}
+
 // Returns the smallest supply at which a farm gets `amount`, which its canals must be able to
 // bring.
 pub fn Allocation.supply_needed(self, farm: Size, amount: Flow) -> Int {
@@ -206,8 +231,9 @@ pub proof fn more_supply_harms_nobody(allocation: Allocation, farm: Size, supply
   )
 }
 
-// Two neighbors with rights of one date can compare their shares. The larger right never gets less,
-// and one more hundredth would always give either at least the other's fraction.
+// Two neighbors with rights of one date can compare their shares. Unless it has stopped at a lower
+// order, the larger right never gets less, and one more hundredth would always give either at least
+// the other's fraction.
 pub proof fn neighbors_are_treated_alike(allocation: Allocation, one: Size, other: Size) {
   spec farms = allocation.district.farms
   spec gets = allocation.today.deliveries
@@ -215,6 +241,7 @@ pub proof fn neighbors_are_treated_alike(allocation: Allocation, one: Size, othe
   require one < farms.size and other < farms.size
   require farms[one].canal == farms[other].canal
   require farms[one].right.priority == farms[other].right.priority
+  require gets[one] < allocation.district.orders[one] or gets[one] == farms[one].right.entitlement
 
   claim if farms[one].right.entitlement > farms[other].right.entitlement {
     gets[one] >= gets[other]
@@ -227,16 +254,14 @@ pub proof fn neighbors_are_treated_alike(allocation: Allocation, one: Size, othe
 }
 
 fn fit_to_canals(district: District) -> List<Flow> {
-  claim is_within_entitlements(district, result)
-  claim every at, canal in district.canals {
-    delivered_below(district, result, at) <= canal.capacity
-  }
+  claim is_within_orders(district, result)
+  claim every canal, limit in district.limits { delivered_below(district, result, canal) <= limit }
 
   claim every farm in 0..district.farms.size {
     if is_short(district, result, farm) { is_blocked(district, result, farm) }
   }
 
-  var amounts = district.farms.map(farm => farm.right.entitlement)
+  var amounts = copy district.orders
   for canal in reverse 0..district.canals.size {
     // Each farm that's been cut so far is blocked by one of the canals that have been rationed.
     invariant every farm in 0..district.farms.size {
@@ -256,12 +281,12 @@ fn fit_to_canals(district: District) -> List<Flow> {
 }
 
 fn fit_to_canal(district: District, canal: Size, edit amounts: List<Flow>) {
-  proved require canal < district.canals.size and is_within_entitlements(district, amounts)
+  proved require canal < district.canals.size and is_within_orders(district, amounts)
   claim never panics
   claim terminates
   claim amounts.size == (old amounts).size
     and every farm, amount in amounts { amount <= (old amounts)[farm] }
-  claim delivered_below(district, amounts, canal) <= district.canals[canal].capacity
+  claim delivered_below(district, amounts, canal) <= district.limits[canal]
   claim every other in 0..district.canals.size {
     delivered_below(district, amounts, other) <= delivered_below(district, old amounts, other)
   }
@@ -272,7 +297,7 @@ fn fit_to_canal(district: District, canal: Size, edit amounts: List<Flow>) {
 
   below = district.farms_below[canal]
   demands = below.map(farm => Demand { right: district.farms[farm].right, amount: amounts[farm] })
-  shares = ration(demands, district.canals[canal].capacity)
+  shares = ration(demands, district.limits[canal])
   for at, farm in below {
     invariant every other, amount in amounts { amount == (old amounts)[other] or below.has(other) }
 
@@ -283,7 +308,7 @@ fn fit_to_canal(district: District, canal: Size, edit amounts: List<Flow>) {
 }
 
 fn fit_to_supply(district: District, amounts: [Flow], supply: Size) -> Water {
-  proved require is_within_entitlements(district, amounts)
+  proved require is_within_orders(district, amounts)
   proved require every farm in 0..district.farms.size {
     if is_short(district, amounts, farm) { is_blocked(district, amounts, farm) }
   }
@@ -309,7 +334,7 @@ fn fit_to_supply(district: District, amounts: [Flow], supply: Size) -> Water {
 }
 
 fn demands_for(district: District, amounts: [Flow]) -> List<Demand> {
-  proved require is_within_entitlements(district, amounts)
+  proved require is_within_orders(district, amounts)
 
   List.filled_by(amounts.size, farm => Demand {
     right: district.farms[farm].right,

@@ -7,12 +7,19 @@ test "a newer right gets the water that a full canal keeps from an older one" {
   expect valley(500).today.deliveries == [20, 30, 0, 40]
 }
 
+test "what a right doesn't order goes to the next, and a limit acts as a capacity" {
+  expect valley(35).with_order(0, 0).today.deliveries == [0, 30, 0, 5]
+  expect valley(60).with_order(1, 25).today.deliveries == [20, 25, 5, 10]
+  expect valley(60).with_limit(1, 8).today.deliveries == [20, 8, 0, 32]
+  expect valley(60).with_order(1, 0).with_order(1, 50).today == valley(60).today
+}
+
 test "a district with no canals or farms gets nothing" {
   expect Allocation.new(District.new([], []), 10).today.deliveries.is_empty()
 }
 
 test "deliveries and flows match the model" (plan: Plan, earlier: Supply, supply: Supply) {
-  district = plan.district()
+  district = plan.today()
   today = Allocation.new(district, earlier).at_supply(supply).today
   expected = model.deliveries_at(district, supply)
   expect today.deliveries.map(amount => Int(amount)) == expected
@@ -29,5 +36,24 @@ test "at real sizes, each further hundredth goes where the model sends it" (
   for more in 1..=20 {
     model.add_drop(start.district, edit expected)
     expect model.amounts(start.at_supply(start.supply + more).today) == expected
+  }
+}
+
+test "lowering an order takes from nobody, and changes nothing if it covers what the right got" (
+  plan: Plan,
+  supply: Supply,
+) {
+  scale = each(1, 10_007)
+  before = Allocation.new(plan.today(scale), supply * scale / 2)
+  for farm, got in before.today.deliveries {
+    wanted = before.district.orders[farm]
+    for order in [0, got / 2, max(got - 1, 0), got, (got + wanted) / 2] {
+      after = before.with_order(farm, order).today.deliveries
+      expect after[farm] == min(order, got)
+      for other, amount in before.today.deliveries {
+        if order >= got { expect after[other] == amount }
+        if other != farm { expect after[other] >= amount }
+      }
+    }
   }
 }

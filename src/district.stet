@@ -14,6 +14,10 @@ pub type District {
   pub readonly farms: List<Farm>,
   // For each canal, the farms whose water passes through it, in the same order.
   pub readonly farms_below: List<List<Size>>,
+  // What each farm wants today. A farm that has no order of its own wants its whole entitlement.
+  pub readonly orders: List<Flow>,
+  // What each canal can carry today, which is its capacity unless it's been limited.
+  pub readonly limits: List<Flow>,
 }
   claim @farms.size <= max_rights
   claim has_feeders_first(@canals) and every farm in @farms { farm.canal < @canals.size }
@@ -23,6 +27,10 @@ pub type District {
 
   claim @farms_below.size == @canals.size
   claim every canal, below in @farms_below { lists_farms_below(@canals, @farms, canal, below) }
+
+  claim @orders.size == @farms.size and @limits.size == @canals.size
+  claim every at, farm in @farms { @orders[at] <= farm.right.entitlement }
+  claim every at, canal in @canals { @limits[at] <= canal.capacity }
 
 // Each canal comes after its feeder, so there are no loops.
 pub spec fn has_feeders_first(canals: [Canal]) -> Bool {
@@ -68,9 +76,26 @@ pub fn District.new(take canals: List<Canal>, take farms: List<Farm>) -> Distric
   // Rights of one date keep their order, which settles a tie for an odd hundredth.
   claim keeps_ties(result.farms, old farms, (a, b) => a.right.priority < b.right.priority)
 
+  claim every at, farm in result.farms { result.orders[at] == farm.right.entitlement }
+  claim every at, canal in result.canals { result.limits[at] == canal.capacity }
+
   farms.sort_by(farm => farm.right.priority)
   farms_below = list_farms_below(canals, farms)
-  District { canals, farms, farms_below }
+  orders = farms.map(farm => farm.right.entitlement)
+  limits = canals.map(canal => canal.capacity)
+  District { canals, farms, farms_below, orders, limits }
+}
+
+pub fn District.set_order(edit self, farm: Size, order: Flow) {
+  require farm < @farms.size and order <= @farms[farm].right.entitlement
+
+  @orders[farm] = order
+}
+
+pub fn District.set_limit(edit self, canal: Size, limit: Flow) {
+  require canal < @canals.size and limit <= @canals[canal].capacity
+
+  @limits[canal] = limit
 }
 
 fn list_farms_below(canals: [Canal], farms: [Farm]) -> List<List<Size>> {

@@ -29,12 +29,17 @@ pub type Day = Int where 0 <= it <= 3  // There are few, so that dates are often
 
 // `feeder` and `canal` choose among the canals that exist, so that every Plan is a district. `odd`
 // is added to an entitlement that's scaled up, so that fractions come close without being equal.
-pub data CanalPlan { feeder: u8, capacity: Drops }
-pub data FarmPlan { canal: u8, priority: Day, entitlement: Drops, odd: Drops }
+pub data CanalPlan { feeder: u8, capacity: Drops, limit: Drops? }
+pub data FarmPlan { canal: u8, priority: Day, entitlement: Drops, odd: Drops, order: Drops? }
 
-pub data Plan { main_capacity: Drops, branches: List<CanalPlan>, farms: List<FarmPlan> }
-  where branches.size <= 6 and farms.size <= 10
+pub data Plan {
+  main_capacity: Drops,
+  main_limit: Drops?,
+  branches: List<CanalPlan>,
+  farms: List<FarmPlan>,
+} where branches.size <= 6 and farms.size <= 10
 
+// Returns the district as its two files give it, with no orders or limits.
 pub fn Plan.district(self, scale: Size = 1) -> District {
   var canals: List<Canal> = [
     Canal { name: "Canal 0", feeder: none, capacity: 3 * @main_capacity * scale },
@@ -53,6 +58,23 @@ pub fn Plan.district(self, scale: Size = 1) -> District {
   }
 
   District.new(canals, farms)
+}
+
+// Tries the district both without its orders and limits, and with them.
+pub fn Plan.today(self, scale: Size = 1) -> District {
+  var district = @district(scale)
+  if each(true, false) { return district }
+  for at, planned in [@main_limit] + @branches.map(branch => branch.limit) {
+    limit = planned else continue
+    district.set_limit(at, limit * scale % (district.canals[at].capacity + 1))
+  }
+
+  for at, farm in @farms.sorted_by(farm => farm.priority) {
+    order = farm.order else continue
+    district.set_order(at, order * scale % (district.farms[at].right.entitlement + 1))
+  }
+
+  district
 }
 
 // Tries the Plan as it is, and with entitlements of up to 12 cfs, 1,200 cfs and 3,000,000 cfs. A
@@ -94,20 +116,20 @@ pub fn flow_into(district: District, deliveries: [Int], canal: Size) -> Int {
 // Walks up from the farm's headgate, and returns the first canal that's full.
 pub fn full_canal(district: District, deliveries: [Int], farm: Size) -> Size? {
   var canal = district.farms[farm].canal
-  while flow_into(district, deliveries, canal) < district.canals[canal].capacity {
+  while flow_into(district, deliveries, canal) < district.limits[canal] {
     canal = try district.canals[canal].feeder
   }
 
   canal
 }
 
-// Each drop goes to the oldest right that it can reach. Among rights of one date, it goes to the
-// one that it would leave with the smallest fraction of its entitlement, or the first of those.
+// Each drop goes to the oldest right that it can reach, and that hasn't got its order. Among rights
+// of one date, it goes to the one that it would leave with the smallest fraction of its
+// entitlement, or the first of those.
 pub fn add_drop(district: District, edit deliveries: List<Int>) {
   var taker: Size? = none
   for at, farm in district.farms {
-    if deliveries[at] == farm.right.entitlement
-        or full_canal(district, deliveries, at) is not none {
+    if deliveries[at] == district.orders[at] or full_canal(district, deliveries, at) is not none {
       continue
     }
 

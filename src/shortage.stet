@@ -23,10 +23,10 @@ spec fn is_full_on_way(district: District, water: Water, canal: Size, farm: Size
   require canal < district.canals.size
 
   draws_on(district, farm, :canal(canal))
-    and delivered_below(district, water.deliveries, canal) == district.canals[canal].capacity
+    and delivered_below(district, water.deliveries, canal) == district.limits[canal]
 }
 
-// Returns what keeps a farm short today, or none if it's served in full.
+// Returns what keeps a farm short today, or none if it gets all that it wants.
 pub fn cause(allocation: Allocation, farm: Size) -> Limit? {
   require farm < allocation.district.farms.size
   claim never panics
@@ -50,7 +50,7 @@ pub fn cause(allocation: Allocation, farm: Size) -> Limit? {
   }
 
   district = allocation.district
-  if allocation.today.deliveries[farm] == district.farms[farm].right.entitlement { return none }
+  if allocation.today.deliveries[farm] == district.orders[farm] { return none }
   canal = nearest_full_canal(district, allocation.today, farm) else return :supply
   prove every other in 0..district.canals.size {
     if blocks(district, allocation.today.deliveries, other, farm) {
@@ -82,7 +82,7 @@ pub fn bottleneck(allocation: Allocation, farm: Size) -> Size? {
   }
 
   district = allocation.district
-  if allocation.ample.deliveries[farm] == district.farms[farm].right.entitlement { return none }
+  if allocation.ample.deliveries[farm] == district.orders[farm] { return none }
   canal = try nearest_full_canal(district, allocation.ample, farm)
   prove every other in 0..district.canals.size {
     if blocks(district, allocation.ample.deliveries, other, farm) {
@@ -140,17 +140,17 @@ fn nearest_full_canal(district: District, water: Water, farm: Size) -> Size? {
   claim if result is some(nearest) {
     nearest < district.canals.size
       and district.farms_below[nearest].has(farm)
-      and water.flows[nearest] == district.canals[nearest].capacity
+      and water.flows[nearest] == district.limits[nearest]
   }
 
-  claim every at, canal in district.canals {
-    if district.farms_below[at].has(farm) and water.flows[at] == canal.capacity {
+  claim every at, limit in district.limits {
+    if district.farms_below[at].has(farm) and water.flows[at] == limit {
       result is some(nearest) and at <= nearest
     }
   }
 
   route = route_up(district.canals, district.farms[farm].canal)
-  route[try route.find_where(canal => water.flows[canal] == district.canals[canal].capacity)]
+  route[try route.find_where(canal => water.flows[canal] == district.limits[canal])]
 }
 
 // Returns none if no supply would bring the farm more than it gets today.
@@ -283,7 +283,7 @@ pub fn takings(allocation: Allocation, farm: Size, limit: Limit) -> Takings {
   claim if cause(allocation, farm) == limit {
     result.older + result.same_date + gets[farm] == match limit {
       :supply => allocation.supply
-      :canal(canal) => district.canals[canal].capacity
+      :canal(canal) => district.limits[canal]
     }
   }
 

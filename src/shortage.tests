@@ -41,26 +41,22 @@ test "of two full canals, the one that's blamed isn't carrying water for a newer
 }
 
 test "what's blamed is used up, and by no newer right" (plan: Plan, supply: Supply) {
-  district = plan.district()
+  district = plan.today()
   allocation = Allocation.new(district, supply)
   deliveries = model.deliveries_at(district, supply)
   for at, farm in district.farms {
     limit = cause(allocation, at) else {
-      expect deliveries[at] == farm.right.entitlement
+      expect deliveries[at] == district.orders[at]
       continue
     }
 
-    expect deliveries[at] < farm.right.entitlement
+    expect deliveries[at] < district.orders[at]
     sharing = List.filled_by(deliveries.size, other => Size(other)).filter(other => match limit {
       :supply => true
       :canal(canal) => model.is_below(district, other, canal)
     })
 
-    available = if limit is :canal(canal) {
-      Int(district.canals[canal].capacity)
-    } else {
-      Int(supply)
-    }
+    available = if limit is :canal(canal) { Int(district.limits[canal]) } else { Int(supply) }
 
     expect sharing.has(at) and sharing.sum(other => deliveries[other]) == available
 
@@ -77,12 +73,12 @@ test "what's blamed is used up, and by no newer right" (plan: Plan, supply: Supp
 }
 
 test "a forecast comes true at just the supplies that it names" (plan: Plan, supply: Supply) {
-  district = plan.district()
+  district = plan.today()
   allocation = Allocation.new(district, supply)
   today = model.deliveries_at(district, supply)
   ample = model.deliveries_at(district, model.plenty)
-  for at, farm in district.farms {
-    expect (bottleneck(allocation, at) is none) == (ample[at] == farm.right.entitlement)
+  for at in 0..district.farms.size {
+    expect (bottleneck(allocation, at) is none) == (ample[at] == district.orders[at])
     if bottleneck(allocation, at) is some(canal) {
       expect cause(allocation.at_supply(model.plenty), at) == :canal(canal)
     }

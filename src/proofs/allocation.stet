@@ -65,7 +65,7 @@ pub proof fn full_canal_gains_nothing(allocation: Allocation, canal: Size) {
   spec district = allocation.district
 
   require canal < district.canals.size
-  require allocation.today.flows[canal] == district.canals[canal].capacity
+  require allocation.today.flows[canal] == district.limits[canal]
 
   claim every farm in district.farms_below[canal] {
     allocation.today.deliveries[farm] == allocation.ample.deliveries[farm]

@@ -23,7 +23,7 @@ proof fn takings_add_up(allocation: Allocation, farm: Size, limit: Limit) {
       + gets[farm]
     == match limit {
       :supply => allocation.supply
-      :canal(canal) => district.canals[canal].capacity
+      :canal(canal) => district.limits[canal]
     }
 
   prove listed.has(farm)
@@ -33,7 +33,7 @@ proof fn takings_add_up(allocation: Allocation, farm: Size, limit: Limit) {
 
   prove listed.sum(other => gets[other]) == match limit {
     :supply => allocation.supply
-    :canal(canal) => district.canals[canal].capacity
+    :canal(canal) => district.limits[canal]
   }
 
   if listed.find(farm) is some(at) {
