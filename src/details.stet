@@ -3,17 +3,14 @@ import unicode
 import extra/term_ui as ui
 import extra/tui { Style }
 import ./allocation { Allocation }
-import ./flow
 import ./wording
 
 // A corner and a space on each side of a panel's title.
 const title_margins = 4
 
 pub fn show_canal(allocation: Allocation, at: Size) {
-  canal = allocation.district.canals[at]
-  carried = allocation.today.flows[at]
-  panel(canal.name, () => {
-    fact("Carries", "{flow.text(carried)} cfs, and its capacity is {flow.text(canal.capacity)}.")
+  panel(allocation.district.canals[at].name, () => {
+    fact("Carries", wording.load(allocation, at))
     fact("Below it", wording.tally(allocation, :canal(at)))
   })
 }

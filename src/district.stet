@@ -86,6 +86,30 @@ pub fn District.new(take canals: List<Canal>, take farms: List<Farm>) -> Distric
   District { canals, farms, farms_below, orders, limits }
 }
 
+// The full figure doesn't count as an order, or as a limit.
+pub fn District.has_order(self, farm: Size) -> Bool {
+  @orders[farm] < @farms[farm].right.entitlement
+}
+
+pub fn District.has_limit(self, canal: Size) -> Bool { @limits[canal] < @canals[canal].capacity }
+
+pub fn District.limited_canals(self) -> List<Size> {
+  positions_where(@canals.size, canal => @has_limit(canal))
+}
+
+// The oldest right comes first.
+pub fn District.farms_with_orders(self) -> List<Size> {
+  positions_where(@farms.size, farm => @has_order(farm))
+}
+
+pub fn District.has_orders_or_limits(self) -> Bool {
+  not @limited_canals().is_empty() or not @farms_with_orders().is_empty()
+}
+
+fn positions_where(count: Size, is_wanted: fn(Size) -> Bool) -> List<Size> {
+  List.filled_by(count, at => Size(at)).filter(at => is_wanted(at))
+}
+
 pub fn District.set_order(edit self, farm: Size, order: Flow) {
   require farm < @farms.size and order <= @farms[farm].right.entitlement
 

@@ -4,6 +4,7 @@ import extra/term_ui as ui
 import extra/tui { Color, Style }
 import ./allocation { Allocation }
 import ./app { Entry }
+import ./district { District }
 import ./flow
 import ./shortage { Limit }
 import ./status { Status }
@@ -11,21 +12,38 @@ import ./wording
 
 const gauge_width = 8
 
-const columns = [
-  ui.TableColumn { title: "Name" },
-  ui.TableColumn { title: "Priority", width: :fixed(10) },
-  ui.TableColumn { title: "  Flow", width: :fit, align: :right },
-  ui.TableColumn { title: " Out of", width: :fit, align: :right },
-  ui.TableColumn { title: "", width: :fixed(gauge_width) },
-  ui.TableColumn { title: "Status" },
-]
+// This comes before a figure that's only for today, or a canal that's blamed for such a figure.
+const today_mark = "*"
 
-// `most` is a canal's capacity, or a farm's entitlement.
-data Row { name: Text, priority: Text, flow: Int, most: Int, status: Text, color: Color }
+fn columns(district: District) -> List<ui.TableColumn> {
+  [
+    ui.TableColumn { title: "Name" },
+    ui.TableColumn { title: "Priority", width: :fixed(10) },
+    ui.TableColumn { title: "  Flow", width: :fit, align: :right },
+    ui.TableColumn { title: " Out of", width: :fit, align: :right },
+    ui.TableColumn {
+      title: if district.has_orders_or_limits() { "* today" } else { "" },
+      width: :fixed(gauge_width),
+    },
+    ui.TableColumn { title: "Status" },
+  ]
+}
+
+// `most` is a canal's limit or a farm's order, and `is_lowered` if it isn't the usual figure.
+data Row {
+  name: Text,
+  priority: Text,
+  flow: Int,
+  most: Int,
+  is_lowered: Bool,
+  status: Text,
+  color: Color,
+}
 
 // Returns the position that's now selected. The table leaves the focus to the search field.
 pub fn show(allocation: Allocation, entries: [Entry], selected: Size) -> Size {
-  ui.table_list("entries", columns, entries.size, selected, takes_focus: false, (at, column) => {
+  headings = columns(allocation.district)
+  ui.table_list("entries", headings, entries.size, selected, takes_focus: false, (at, column) => {
     show_cell(row_for(allocation, entries[at]), column)
   })
 }
@@ -35,10 +53,14 @@ fn show_cell(row: Row, column: Size) {
     0 => shortened_label(row.name)
     1 => ui.label(row.priority)
     2 => ui.label(flow.text(row.flow), align: :right)
-    3 => ui.label(flow.text(row.most), align: :right)
+    3 => ui.label(marked(flow.text(row.most), row.is_lowered), align: :right)
     4 => ui.label(gauge(row.flow, row.most), style: Style { color: :cyan })
     else => shortened_label(row.status, Style { color: row.color })
   }
+}
+
+fn marked(text: Str, is_for_today: Bool) -> Text {
+  if is_for_today { "{today_mark}{text}" } else { text }
 }
 
 fn shortened_label(text: Str, style: Style = Style {}) {
@@ -71,15 +93,24 @@ fn row_for(allocation: Allocation, entry: Entry) -> Row {
 }
 
 fn canal_row(allocation: Allocation, at: Size) -> Row {
-  canal = allocation.district.canals[at]
+  district = allocation.district
+  limit = district.limits[at]
   carried = allocation.today.flows[at]
   (status, color): (Text, Color) = match carried {
-    _ if canal.capacity == 0 => ("shut", :magenta)
-    _ if carried == canal.capacity => ("full", :magenta)
-    else => ("{flow.text(canal.capacity - carried)} to spare", :usual)
+    _ if limit == 0 => ("shut", :magenta)
+    _ if carried == limit => ("full", :magenta)
+    else => ("{flow.text(limit - carried)} to spare", :usual)
   }
 
-  Row { name: "▸ {canal.name}", priority: "", flow: carried, most: canal.capacity, status, color }
+  Row {
+    name: "▸ {district.canals[at].name}",
+    priority: "",
+    flow: carried,
+    most: limit,
+    is_lowered: district.has_limit(at),
+    status,
+    color,
+  }
 }
 
 fn farm_row(allocation: Allocation, at: Size) -> Row {
@@ -87,14 +118,15 @@ fn farm_row(allocation: Allocation, at: Size) -> Row {
   status = Status.of(allocation, at)
   var label: Text = status.name
   if shortage.cause(allocation, at) is some(limit) {
-    label.add(": {limit_name(allocation, limit)}")
+    label.add(": {limit_name(allocation.district, limit)}")
   }
 
   Row {
     name: "  {farm.name}",
     priority: wording.priority_date(farm),
     flow: allocation.today.deliveries[at],
-    most: farm.right.entitlement,
+    most: allocation.district.orders[at],
+    is_lowered: allocation.district.has_order(at),
     status: label,
     color: color_of(status),
   }
@@ -104,10 +136,12 @@ table color_of(status: Status) -> Color {
   :served => :green
   :short  => :yellow
   :dry    => :red
+  :off    => :usual
 }
 
-fn limit_name(allocation: Allocation, limit: Limit) -> Str {
-  if limit is :canal(canal) { allocation.district.canals[canal].name } else { "supply" }
+fn limit_name(district: District, limit: Limit) -> Text {
+  :canal(canal) = limit else return "supply"
+  marked(district.canals[canal].name, district.has_limit(canal))
 }
 
 // A gauge is empty only if there's no water, and full only if nothing is lacking.

@@ -5,8 +5,16 @@ test "every farm's row has its own figures and status" (plan: Plan, supply: Supp
   district = allocation.district
   gets = model.amounts(allocation.today)
   for at, farm in district.farms {
-    blamed: Text = model.full_canal(district, gets, at).map(canal => "Canal {canal}") else "supply"
-    expected: (Text, Color) = if gets[at] == farm.right.entitlement {
+    blamed: Text = match model.full_canal(district, gets, at) {
+      some(canal) if model.is_limited(district, canal) => "*Canal {canal}"
+      some(canal) => "Canal {canal}"
+      none => "supply"
+    }
+
+    order = district.orders[at]
+    expected: (Text, Color) = if order == 0 < farm.right.entitlement {
+      ("off", :usual)
+    } else if gets[at] == order {
       ("served", :green)
     } else if gets[at] > 0 {
       ("short: {blamed}", :yellow)
@@ -17,7 +25,8 @@ test "every farm's row has its own figures and status" (plan: Plan, supply: Supp
     row = row_for(allocation, :farm(at))
     expect (row.status, row.color) == expected
     expect row.name.trim() == farm.name and row.priority == "1970-01-0{farm.right.priority + 1}"
-    expect row.flow == gets[at] and row.most == farm.right.entitlement
+    expect row.flow == gets[at] and row.most == order
+    expect row.is_lowered == (order != farm.right.entitlement)
   }
 }
 
@@ -25,10 +34,12 @@ test "every canal's row has its own figures and status" (plan: Plan, supply: Sup
   allocation = plan.at_each_scale(supply)
   for at, canal in allocation.district.canals {
     carried = model.flow_into(allocation.district, model.amounts(allocation.today), at)
+    limit = allocation.district.limits[at]
     row = row_for(allocation, :canal(at))
-    expect row.name.ends_with(canal.name) and row.flow == carried and row.most == canal.capacity
-    if carried < canal.capacity {
-      expect row.status == "{cfs(canal.capacity - carried)} to spare"
+    expect row.name.ends_with(canal.name) and row.flow == carried and row.most == limit
+    expect row.is_lowered == (limit != canal.capacity)
+    if carried < limit {
+      expect row.status == "{cfs(limit - carried)} to spare"
     } else {
       expect row.status == if carried > 0 { "full" } else { "shut" }
     }

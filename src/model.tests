@@ -81,7 +81,11 @@ pub fn Plan.today(self, scale: Size = 1) -> District {
 // quarter of the supply is more often too little, and doesn't divide evenly.
 pub fn Plan.at_each_scale(self, supply: Supply) -> Allocation {
   scale = each(1, 101, 10_007, 25_000_009)
-  Allocation.new(@district(scale), supply * scale / each(1, 4))
+  Allocation.new(@today(scale), supply * scale / each(1, 4))
+}
+
+pub fn is_limited(district: District, canal: Size) -> Bool {
+  district.limits[canal] != district.canals[canal].capacity
 }
 
 pub fn amounts(water: Water) -> List<Int> { water.deliveries.map(amount => Int(amount)) }

@@ -299,7 +299,7 @@ test "after a new supply is typed, each farm's page is about that farm at that s
   earlier: Supply,
   supply: Supply,
 ) {
-  district = plan.district()
+  district = plan.today()
   expected = Allocation.new(district, supply)
   gets = model.deliveries_at(district, supply)
   days = district.farms.map(farm => farm.right.priority)
@@ -316,11 +316,7 @@ test "after a new supply is typed, each farm's page is about that farm at that s
     expect fact(screen, "Why") == wording.reason(expected, at)
     expect fact(screen, "More supply") == wording.outlook(expected, at)
 
-    full = if gets[at] < farm.right.entitlement {
-      model.full_canal(district, gets, at)
-    } else {
-      none
-    }
+    full = if gets[at] < district.orders[at] { model.full_canal(district, gets, at) } else { none }
 
     rivals = model.farms_on(district, full).filter(other => other != at)
     ahead = rivals.filter(other => days[other] == days[at])
@@ -329,8 +325,9 @@ test "after a new supply is typed, each farm's page is about that farm at that s
     expect rows.size == ahead.size
     for position, other in ahead {
       rival = district.farms[other]
-      figures =
-        "1970-01-0{days[other] + 1} {model.cfs(gets[other])} {model.cfs(rival.right.entitlement)}"
+      mark = if district.orders[other] < rival.right.entitlement { "*" } else { "" }
+      wanted = "{mark}{model.cfs(district.orders[other])}"
+      figures = "1970-01-0{days[other] + 1} {model.cfs(gets[other])} {wanted}"
       expect rows[position].words().list().join(" ").starts_with("{rival.name} {figures} ")
     }
   }
@@ -340,7 +337,7 @@ test "g reaches every gate, and each canal on the way back is explained" (
   plan: Plan,
   supply: Supply,
 ) {
-  district = plan.district()
+  district = plan.today()
   expected = Allocation.new(district, supply)
   gets = model.deliveries_at(district, supply)
   var desk = Desk { app: App.new(district, supply), session: ui.Session.new((160, 26)) }
@@ -354,8 +351,9 @@ test "g reaches every gate, and each canal on the way back is explained" (
       screen = desk.press(left)
       carried = model.cfs(model.flow_into(district, gets, at))
       expect desk.selected().starts_with("▸ {canal.name} {carried} ")
-      expect fact(screen, "Carries")
-        == "{carried} cfs, and its capacity is {model.cfs(canal.capacity)}."
+      (limit, capacity) = (model.cfs(district.limits[at]), model.cfs(canal.capacity))
+      room = if limit == capacity { "its" } else { "today's limit is {limit}. Its" }
+      expect fact(screen, "Carries") == "{carried} cfs, and {room} capacity is {capacity}."
       expect fact(screen, "Below it") == wording.tally(expected, :canal(at))
       next = canal.feeder
     }
@@ -370,12 +368,15 @@ test "at 80 by 24, all that's read out is on the screen, however long the names 
   length: NameLength,
 ) {
   scale = each(1, 25_000_009)
-  plain = plan.district(scale)
+  plain = plan.today(scale)
   owner = "The Whitlock Family Trust ".repeat(4).first_bytes(length)
-  district = District.new(
+  var district = District.new(
     plain.canals.map(canal => Canal { ..canal, name: owner + canal.name }),
     plain.farms.map(farm => Farm { ..farm, name: owner + farm.name }),
   )
+
+  for at, limit in plain.limits { district.set_limit(at, limit) }
+  for at, order in plain.orders { district.set_order(at, order) }
 
   var desk = Desk { app: App.new(district, supply * scale / 2), session: ui.Session.new((80, 24)) }
   expected = Allocation.new(district, supply * scale / 2)
@@ -390,7 +391,7 @@ test "at 80 by 24, all that's read out is on the screen, however long the names 
     expect page.contains(wording.place_in_line(expected, at))
 
     upstream = unwrapped(desk.press("g" + left))
-    expect upstream.contains(canal.name)
+    expect upstream.contains(canal.name) and upstream.contains(wording.load(expected, farm.canal))
     expect upstream.contains(wording.tally(expected, :canal(farm.canal)))
   }
 }
@@ -411,7 +412,7 @@ test "no keys make it panic, on a screen of any size" (
   choices: List<u8>,
 ) {
   session = ui.Session.new((Int(size.0), Int(size.1) / 4))
-  var desk = Desk { app: App.new(plan.district(), supply), session }
+  var desk = Desk { app: App.new(plan.today(), supply), session }
   _ = desk.render()
   for choice in choices.first_items(40) {
     events = desk.session.active_events()

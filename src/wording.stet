@@ -1,34 +1,55 @@
 // What the clerk tells a farmer, in sentences that she can read out over the phone.
 import time
 import ./allocation { Allocation }
-import ./district { Farm }
+import ./district { District, Farm }
 import ./flow
 import ./shortage { Limit }
-import ./status { Tally }
+import ./status { Status, Tally }
 
 pub fn priority_date(farm: Farm) -> Text { "{time.Date.from_day_number(farm.right.priority)}" }
 
 // Sums up the rights that draw on a canal, or on the supply.
 pub fn tally(allocation: Allocation, limit: Limit) -> Text {
-  Tally { rights, served, short, dry, delivered, owed } = Tally.of(allocation, limit)
+  Tally { rights, served, short, dry, off, delivered, owed } = Tally.of(allocation, limit)
   water = "{flow.text(delivered)} of {flow.text(owed)} cfs delivered"
-  counts = "{served.with_commas()} served, {short.with_commas()} short, {dry.with_commas()} dry"
+  var counts = "{served.with_commas()} served, {short.with_commas()} short, {dry.with_commas()} dry"
+  if off > 0 { counts.add(", {off.with_commas()} off") }
   "{rights.with_noun("right", "rights")}: {counts}. {water}."
 }
 
 pub fn share(allocation: Allocation, farm: Size) -> Text {
+  district = allocation.district
   delivered = allocation.today.deliveries[farm]
-  entitlement = allocation.district.farms[farm].right.entitlement
-  if delivered == entitlement { return "All of its {flow.text(entitlement)} cfs." }
-  if delivered == 0 { return "None of its {flow.text(entitlement)} cfs." }
+  order = district.orders[farm]
+  if not district.has_order(farm) { return portion(delivered, order, "its") }
 
-  // This rounds down, so that a farm that's short is never said to get 100%.
-  percent = 100 * delivered / entitlement
-  fraction = if percent == 0 { "under 1%" } else { "{percent}%" }
-  "{flow.text(delivered)} of its {flow.text(entitlement)} cfs ({fraction})."
+  usual = "Its entitlement is {flow.text(district.farms[farm].right.entitlement)}."
+  if Status.of(allocation, farm) is :off { return "Nothing, since it's off today. {usual}" }
+  "{portion(delivered, order, "today's order of")} {usual}"
 }
 
-// Says why a farm is short, or returns none if it's served in full.
+// `whose` comes before the figure that's wanted, and says what it is.
+fn portion(delivered: Int, wanted: Int, whose: Str) -> Text {
+  whole = "{whose} {flow.text(wanted)} cfs"
+  if delivered == wanted { return "All of {whole}." }
+  if delivered == 0 { return "None of {whole}." }
+
+  // This rounds down, so that a farm that's short is never said to get 100%.
+  percent = 100 * delivered / wanted
+  fraction = if percent == 0 { "under 1%" } else { "{percent}%" }
+  "{flow.text(delivered)} of {whole} ({fraction})."
+}
+
+// Says what a canal carries, and how much it could.
+pub fn load(allocation: Allocation, canal: Size) -> Text {
+  district = allocation.district
+  carried = "{flow.text(allocation.today.flows[canal])} cfs"
+  capacity = flow.text(district.canals[canal].capacity)
+  if not district.has_limit(canal) { return "{carried}, and its capacity is {capacity}." }
+  "{carried}, and today's limit is {flow.text(district.limits[canal])}. Its capacity is {capacity}."
+}
+
+// Says why a farm is short, or returns none if it gets all that it wants.
 pub fn reason(allocation: Allocation, farm: Size) -> Text? {
   limit = try shortage.cause(allocation, farm)
   var sentences: List<Text> = [used_up(allocation, limit)]
@@ -49,11 +70,17 @@ fn used_up(allocation: Allocation, limit: Limit) -> Text {
   match limit {
     :supply if allocation.supply == 0 => "There's no supply today."
     :supply => "The supply of {flow.text(allocation.supply)} cfs is used up."
-    :canal(at) => {
-      canal = allocation.district.canals[at]
-      if canal.capacity == 0 { return "{canal.name} is shut." }
-      "{canal.name} is full at {flow.text(canal.capacity)} cfs."
-    }
+    :canal(canal) => no_room(allocation.district, canal)
+  }
+}
+
+fn no_room(district: District, canal: Size) -> Text {
+  name = district.canals[canal].name
+  match (district.limits[canal], district.has_limit(canal)) {
+    (0, false) => "{name} is shut."
+    (0, true) => "{name} is shut today."
+    (capacity, false) => "{name} is full at {flow.text(capacity)} cfs."
+    (limit, true) => "{name} is full at today's limit of {flow.text(limit)} cfs."
   }
 }
 
@@ -67,26 +94,35 @@ fn taken_by_older(allocation: Allocation, taken: Int, last: Size) -> Text {
   }
 }
 
-// Says whether more supply would help a farm, or returns none if it's served in full.
+// Says whether more supply would help a farm, or returns none if it gets all that it wants.
 pub fn outlook(allocation: Allocation, farm: Size) -> Text? {
-  canals = allocation.district.canals
+  district = allocation.district
   bottleneck = shortage.bottleneck(allocation, farm)
   gain = shortage.gain(allocation, farm) else {
-    canal = try bottleneck
+    (name, when) = name_and_limit(district, try bottleneck)
     if shortage.cause(allocation, farm) == :supply {
-      return "Wouldn't help. Other rights would fill {canals[canal].name} first."
+      return "Wouldn't help. Other rights would fill {name} first{when}."
     }
 
-    return "Wouldn't help. No more can get through {canals[canal].name}."
+    return "Wouldn't help. No more can get through {name}{when}."
   }
 
   start = "Would help, from a supply of {flow.text(gain.starts_at)} cfs."
   most = match bottleneck {
-    some(canal) => "{flow.text(gain.most)}, which is all that {canals[canal].name} has room for"
+    some(canal) => {
+      (name, when) = name_and_limit(district, canal)
+      "{flow.text(gain.most)}, which is all that {name} has room for{when}"
+    }
+    none if district.has_order(farm) => "its whole order of {flow.text(gain.most)}"
     none => "its full {flow.text(gain.most)}"
   }
 
   "{start} At {flow.text(gain.ends_at)} it gets {most}."
+}
+
+// Returns a canal's name, and the words that end a sentence about it if it's limited.
+fn name_and_limit(district: District, canal: Size) -> (Str, Str) {
+  (district.canals[canal].name, if district.has_limit(canal) { " at today's limit" } else { "" })
 }
 
 pub fn place_in_line(allocation: Allocation, farm: Size) -> Text {

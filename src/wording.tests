@@ -21,6 +21,23 @@ test "a tally counts the rights below a canal, or all of them" {
     == "2 rights: 0 served, 1 short, 1 dry. 0.30 of 0.60 cfs delivered."
 }
 
+test "rights that are off are counted apart, and the total is of today's orders" {
+  expect tally(valley(60).with_order(0, 0).with_order(1, 30), :supply)
+    == "4 rights: 1 served, 1 short, 1 dry, 1 off. 0.60 of 0.80 cfs delivered."
+  expect tally(ditch(900, [0], 0).with_order(0, 0), :supply)
+    == "1 right: 1 served, 0 short, 0 dry. 0.00 of 0.00 cfs delivered."
+}
+
+test "today's figures are called that, and the usual ones are given too" {
+  expect share(valley(5).with_order(0, 10), 0)
+    == "0.05 of today's order of 0.10 cfs (50%). Its entitlement is 0.20."
+  expect outlook(valley(5).with_order(0, 10), 0)
+    == "Would help, from a supply of 0.06 cfs. At 0.10 it gets its whole order of 0.10."
+  expect load(valley(25), 1) == "0.05 cfs, and its capacity is 0.30."
+  expect load(valley(25).with_limit(1, 8), 1)
+    == "0.05 cfs, and today's limit is 0.08. Its capacity is 0.30."
+}
+
 test "a farm that's served in full needs no explanation" {
   expect share(valley(20), 0) == "All of its 0.20 cfs."
   expect reason(valley(20), 0) is none and outlook(valley(20), 0) is none
@@ -69,12 +86,12 @@ test "a farm's place in line is counted where it's held back" {
 }
 
 test "every short farm is told why, and truly whether supply helps" (plan: Plan, supply: Supply) {
-  district = plan.district()
+  district = plan.today()
   allocation = Allocation.new(district, supply)
   today = model.deliveries_at(district, supply)
   ample = model.deliveries_at(district, model.plenty)
-  for at, farm in district.farms {
-    is_short = today[at] < farm.right.entitlement
+  for at, order in district.orders {
+    is_short = today[at] < order
     expect (reason(allocation, at) is not none) == is_short
 
     said = outlook(allocation, at) else ""
@@ -95,32 +112,42 @@ test "every tally's counts and totals are right" (plan: Plan, supply: Supply) {
 
 fn expected_tally(allocation: Allocation, farms: [Size]) -> Text {
   gets = model.amounts(allocation.today)
-  owed = allocation.district.farms.map(farm => Int(farm.right.entitlement))
-  served = farms.count(farm => gets[farm] == owed[farm])
+  owed = allocation.district.orders.map(order => Int(order))
+  off = farms.count(farm => owed[farm] == 0 < allocation.district.farms[farm].right.entitlement)
+  served = farms.count(farm => gets[farm] == owed[farm]) - off
   dry = farms.count(farm => gets[farm] == 0 and owed[farm] > 0)
+  apart: Text = if off > 0 { ", {off} off" } else { "" }
   "{farms.size} right{if farms.size == 1 { "" } else { "s" }}: "
-    + "{served} served, {farms.size - served - dry} short, {dry} dry. "
+    + "{served} served, {farms.size - served - dry - off} short, {dry} dry{apart}. "
     + "{cfs(farms.sum(farm => gets[farm]))} of {cfs(farms.sum(farm => owed[farm]))} cfs delivered."
 }
 
 test "every share is given exactly, with its percentage rounded down" (plan: Plan, supply: Supply) {
   allocation = plan.at_each_scale(supply)
   for at, gets in model.amounts(allocation.today) {
-    owed = allocation.district.farms[at].right.entitlement
+    owed = allocation.district.orders[at]
+    entitlement = allocation.district.farms[at].right.entitlement
+    (whose, usual): (Str, Text) = if owed == entitlement {
+      ("its", "")
+    } else {
+      ("today's order of", " Its entitlement is {cfs(entitlement)}.")
+    }
+
     percent = List.filled_by(100, n => n + 1).count(n => n * owed <= 100 * gets)
     expect share(allocation, at) == match percent {
-      100 => "All of its {cfs(owed)} cfs."
-      0 if gets == 0 => "None of its {cfs(owed)} cfs."
-      0 => "{cfs(gets)} of its {cfs(owed)} cfs (under 1%)."
-      else => "{cfs(gets)} of its {cfs(owed)} cfs ({percent}%)."
+      _ if owed == 0 < entitlement => "Nothing, since it's off today.{usual}"
+      100 => "All of {whose} {cfs(owed)} cfs.{usual}"
+      0 if gets == 0 => "None of {whose} {cfs(owed)} cfs.{usual}"
+      0 => "{cfs(gets)} of {whose} {cfs(owed)} cfs (under 1%).{usual}"
+      else => "{cfs(gets)} of {whose} {cfs(owed)} cfs ({percent}%).{usual}"
     }
   }
 }
 
 test "every reason has the right names and figures" (plan: Plan, supply: Supply) {
   allocation = plan.at_each_scale(supply)
-  for at, farm in allocation.district.farms {
-    if allocation.today.deliveries[at] == farm.right.entitlement {
+  for at, order in allocation.district.orders {
+    if allocation.today.deliveries[at] == order {
       expect reason(allocation, at) is none
     } else {
       expect reason(allocation, at) == expected_reason(allocation, at)
@@ -135,6 +162,9 @@ fn expected_reason(allocation: Allocation, farm: Size) -> Text {
   full = model.full_canal(district, gets, farm)
   var said: Text = match full {
     some(canal) if district.canals[canal].capacity == 0 => "Canal {canal} is shut."
+    some(canal) if district.limits[canal] == 0 => "Canal {canal} is shut today."
+    some(canal) if model.is_limited(district, canal) =>
+      "Canal {canal} is full at today's limit of {cfs(district.limits[canal])} cfs."
     some(canal) => "Canal {canal} is full at {cfs(district.canals[canal].capacity)} cfs."
     none if gets.sum() == 0 => "There's no supply today."
     none => "The supply of {cfs(gets.sum())} cfs is used up."
@@ -167,18 +197,21 @@ test "every outlook comes true at the supplies that are read out" (plan: Plan, s
   ample = model.amounts(allocation.at_supply(Size.largest()).today)
   for at, farm in district.farms {
     said = outlook(allocation, at) else {
-      expect today[at] == farm.right.entitlement
+      expect today[at] == district.orders[at]
       continue
     }
 
-    narrow = model.full_canal(district, ample, at).map(canal => "Canal {canal}") else "no canal"
+    full = model.full_canal(district, ample, at)
+    narrow = full.map(canal => "Canal {canal}") else "no canal"
+    is_limited = full is some(canal) and model.is_limited(district, canal)
+    when = if is_limited { " at today's limit" } else { "" }
     if ample[at] == today[at] {
-      expect today[at] < farm.right.entitlement
+      expect today[at] < district.orders[at]
       expect said
         == if model.full_canal(district, today, at) is none {
-          "Wouldn't help. Other rights would fill {narrow} first."
+          "Wouldn't help. Other rights would fill {narrow} first{when}."
         } else {
-          "Wouldn't help. No more can get through {narrow}."
+          "Wouldn't help. No more can get through {narrow}{when}."
         }
 
       continue
@@ -190,8 +223,10 @@ test "every outlook comes true at the supplies that are read out" (plan: Plan, s
 
     most = if ample[at] == farm.right.entitlement {
       "its full {cfs(ample[at])}"
+    } else if ample[at] == district.orders[at] {
+      "its whole order of {cfs(ample[at])}"
     } else {
-      "{cfs(ample[at])}, which is all that {narrow} has room for"
+      "{cfs(ample[at])}, which is all that {narrow} has room for{when}"
     }
 
     expect said == "Would help, from a supply of {cfs(start)} cfs. At {cfs(end)} it gets {most}."
@@ -209,16 +244,12 @@ fn gets_at(allocation: Allocation, farm: Size, supply: Size) -> Int {
 }
 
 test "every place in line counts the right rivals" (plan: Plan, supply: Supply) {
-  district = plan.district()
+  district = plan.today()
   allocation = Allocation.new(district, supply)
   gets = model.deliveries_at(district, supply)
   days = district.farms.map(farm => farm.right.priority)
-  for at, farm in district.farms {
-    full = if gets[at] < farm.right.entitlement {
-      model.full_canal(district, gets, at)
-    } else {
-      none
-    }
+  for at, order in district.orders {
+    full = if gets[at] < order { model.full_canal(district, gets, at) } else { none }
 
     older = model.farms_on(district, full).count(other => days[other] < days[at])
     same_date = model.farms_on(district, full).count(other => days[other] == days[at]) - 1
