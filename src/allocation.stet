@@ -175,7 +175,7 @@ pub fn Allocation.with_order(self, farm: Size, order: Flow) -> Allocation {
   claim result.supply == @supply and result.district.limits == @district.limits
   claim result.district.orders == @district.orders.with_item_at(farm, order)
 
-  var district = @district.value
+  var district = copy @district.value
   district.set_order(farm, order)
   Allocation.new(district, @supply)
 }
@@ -187,7 +187,7 @@ pub fn Allocation.with_limit(self, canal: Size, limit: Flow) -> Allocation {
   claim result.supply == @supply and result.district.orders == @district.orders
   claim result.district.limits == @district.limits.with_item_at(canal, limit)
 
-  var district = @district.value
+  var district = copy @district.value
   district.set_limit(canal, limit)
   Allocation.new(district, @supply)
 }

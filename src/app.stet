@@ -2,6 +2,7 @@
 // the screen.
 import ./allocation { Allocation, is_newer }
 import ./district { District, route_up }
+import ./figure { Figure }
 import ./flow { Flow }
 import ./search
 import ./shortage { Limit, is_fellow_user, is_older_user }
@@ -18,13 +19,13 @@ pub data Place { page: Page, selected: Size = 0 }
 
 const first_place = Place { page: :outlets(:supply) }
 
-pub data SupplyPrompt { typed: Text = "", was_refused: Bool = false }
+pub data Prompt { figure: Figure, typed: Text = "", was_refused: Bool = false }
 
 pub type App {
   pub readonly allocation: Allocation,
   // Until this is true, the allocation is for no water at all, and mustn't be shown as today's.
   pub readonly has_supply: Bool,
-  pub supply_prompt: SupplyPrompt?,
+  pub prompt: Prompt?,
   farm_names: Frozen<search.Index>,
   pub readonly place: Place = first_place,
   // The places that going back returns to, the latest last.
@@ -37,21 +38,30 @@ pub fn App.new(take district: District, supply: Flow?) -> App {
   App {
     allocation: Allocation.new(district, supply else 0),
     has_supply: supply is not none,
-    supply_prompt: if supply is none { SupplyPrompt {} } else { none },
+    prompt: if supply is none { Prompt { figure: :supply } } else { none },
     farm_names: Frozen.of(search.Index.new(names)),
   }
 }
 
-pub fn App.enter_supply(edit self) {
-  edit prompt = @supply_prompt else return
-  supply = flow.read(prompt.typed) else {
+// Returns the order or the limit that can be entered from this page, if there is one.
+pub fn App.figure_at_hand(self) -> Figure? {
+  if @place.page is :farm(farm) { return :order(farm) }
+  match try @selection() {
+    :canal(canal) => :limit(canal)
+    :farm(farm) => :order(farm)
+  }
+}
+
+pub fn App.answer_prompt(edit self) {
+  edit prompt = @prompt else return
+  amount = prompt.figure.read(@allocation.district, prompt.typed) else {
     prompt.was_refused = true
     return
   }
 
-  @allocation = @allocation.at_supply(supply)
+  @allocation = prompt.figure.applied(@allocation, amount)
   @has_supply = true
-  @supply_prompt = none
+  @prompt = none
 }
 
 pub fn App.entries(self) -> List<Entry> {

@@ -11,6 +11,10 @@ type Cfs = Decimal(2)
 // What `read` accepts, for error messages.
 pub const format = "a number of cfs from 0 to 10000000, with at most two decimals"
 
+pub fn format_up_to(most: Flow) -> Text {
+  "a number of cfs from 0 to {text(most)}, with at most two decimals"
+}
+
 // Reads a number of cfs, such as "12.5". It's never rounded.
 pub fn read(text: Str) -> Flow? { Flow.of((try Cfs.read(text.trim())).units) }
 

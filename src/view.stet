@@ -3,9 +3,10 @@ import unicode
 import extra/term_ui as ui
 import extra/tui { Run, Style }
 import ./allocation { Allocation }
-import ./app { App, Page, SupplyPrompt }
+import ./app { App, Page, Prompt }
 import ./details
 import ./district { District, route_up }
+import ./figure { Figure }
 import ./flow
 import ./listing
 import ./wording
@@ -15,7 +16,7 @@ const bold = Style { bold: true }
 // This runs again after every key, so it changes the state only inside a handler.
 pub fn show(edit app: App) {
   if app.has_supply { current_page(edit app) }
-  if app.supply_prompt is not none { supply_dialog(edit app) }
+  if app.prompt?.figure is some(figure) { prompt_dialog(edit app, figure) }
 }
 
 fn current_page(edit app: App) {
@@ -110,27 +111,62 @@ fn shortcuts(edit app: App) {
 
   // While she's typing a name, letters aren't shortcuts.
   if app.place.page is :search(_) { return }
+  if ui.is_pressed(:char('/'), help: "find") { app.start_search() }
+  if ui.is_pressed(:char('s'), help: "supply") { app.prompt = Prompt { figure: :supply } }
+  if app.figure_at_hand() is some(figure) and ui.is_pressed(:char('o'), help: noun_for(figure)) {
+    app.prompt = Prompt { figure }
+  }
+
+  if ui.is_pressed(:char('q'), help: "quit") { ui.quit() }
+
+  // This comes last, since the other keys fill a line of the help at 80 columns.
   if app.place.page is :farm(farm) and ui.is_pressed(:char('g'), help: "go to its gate") {
     app.go_to_gate(farm)
   }
-
-  if ui.is_pressed(:char('/'), help: "find a farm") { app.start_search() }
-  if ui.is_pressed(:char('s'), help: "supply") { app.supply_prompt = SupplyPrompt {} }
-  if ui.is_pressed(:char('q'), help: "quit") { ui.quit() }
 }
 
-fn supply_dialog(edit app: App) {
-  ui.dialog("supply", "Today's supply, in cfs", () => {
-    edit prompt = app.supply_prompt else return
-    hint = if app.has_supply { "now {flow.text(app.allocation.supply)}" } else { "such as 42.5" }
+table noun_for(figure: Figure) -> Str {
+  :supply   => "supply"
+  :order(_) => "order"
+  :limit(_) => "limit"
+}
+
+fn prompt_dialog(edit app: App, figure: Figure) {
+  ui.dialog("prompt", "Today's {noun_for(figure)}, in cfs", () => {
+    edit prompt = app.prompt else return
+    district = app.allocation.district
+    subject(district, figure)
+    now = flow.text(figure.now(app.allocation))
+    hint = if app.has_supply { "now {now}" } else { "such as 42.5" }
     is_entered = ui.text_input("amount", edit prompt.typed, placeholder: hint)
-    if prompt.was_refused { ui.text("Type {flow.format}.", style: ui.theme().error) }
-    if is_entered { app.enter_supply() }
+    if prompt.was_refused {
+      allowed = if figure is :supply {
+        flow.format
+      } else {
+        flow.format_up_to(figure.most(district))
+      }
+
+      ui.text("Type {allowed}.", style: ui.theme().error)
+    }
+
+    if is_entered { app.answer_prompt() }
 
     if ui.is_pressed(:escape, help: if app.has_supply { "cancel" } else { "quit" }) {
-      if app.has_supply { app.supply_prompt = none } else { ui.quit() }
+      if app.has_supply { app.prompt = none } else { ui.quit() }
     }
 
     help_while_typing("accept")
   })
+}
+
+// Says whose order or limit is being asked for.
+fn subject(district: District, figure: Figure) {
+  (name, usual): (Text, Str) = match figure {
+    :supply => return
+    :order(farm) => (wording.right_name(district.farms[farm]), "entitlement")
+    :limit(canal) => (district.canals[canal].name, "capacity")
+  }
+
+  ui.text(name, style: bold)
+  ui.text("A blank restores its {usual} of {flow.text(figure.most(district))}.")
 }

@@ -223,10 +223,13 @@ test "the letters of a name aren't shortcuts" {
 
 test "each page's help shows all of its keys at 80 columns" {
   (keys, help) = each(
-    ("", "enter open  / find a farm  s supply  q quit"),
-    (enter, "enter open  escape back  / find a farm  s supply  q quit"),
+    ("", "enter open  / find  s supply  o limit  q quit"),
+    (down + enter, "enter open  escape back  / find  s supply  o order  q quit"),
     ("/", "enter open  escape back"),
-    ("/ito" + enter, "enter open  escape back  g go to its gate  / find a farm  s supply  q quit"),
+    (
+      "/ito" + enter,
+      "enter open  escape back  / find  s supply  o order  q quit  g go to its gate",
+    ),
   )
 
   var desk = Desk.new()
@@ -235,7 +238,7 @@ test "each page's help shows all of its keys at 80 columns" {
 
 test "a question's help shows Enter too" {
   var desk = Desk.new()
-  expect desk.press("s").contains("│ enter accept  escape cancel ")
+  expect desk.press(each("s", "o")).contains("│ enter accept  escape cancel ")
 }
 
 test "a search that finds nothing says so" {
@@ -292,6 +295,118 @@ test "a supply that's mistyped or canceled changes nothing" {
   before = desk.press(enter)
   expect desk.press("s" + each("4o", "-4", "4.005", "") + enter).contains("Type a number of cfs")
   expect desk.press(escape) == before
+}
+
+// Finds a farm, and returns its page with the lines joined.
+fn Desk.page_of(edit self, name: Str) -> Text { unwrapped(@press("/{name}" + enter)) }
+
+// Enters an order for the oldest right with this name, and returns its page.
+fn Desk.order(edit self, name: Str, typed: Str) -> Text {
+  unwrapped(@press("/{name}" + enter + "o{typed}" + enter))
+}
+
+// From the first page, these select a canal.
+const to_highline: Text = enter
+const to_willow: Text = enter + down + enter
+
+test "a right that orders 0 is off, and its water goes to others" {
+  var desk = Desk.new()
+  page = desk.order("whitlock", "0")
+  expect page.contains("18 rights: 8 served, 2 short, 7 dry, 1 off. 40.00 of 62.00 cfs delivered.")
+  expect page.contains("Nothing, since it's off today. Its entitlement is 8.00.")
+  expect not page.contains("Why") and not page.contains("More supply")
+
+  expect desk.press("/whitlock").contains("Out of * today")
+  expect desk.selected() == "Whitlock Ranch 1882-05-01 0.00 *0.00 ········ off"
+  _ = desk.press(down)
+  expect desk.selected() == "Whitlock Ranch 1954-03-19 0.00 4.00 ········ dry: supply"
+
+  _ = desk.press(escape + "/hale" + enter)
+  expect desk.selected() == "Whitlock Ranch 1882-05-01 0.00 *0.00 ········ off"
+  expect desk.page_of("dunmore")
+    .contains("Would help, from a supply of 40.01 cfs. At 40.50 it gets its full 6.50.")
+}
+
+test "a blank or the full figure puts everything back" {
+  var desk = Desk.new()
+  before = desk.page_of("whitlock")
+  expect desk.order("whitlock", "0") != before and not before.contains("*")
+  expect desk.order("whitlock", each("", "  ", "8", "8.00")) == before
+}
+
+test "rights of one date share by their entitlements, and each stops at its order" {
+  var desk = Desk.new()
+  page = desk.order("okafor", "5")
+  expect page.contains("4.67 of today's order of 5.00 cfs (93%). Its entitlement is 6.00.")
+  expect page.contains("At 40.49 it gets its whole order of 5.00.")
+  expect desk.selected().starts_with("Three Sisters Farm 1910-06-17 2.33 3.00")
+
+  expect desk.order("okafor", "4.5").contains("All of today's order of 4.50 cfs.")
+  expect desk.selected().starts_with("Three Sisters Farm 1910-06-17 2.50 3.00")
+  _ = desk.press("/okafor")
+  expect desk.selected() == "Okafor Seed Farm 1910-06-17 4.50 *4.50 ━━━━━━━━ served"
+}
+
+test "a limit is blamed as today's" {
+  var desk = Desk.new()
+  screen = desk.press(to_highline + "o8" + enter)
+  expect desk.selected() == "▸ Highline Canal 8.00 *8.00 ━━━━━━━━ full"
+  expect screen.contains("8.00 cfs, and today's limit is 8.00. Its capacity is 22.00.")
+
+  page = desk.page_of("oleary")
+  expect page.contains("0.50 of its 5.00 cfs")
+  expect page.contains("Highline Canal is full at today's limit of 8.00 cfs.")
+  expect page.contains("Wouldn't help. No more can get through Highline Canal at today's limit.")
+  _ = desk.press("g")
+  expect desk.selected().ends_with("short: *Highline Canal")
+
+  ito = desk.page_of("ito")
+  expect ito.contains("1.50 of its 3.00 cfs") and ito.contains("Orchard Lateral is full at 6.00")
+  expect desk.page_of("dunmore").contains("2.50 of its 6.50 cfs")
+}
+
+test "the rights behind a canal that's shut today are dry, and not off" {
+  var desk = Desk.new()
+  expect not desk.press(to_willow + "o0" + enter).contains(" off")
+  expect desk.selected() == "▸ Willow Lateral 0.00 *0.00 ········ shut"
+  expect desk.press("/" + each("okafor", "sisters")).contains("Willow Lateral is shut today.")
+  expect desk.selected().ends_with("dry: *Willow Lateral")
+
+  _ = desk.press(escape)
+  expect desk.page_of("dunmore").contains("All of its 6.50 cfs.")
+  expect desk.page_of("baca").contains("0.50 of its 4.00 cfs")
+}
+
+test "an order that's refused or canceled changes nothing, and the most that's allowed is given" {
+  var desk = Desk.new()
+  before = desk.page_of("melons")
+  refusal = desk.press("o" + each("2.76", "-1", "1.234", "off") + enter)
+  expect refusal.contains("Type a number of cfs from 0 to 2.75,")
+  expect unwrapped(desk.press(escape)) == before
+  expect unwrapped(desk.press("o1" + escape)) == before
+}
+
+test "a forecast doesn't name a canal that has room for the order" {
+  var desk = Desk.new()
+  page = desk.order("melons", "1.5")
+  expect page.contains("None of today's order of 1.50 cfs.") and not page.contains("room")
+  expect page.contains("from a supply of 60.06 cfs. At 61.55 it gets its whole order of 1.50.")
+}
+
+test "o asks about a farm's own page, or else the selected row, and is a letter in a search" {
+  var desk = Desk.new()
+  expect desk.press("o").contains("A blank restores its capacity of 60.00.")
+  expect desk.press(escape + down + enter + down + "o").contains("its entitlement of 2.50.")
+  expect desk.press(escape + enter + "o").contains("its entitlement of 2.50.")
+  expect desk.app.selection() == :farm(0)
+  expect desk.press(escape + "/tow").contains("Find a farm: tow") and desk.app.prompt is none
+}
+
+test "orders and limits stay when the supply changes" {
+  var desk = Desk.new()
+  _ = desk.press(to_willow + "o1" + enter)
+  _ = desk.order("whitlock", "0")
+  expect desk.press("s100" + enter).contains("1 off") and desk.page_of("okafor").contains("0.67 of")
 }
 
 test "after a new supply is typed, each farm's page is about that farm at that supply" (

@@ -8,6 +8,8 @@ import ./status { Status, Tally }
 
 pub fn priority_date(farm: Farm) -> Text { "{time.Date.from_day_number(farm.right.priority)}" }
 
+pub fn right_name(farm: Farm) -> Text { "{farm.name}, right of {priority_date(farm)}" }
+
 // Sums up the rights that draw on a canal, or on the supply.
 pub fn tally(allocation: Allocation, limit: Limit) -> Text {
   Tally { rights, served, short, dry, off, delivered, owed } = Tally.of(allocation, limit)

@@ -1,0 +1,39 @@
+// The figures that the clerk enters for today, and what each may be.
+import unicode
+import ./allocation { Allocation }
+import ./district { District }
+import ./flow { Flow }
+
+pub type Figure = supply | order(farm: Size) | limit(canal: Size)
+
+pub fn Figure.most(self, district: District) -> Flow {
+  match self {
+    :supply => flow.max_flow
+    :order(farm) => district.farms[farm].right.entitlement
+    :limit(canal) => district.canals[canal].capacity
+  }
+}
+
+// Returns none if what's typed is refused. A blank order or limit stands for the full figure.
+pub fn Figure.read(self, district: District, typed: Str) -> Flow? {
+  most = @most(district)
+  if self is not :supply and unicode.trim(typed).is_empty() { return most }
+  amount = try flow.read(typed)
+  if amount <= most { amount } else { none }
+}
+
+pub fn Figure.now(self, allocation: Allocation) -> Int {
+  match self {
+    :supply => allocation.supply
+    :order(farm) => allocation.district.orders[farm]
+    :limit(canal) => allocation.district.limits[canal]
+  }
+}
+
+pub fn Figure.applied(self, allocation: Allocation, amount: Flow) -> Allocation {
+  match self {
+    :supply => allocation.at_supply(amount)
+    :order(farm) => allocation.with_order(farm, amount)
+    :limit(canal) => allocation.with_limit(canal, amount)
+  }
+}
