@@ -14,6 +14,7 @@ pub type Page =
   | outlets(Limit)  // the branches and headgates of a canal, or of the supply
   | farm(Size)      // one farm, and the rights ahead of it
   | search(Text)    // the farms whose names match
+  | today           // today's limits and orders
 
 pub data Place { page: Page, selected: Size = 0 }
 
@@ -69,7 +70,14 @@ pub fn App.entries(self) -> List<Entry> {
     :outlets(source) => outlets(@allocation.district, source)
     :farm(farm) => rights_ahead(@allocation, farm).map(rival => :farm(rival))
     :search(query) => @farm_names.value.find(query).map(farm => :farm(farm))
+    :today => limits_and_orders(@allocation.district)
   }
+}
+
+fn limits_and_orders(district: District) -> List<Entry> {
+  limits: List<Entry> = district.limited_canals().map(canal => :canal(canal))
+  orders: List<Entry> = district.farms_with_orders().map(farm => :farm(farm))
+  limits + orders
 }
 
 fn outlets(district: District, source: Limit) -> List<Entry> {
@@ -146,6 +154,11 @@ pub fn App.open_selection(edit self) {
 pub fn App.start_search(edit self) {
   while @place.page is not :outlets(_) and @can_go_back() { @go_back() }
   @visit(:search(""))
+}
+
+// A page isn't opened on top of itself, so that one Escape always leaves it.
+pub fn App.open(edit self, take page: Page) {
+  if @place.page != page { @visit(page) }
 }
 
 pub fn App.set_query(edit self, take query: Text) { @place = Place { page: :search(query) } }

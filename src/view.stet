@@ -21,6 +21,9 @@ pub fn show(edit app: App) {
 
 fn current_page(edit app: App) {
   header(app.allocation)
+
+  // A farm's page needs this row for the second line of its help.
+  if app.place.page is not :farm(_) { ui.separator() }
   heading(edit app)
   entry_list(edit app)
   if app.place.page is not :farm(_) { selection_details(app) }
@@ -44,7 +47,6 @@ fn header(allocation: Allocation) {
   })
 
   ui.column(padding: (1, 0), () => ui.text(wording.tally(allocation, :supply)))
-  ui.separator()
 }
 
 fn heading(edit app: App) {
@@ -58,6 +60,7 @@ fn heading(edit app: App) {
       ui.text(wording.place_in_line(app.allocation, farm), style: bold)
     }
     :search(query) => search_field(edit app, query)
+    :today => ui.label("Today's limits and orders", style: bold)
   }
 }
 
@@ -93,6 +96,7 @@ table empty_notice(page: Page) -> Str {
   :outlets(_) => "Nothing draws from here."
   :farm(_)    => "It's first in line."
   :search(_)  => "No farm has that name."
+  :today      => "There are no limits or orders today."
 }
 
 fn selection_details(app: App) {
@@ -117,6 +121,7 @@ fn shortcuts(edit app: App) {
     app.prompt = Prompt { figure }
   }
 
+  if ui.is_pressed(:char('t'), help: "today") { app.open(:today) }
   if ui.is_pressed(:char('q'), help: "quit") { ui.quit() }
 
   // This comes last, since the other keys fill a line of the help at 80 columns.

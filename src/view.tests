@@ -223,12 +223,13 @@ test "the letters of a name aren't shortcuts" {
 
 test "each page's help shows all of its keys at 80 columns" {
   (keys, help) = each(
-    ("", "enter open  / find  s supply  o limit  q quit"),
-    (down + enter, "enter open  escape back  / find  s supply  o order  q quit"),
+    ("", "enter open  / find  s supply  o limit  t today  q quit"),
+    (down + enter, "enter open  escape back  / find  s supply  o order  t today  q quit"),
     ("/", "enter open  escape back"),
+    ("o8" + enter + "t", "enter open  escape back  / find  s supply  o limit  t today  q quit"),
     (
       "/ito" + enter,
-      "enter open  escape back  / find  s supply  o order  q quit  g go to its gate",
+      "enter open  escape back  / find  s supply  o order  t today  q quit  g go to its\ngate",
     ),
   )
 
@@ -407,6 +408,50 @@ test "orders and limits stay when the supply changes" {
   _ = desk.press(to_willow + "o1" + enter)
   _ = desk.order("whitlock", "0")
   expect desk.press("s100" + enter).contains("1 off") and desk.page_of("okafor").contains("0.67 of")
+}
+
+// Returns the page's rows, by moving down them from the selected one.
+fn Desk.rows(edit self) -> List<Text> {
+  var rows = List<Text>()
+  for _ in @app.place.selected..@app.entries().size {
+    rows.push(@selected())
+    _ = @press(down)
+  }
+
+  rows
+}
+
+test "t lists the limits, and then the orders from the oldest right" {
+  var desk = Desk.new()
+  _ = desk.order("melons", "1.5")
+  _ = desk.order("hale", "0")
+  _ = desk.press(escape + escape + to_highline + "o8" + enter + "t")
+  expect desk.rows() == [
+    "▸ Highline Canal 8.00 *8.00 ━━━━━━━━ full",
+    "Hale Orchards 1887-03-22 0.00 *0.00 ········ off",
+    "Last Chance Melons 1967-02-27 0.00 *1.50 ········ dry: *Highline Canal",
+  ]
+}
+
+test "an order of the whole entitlement leaves t empty" {
+  var desk = Desk.new()
+  _ = desk.order("melons", "2.75")
+  screen = desk.press("to" + enter)
+  expect screen.contains("There are no limits or orders today.") and desk.app.prompt is none
+}
+
+test "on t, Enter opens a row, o changes it, and Escape goes back" {
+  var desk = Desk.new()
+  _ = desk.press(to_highline + "o8" + enter)
+  start = desk.order("hale", "0")
+  list = desk.press("tt")
+  expect desk.press(enter).contains("Main Canal › Highline Canal") and desk.press(escape) == list
+  expect desk.press(down + enter).contains("Ahead of it in the district")
+
+  _ = desk.press(escape + "o" + enter)
+  expect desk.rows() == ["▸ Highline Canal 8.00 *8.00 ━━━━━━━━ full"]
+  expect unwrapped(desk.press(escape)).contains("Hale Orchards, right of 1887-03-22")
+  expect desk.order("hale", "0") == start
 }
 
 test "after a new supply is typed, each farm's page is about that farm at that supply" (
