@@ -1,7 +1,7 @@
 // Where the clerk is in the district, and how she moves around it. This module knows nothing about
 // the screen.
 import ./allocation { Allocation, is_newer }
-import ./district { District, route_up }
+import ./district { District, is_ascending, route_up }
 import ./figure { Figure }
 import ./flow { Flow }
 import ./search
@@ -15,6 +15,7 @@ pub type Page =
   | farm(Size)      // one farm, and the rights ahead of it
   | search(Text)    // the farms whose names match
   | today           // today's limits and orders
+  | changes         // the rights whose water the last entry changed
 
 pub data Place { page: Page, selected: Size = 0 }
 
@@ -22,11 +23,15 @@ const first_place = Place { page: :outlets(:supply) }
 
 pub data Prompt { figure: Figure, typed: Text = "", was_refused: Bool = false }
 
+// A figure that was entered, and how things stood just before.
+pub data Change { figure: Figure, before: Allocation }
+
 pub type App {
   pub readonly allocation: Allocation,
   // Until this is true, the allocation is for no water at all, and mustn't be shown as today's.
   pub readonly has_supply: Bool,
   pub prompt: Prompt?,
+  pub readonly last_change: Change? = none,
   farm_names: Frozen<search.Index>,
   pub readonly place: Place = first_place,
   // The places that going back returns to, the latest last.
@@ -60,7 +65,9 @@ pub fn App.answer_prompt(edit self) {
     return
   }
 
-  @allocation = prompt.figure.applied(@allocation, amount)
+  figure = prompt.figure
+  before = replace(edit @allocation, figure.applied(@allocation, amount))
+  if @has_supply { @last_change = Change { figure, before } }
   @has_supply = true
   @prompt = none
 }
@@ -71,7 +78,24 @@ pub fn App.entries(self) -> List<Entry> {
     :farm(farm) => rights_ahead(@allocation, farm).map(rival => :farm(rival))
     :search(query) => @farm_names.value.find(query).map(farm => :farm(farm))
     :today => limits_and_orders(@allocation.district)
+    :changes => {
+      change = @last_change else return []
+      changed_farms(change.before.today.deliveries, @allocation.today.deliveries)
+        .map(farm => :farm(farm))
+    }
   }
+}
+
+// The oldest right comes first.
+fn changed_farms(before: [Flow], after: [Flow]) -> List<Size> {
+  require before.size == after.size
+  claim every farm: Size {
+    result.has(farm) == (farm < after.size and before[farm] != after[farm])
+  }
+
+  claim is_ascending(result)
+
+  List.filled_by(after.size, farm => Size(farm)).filter(farm => before[farm] != after[farm])
 }
 
 fn limits_and_orders(district: District) -> List<Entry> {

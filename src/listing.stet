@@ -59,6 +59,41 @@ fn show_cell(row: Row, column: Size) {
   }
 }
 
+const change_columns = [
+  ui.TableColumn { title: "Name" },
+  ui.TableColumn { title: "Priority", width: :fixed(10) },
+  ui.TableColumn { title: "Canal" },
+  ui.TableColumn { title: "Before", width: :fit, align: :right },
+  ui.TableColumn { title: "  After", width: :fit, align: :right },
+]
+
+// Like `show`, but for farms whose gates have to be reset.
+pub fn show_changes(
+  before: Allocation,
+  after: Allocation,
+  entries: [Entry],
+  selected: Size,
+) -> Size {
+  district = after.district
+  ui.table_list(
+    "changes",
+    change_columns,
+    entries.size,
+    selected,
+    takes_focus: false,
+    (at, column) => {
+      :farm(farm) = entries[at] else panic("only farms get water")
+      match column {
+        0 => shortened_label("  {district.farms[farm].name}")
+        1 => ui.label(wording.priority_date(district.farms[farm]))
+        2 => shortened_label(district.canals[district.farms[farm].canal].name)
+        3 => ui.label(flow.text(before.today.deliveries[farm]), align: :right)
+        else => ui.label(flow.text(after.today.deliveries[farm]), align: :right)
+      }
+    },
+  )
+}
+
 fn marked(text: Str, is_for_today: Bool) -> Text {
   if is_for_today { "{today_mark}{text}" } else { text }
 }

@@ -61,6 +61,10 @@ fn heading(edit app: App) {
     }
     :search(query) => search_field(edit app, query)
     :today => ui.label("Today's limits and orders", style: bold)
+    :changes => {
+      change = app.last_change else return ui.label("Whose water changed", style: bold)
+      ui.text(wording.last_entry(change.figure, change.before, app.allocation), style: bold)
+    }
   }
 }
 
@@ -85,18 +89,26 @@ fn route_to(district: District, canal: Size) {
 fn entry_list(edit app: App) {
   entries = app.entries()
   if entries.is_empty() {
-    ui.label("  {empty_notice(app.place.page)}", style: ui.theme().muted)
+    notice = empty_notice(app.place.page, app.last_change is not none)
+    ui.label("  {notice}", style: ui.theme().muted)
     return ui.spacer()
   }
 
-  app.select(listing.show(app.allocation, entries, app.place.selected))
+  selected = app.place.selected
+  if app.place.page is :changes and app.last_change is some(change) {
+    app.select(listing.show_changes(change.before, app.allocation, entries, selected))
+  } else {
+    app.select(listing.show(app.allocation, entries, selected))
+  }
 }
 
-table empty_notice(page: Page) -> Str {
-  :outlets(_) => "Nothing draws from here."
-  :farm(_)    => "It's first in line."
-  :search(_)  => "No farm has that name."
-  :today      => "There are no limits or orders today."
+table empty_notice(page: Page, has_change: Bool) -> Str {
+  :outlets(_) | _     => "Nothing draws from here."
+  :farm(_)    | _     => "It's first in line."
+  :search(_)  | _     => "No farm has that name."
+  :today      | _     => "There are no limits or orders today."
+  :changes    | true  => "Nobody's water changed."
+  :changes    | false => "Nothing has been entered since the first supply."
 }
 
 fn selection_details(app: App) {
@@ -122,6 +134,7 @@ fn shortcuts(edit app: App) {
   }
 
   if ui.is_pressed(:char('t'), help: "today") { app.open(:today) }
+  if ui.is_pressed(:char('w'), help: "changes") { app.open(:changes) }
   if ui.is_pressed(:char('q'), help: "quit") { ui.quit() }
 
   // This comes last, since the other keys fill a line of the help at 80 columns.

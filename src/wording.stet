@@ -2,6 +2,7 @@
 import time
 import ./allocation { Allocation }
 import ./district { District, Farm }
+import ./figure { Figure }
 import ./flow
 import ./shortage { Limit }
 import ./status { Status, Tally }
@@ -139,4 +140,17 @@ pub fn place_in_line(allocation: Allocation, farm: Size) -> Text {
   :canal(canal) = limit else return "Ahead of it in the district: {counts}."
   in_all = shortage.rivals(district, farm, :supply).older.size.with_commas()
   "Ahead of it on {district.canals[canal].name}: {counts} ({in_all} older in the district)."
+}
+
+// Names a figure that was entered, with what it was and what it became.
+pub fn last_entry(figure: Figure, before: Allocation, after: Allocation) -> Text {
+  district = after.district
+  subject: Text = match figure {
+    :supply => "the supply"
+    :order(farm) => "the order of {right_name(district.farms[farm])}"
+    :limit(canal) => "the limit on {district.canals[canal].name}"
+  }
+
+  (was, became) = (flow.text(figure.now(before)), flow.text(figure.now(after)))
+  "Last entry: {subject}, from {was} to {became} cfs."
 }
