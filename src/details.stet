@@ -17,7 +17,7 @@ pub fn show_canal(allocation: Allocation, at: Size) {
 
 pub fn show_farm(allocation: Allocation, at: Size) {
   farm = allocation.district.farms[at]
-  panel(wording.right_name(farm), () => {
+  panel(wording.title(allocation.district, at), () => {
     fact("Headgate", "On {allocation.district.canals[farm.canal].name}.")
     fact("Gets", wording.share(allocation, at))
     if wording.reason(allocation, at) is some(reason) { fact("Why", reason) }

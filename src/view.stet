@@ -12,6 +12,7 @@ import ./listing
 import ./wording
 
 const bold = Style { bold: true }
+const longest_routed_name = 70
 
 // This runs again after every key, so it changes the state only inside a handler.
 pub fn show(edit app: App) {
@@ -25,7 +26,9 @@ fn current_page(edit app: App) {
   // A farm's page needs this row for the second line of its help.
   if app.place.page is not :farm(_) { ui.separator() }
   heading(edit app)
-  entry_list(edit app)
+
+  // The list only gets the rows that are left, so that nothing that's read out is cut.
+  ui.with_size((_, _) => entry_list(edit app))
   if app.place.page is not :farm(_) { selection_details(app) }
   shortcuts(edit app)
   if app.place.page is :search(_) { help_while_typing("open") } else { ui.key_help() }
@@ -55,7 +58,13 @@ fn heading(edit app: App) {
     :outlets(:supply) => ui.label("Supply", style: bold)
     :outlets(:canal(canal)) => route_to(district, canal)
     :farm(farm) => {
-      route_to(district, district.farms[farm].canal)
+      canal = district.farms[farm].canal
+
+      // With a name this long, the panel needs the row, and the route would only repeat that name.
+      if unicode.display_width(district.canals[canal].name) <= longest_routed_name {
+        route_to(district, canal)
+      }
+
       details.show_farm(app.allocation, farm)
       ui.text(wording.place_in_line(app.allocation, farm), style: bold)
     }

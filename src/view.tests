@@ -316,7 +316,7 @@ test "a right that orders 0 is off, and its water goes to others" {
   var desk = Desk.new()
   page = desk.order("whitlock", "0")
   expect page.contains("18 rights: 8 served, 2 short, 7 dry, 1 off. 40.00 of 62.00 cfs delivered.")
-  expect page.contains("Nothing, since it's off today. Its entitlement is 8.00.")
+  expect page.contains("Nothing, since it's off today.") and page.contains("usually 8.00 cfs")
   expect not page.contains("Why") and not page.contains("More supply")
 
   expect desk.press("/whitlock").contains("Out of * today")
@@ -340,7 +340,8 @@ test "a blank or the full figure puts everything back" {
 test "rights of one date share by their entitlements, and each stops at its order" {
   var desk = Desk.new()
   page = desk.order("okafor", "5")
-  expect page.contains("4.67 of today's order of 5.00 cfs (93%). Its entitlement is 6.00.")
+  expect page.contains("4.67 of today's order of 5.00 cfs (93%).")
+    and page.contains("usually 6.00 cfs")
   expect page.contains("At 40.49 it gets its whole order of 5.00.")
   expect desk.selected().starts_with("Three Sisters Farm 1910-06-17 2.33 3.00")
 
@@ -649,17 +650,39 @@ test "at 80 by 24, all that's read out is on the screen, however long the names 
   for at, limit in plain.limits { district.set_limit(at, limit) }
   for at, order in plain.orders { district.set_order(at, order) }
 
-  var desk = Desk { app: App.new(district, supply * scale / 2), session: ui.Session.new((80, 24)) }
-  expected = Allocation.new(district, supply * scale / 2)
+  expect_all_on_screen(district, supply * scale / 2)
+}
+
+// Generated districts seldom bring all of the longest sentences together.
+test "at 80 by 24, there's room for an order behind a limit, with rights ahead and beside it" {
+  owner = "The Whitlock Family Trust ".repeat(4).first_bytes(each(0..=80))
+  scale = each(1, 100_000)
+  var farms = "farm,canal,entitlement,priority_date\n"
+  for at, year in [1900, 1901, 1902, 1902, 1902, 1903] {
+    farms.add("{owner}Farm {at},{owner}Canal 0,{20 * scale},{year}-01-01\n")
+  }
+
+  var district = sheets.read("canal,fed_by,capacity\n{owner}Canal 0,,{40 * scale}", farms)
+  district.set_limit(0, 33_00 * scale)
+  district.set_order(1, 0)
+  district.set_order(2, 14_00 * scale)
+  expect_all_on_screen(district, each(31_00, 90_00) * scale)
+}
+
+// Each farm's name has to end with "Farm" and its own digit.
+fn expect_all_on_screen(district: District, supply: flow.Flow) {
+  var desk = Desk { app: App.new(district, supply), session: ui.Session.new((80, 24)) }
+  expected = Allocation.new(district, supply)
   for at, farm in district.farms {
     canal = district.canals[farm.canal]
-    page = unwrapped(desk.press("/{plain.farms[at].name}" + enter))
+    page = unwrapped(desk.press("/{farm.name.last_bytes(6)}" + enter))
     expect page.contains(wording.tally(expected, :supply))
     expect page.contains("{farm.name}, right of {wording.priority_date(farm)}")
+    expect page.contains(wording.title(district, at))
     expect page.contains("On {canal.name}.") and page.contains(wording.share(expected, at))
     expect page.contains(wording.reason(expected, at) else "")
     expect page.contains(wording.outlook(expected, at) else "")
-    expect page.contains(wording.place_in_line(expected, at))
+    expect page.contains(wording.place_in_line(expected, at)) and page.ends_with("its gate")
 
     upstream = unwrapped(desk.press("g" + left))
     expect upstream.contains(canal.name) and upstream.contains(wording.load(expected, farm.canal))

@@ -11,6 +11,13 @@ pub fn priority_date(farm: Farm) -> Text { "{time.Date.from_day_number(farm.righ
 
 pub fn right_name(farm: Farm) -> Text { "{farm.name}, right of {priority_date(farm)}" }
 
+// Names a right, with its entitlement if that isn't the figure that it's held to today.
+pub fn title(district: District, at: Size) -> Text {
+  farm = district.farms[at]
+  if not district.has_order(at) { return right_name(farm) }
+  "{right_name(farm)}, usually {flow.text(farm.right.entitlement)} cfs"
+}
+
 // Sums up the rights that draw on a canal, or on the supply.
 pub fn tally(allocation: Allocation, limit: Limit) -> Text {
   Tally { rights, served, short, dry, off, delivered, owed } = Tally.of(allocation, limit)
@@ -23,16 +30,9 @@ pub fn tally(allocation: Allocation, limit: Limit) -> Text {
 pub fn share(allocation: Allocation, farm: Size) -> Text {
   district = allocation.district
   delivered = allocation.today.deliveries[farm]
-  order = district.orders[farm]
-  if not district.has_order(farm) { return portion(delivered, order, "its") }
-
-  usual = "Its entitlement is {flow.text(district.farms[farm].right.entitlement)}."
-  if Status.of(allocation, farm) is :off { return "Nothing, since it's off today. {usual}" }
-  "{portion(delivered, order, "today's order of")} {usual}"
-}
-
-// `whose` comes before the figure that's wanted, and says what it is.
-fn portion(delivered: Int, wanted: Int, whose: Str) -> Text {
+  wanted = district.orders[farm]
+  if Status.of(allocation, farm) is :off { return "Nothing, since it's off today." }
+  whose = if district.has_order(farm) { "today's order of" } else { "its" }
   whole = "{whose} {flow.text(wanted)} cfs"
   if delivered == wanted { return "All of {whole}." }
   if delivered == 0 { return "None of {whole}." }

@@ -29,8 +29,9 @@ test "rights that are off are counted apart, and the total is of today's orders"
 }
 
 test "today's figures are called that, and the usual ones are given too" {
-  expect share(valley(5).with_order(0, 10), 0)
-    == "0.05 of today's order of 0.10 cfs (50%). Its entitlement is 0.20."
+  expect share(valley(5).with_order(0, 10), 0) == "0.05 of today's order of 0.10 cfs (50%)."
+  expect title(valley(5).with_order(0, 10).district, 0)
+    == "Oldest, right of 1970-01-02, usually 0.20 cfs"
   expect outlook(valley(5).with_order(0, 10), 0)
     == "Would help, from a supply of 0.06 cfs. At 0.10 it gets its whole order of 0.10."
   expect load(valley(25), 1) == "0.05 cfs, and its capacity is 0.30."
@@ -127,19 +128,17 @@ test "every share is given exactly, with its percentage rounded down" (plan: Pla
   for at, gets in model.amounts(allocation.today) {
     owed = allocation.district.orders[at]
     entitlement = allocation.district.farms[at].right.entitlement
-    (whose, usual): (Str, Text) = if owed == entitlement {
-      ("its", "")
-    } else {
-      ("today's order of", " Its entitlement is {cfs(entitlement)}.")
-    }
+    whose = if owed == entitlement { "its" } else { "today's order of" }
+    expect title(allocation.district, at).ends_with(", usually {cfs(entitlement)} cfs")
+      == (owed < entitlement)
 
     percent = List.filled_by(100, n => n + 1).count(n => n * owed <= 100 * gets)
     expect share(allocation, at) == match percent {
-      _ if owed == 0 < entitlement => "Nothing, since it's off today.{usual}"
-      100 => "All of {whose} {cfs(owed)} cfs.{usual}"
-      0 if gets == 0 => "None of {whose} {cfs(owed)} cfs.{usual}"
-      0 => "{cfs(gets)} of {whose} {cfs(owed)} cfs (under 1%).{usual}"
-      else => "{cfs(gets)} of {whose} {cfs(owed)} cfs ({percent}%).{usual}"
+      _ if owed == 0 < entitlement => "Nothing, since it's off today."
+      100 => "All of {whose} {cfs(owed)} cfs."
+      0 if gets == 0 => "None of {whose} {cfs(owed)} cfs."
+      0 => "{cfs(gets)} of {whose} {cfs(owed)} cfs (under 1%)."
+      else => "{cfs(gets)} of {whose} {cfs(owed)} cfs ({percent}%)."
     }
   }
 }
