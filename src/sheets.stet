@@ -1,4 +1,5 @@
-// Reads a district from two CSV files, one of canals and one of farms.
+// Reads a district from two CSV files, one of canals and one of farms. A third, the day file,
+// keeps today's limits and orders.
 import csv
 import time
 import unicode
@@ -6,7 +7,7 @@ import ./district { Canal, District, Farm }
 import ./flow { Flow }
 import ./rationing { Right }
 
-pub type Sheet = canals | farms
+pub type Sheet = canals | farms | day
 pub data SheetError { sheet: Sheet, line: Size, message: Text }
 
 // Below the header, `cells` has the columns that were asked for, in that order, without the spaces
@@ -14,6 +15,7 @@ pub data SheetError { sheet: Sheet, line: Size, message: Text }
 data Row { sheet: Sheet, line: Size, cells: List<Text> }
 
 const line_breaks = ascii_set("\r\n")
+const day_columns: List<Str> = ["canal", "farm", "priority_date", "today_cfs"]
 
 pub fn read(canals_csv: Str, farms_csv: Str) -> District {
   canals = read_canals(canals_csv)
@@ -76,17 +78,15 @@ fn loop_above(canals: [Canal], start: Size) -> Size {
 }
 
 fn read_farms(text: Str, canals: [Canal]) -> List<Farm> {
-  var positions = Map<Text, Size>()
-  for at, canal in canals { positions[name_key(canal.name)] = at }
-
-  var farms = List<Farm>(), lines = Map<(Text, Size, Int), Size>()
+  positions = canal_positions(canals)
+  var farms = List<Farm>(), lines = Map<RightKey, Size>()
   for row in read_rows(:farms, text, ["farm", "canal", "entitlement", "priority_date"]) {
     name = row.name(0)
     canal = row.canal(1, positions)
     right = Right { entitlement: row.flow(2), priority: row.date(3).day_number() }
 
     // A farm may hold several rights, but a row that's pasted twice would double one of them.
-    key = (name_key(name), canal, Int(right.priority))
+    key = right_key(name, canal, right.priority)
     if lines.get(key) is some(first) {
       fail row.error("\"{name}\" already has a right of this date on this canal, on line {first}")
     }
@@ -96,6 +96,69 @@ fn read_farms(text: Str, canals: [Canal]) -> List<Farm> {
   }
 
   farms
+}
+
+// Returns the district with the limits and orders that a day file gives.
+pub fn read_day(take district: District, text: Str) -> District {
+  canals = canal_positions(district.canals)
+  var rights = Map<RightKey, Size>()
+  for at, farm in district.farms {
+    rights[right_key(farm.name, farm.canal, farm.right.priority)] = at
+  }
+
+  var limit_lines = Map<Size, Size>(), order_lines = Map<Size, Size>()
+  for row in read_rows(:day, text, day_columns) {
+    canal = row.canal(0, canals)
+    if row.cells[1].is_empty() and row.cells[2].is_empty() {
+      row.expect_first("this canal already has a limit", canal, edit limit_lines)
+      district.set_limit(canal, row.flow_up_to(3, district.canals[canal].capacity))
+    } else {
+      farm = rights.get(right_key(row.name(1), canal, row.date(2).day_number()))
+        else fail row.error("\"{row.cells[1]}\" has no right of this date on this canal")
+
+      row.expect_first("this right already has an order", farm, edit order_lines)
+      district.set_order(farm, row.flow_up_to(3, district.farms[farm].right.entitlement))
+    }
+  }
+
+  district
+}
+
+// Returns a day file with the district's limits and orders.
+pub fn write_day(district: District) -> Text {
+  var text = "{day_columns.join(",")}\n"
+  for at in district.limited_canals() {
+    add_row(edit text, [district.canals[at].name, "", "", flow.text(district.limits[at])])
+  }
+
+  for at in district.farms_with_orders() {
+    farm = district.farms[at]
+    canal = district.canals[farm.canal]
+    date = time.Date.from_day_number(farm.right.priority)
+    add_row(edit text, [canal.name, farm.name, "{date}", flow.text(district.orders[at])])
+  }
+
+  text
+}
+
+// A row of several lines could be refused for the commas in its names. So a line break is written
+// as a space, which leaves a name the same.
+fn add_row(edit text: Text, cells: [Text]) {
+  one_line = cells.map(cell => cell.replace("\r", " ").replace("\n", " "))
+  csv.add_exact_row(edit text, one_line, ',', line_ending: :lf)
+}
+
+fn canal_positions(canals: [Canal]) -> Map<Text, Size> {
+  var positions = Map<Text, Size>()
+  for at, canal in canals { positions[name_key(canal.name)] = at }
+  positions
+}
+
+// What tells one right from another.
+type RightKey = (Text, Size, Int)
+
+fn right_key(farm: Str, canal: Size, priority: Int) -> RightKey {
+  (name_key(farm), canal, priority)
 }
 
 // Two names in the files are the same if their keys are. A search ignores more than this does, and
@@ -129,6 +192,11 @@ fn read_rows(sheet: Sheet, text: Str, columns: [Str]) -> List<Row> {
     header = Row { ..written, cells: headings }
     var positions = List<Size>()
     for column in columns { positions.push(header.find_column(column)) }
+
+    // Saving would wipe out any other column. This also refuses the district's own files.
+    if sheet is :day and header.cells.size > columns.size {
+      fail header.error("a day file has only the columns {columns.join(", ")}")
+    }
 
     while reader.next() {
       if may_be_joined(reader.row, header.cells.size) { fail joined_rows(sheet, reader.line) }
@@ -224,6 +292,17 @@ fn Row.canal(self, column: Size, positions: Map<Text, Size>) -> Size {
 
 fn Row.flow(self, column: Size) -> Flow {
   flow.read(@cells[column]) else fail @error("\"{@cells[column]}\" isn't {flow.format}")
+}
+
+fn Row.flow_up_to(self, column: Size, most: Flow) -> Flow {
+  if flow.read(@cells[column]) is some(amount) and amount <= most { return amount }
+  fail @error("\"{@cells[column]}\" isn't {flow.format_up_to(most)}")
+}
+
+// `lines` has the line of each canal or right that has had a row so far.
+fn Row.expect_first(self, complaint: Str, subject: Size, edit lines: Map<Size, Size>) {
+  if lines.get(subject) is some(first) { fail @error("{complaint}, on line {first}") }
+  lines[subject] = @line
 }
 
 fn Row.date(self, column: Size) -> time.Date {

@@ -3,6 +3,9 @@ import ./model { Plan, cfs }
 
 const canals_header = "canal,fed_by,capacity\n"
 const farms_header = "farm,canal,entitlement,priority_date\n"
+const day_header = "canal,farm,priority_date,today_cfs\n"
+const sample_canals: Str = embed "../sample/canals.csv"
+const sample_farms: Str = embed "../sample/farms.csv"
 
 // Reads these rows below the usual headers, and returns the error.
 fn problem(canals: Str, farms: Str = "") -> Text {
@@ -264,6 +267,10 @@ fn is_refused_or_whole(sheet: Sheet, lines: [Str], ending: Str, marks: [(u8, Mar
     match sheet {
       :canals => read(text, farms_header).canals.size
       :farms => read(main_canal, text).farms.size
+      :day => {
+        district = read_day(sample(), text)
+        district.limited_canals().size + district.farms_with_orders().size
+      }
     }
   } catch SheetError(_) {
     return true
@@ -285,6 +292,15 @@ const full_tables: List<(Sheet, List<Str>)> = [
       "A,Main,1,1901-01-01,old",
       "B,Main,2,1902-01-01,",
       "C,Main,3,1903-01-01,",
+    ],
+  ),
+  (
+    :day,
+    [
+      "canal,farm,priority_date,today_cfs",
+      "Main Canal,,,8",
+      "Highline Canal,,,1",
+      "Mesa Lateral,O'Leary Hay,1902-05-31,2",
     ],
   ),
 ]
@@ -457,6 +473,107 @@ test "every letter is the same in its other case" {
     expect name_key(unicode.upper(name)) == name_key(name)
     expect name_key(unicode.lower(name)) == name_key(name)
   }
+}
+
+fn sample() -> District { read(sample_canals, sample_farms) }
+
+// Returns a day file as it would be saved after it's read, or else the error.
+fn resaved(day: Str) -> Text {
+  write_day(read_day(sample(), day)) catch e { "{e.sheet.name} {e.line}: {e.message}" }
+}
+
+test "a day file is read by the other files' rules, and saved in the district's own spelling" {
+  expect resaved(day_header + "mesa lateral,o’leary  hay,1902-05-31,2")
+    == day_header + "Mesa Lateral,O'Leary Hay,1902-05-31,2.00\n"
+  expect resaved("\u{feff},,,\r\nToday CFS,Farm,Canal,Priority Date\r\n\r\n 8 , ,main canal,\r\n")
+    == day_header + "Main Canal,,,8.00\n"
+}
+
+test "a full figure in a day file is no order or limit" {
+  expect resaved(day_header + "Main Canal,,,60\nMain Canal,Whitlock Ranch,1954-03-19,4")
+    == day_header
+}
+
+test "a mistake in a day file is reported with its line" {
+  oleary = "mesa lateral,o’leary  hay"
+  unknown = "day 2: \"o’leary  hay\" has no right of this date on this canal"
+  (rows, expected): (Text, Text) = each(
+    ("{oleary},1902-05-31,5.01", "day 2: \"5.01\" isn't {flow.format_up_to(5_00)}"),
+    ("{oleary},1902-05-31,", "day 2: \"\" isn't {flow.format_up_to(5_00)}"),
+    ("{oleary},1902-05-30,2", unknown),
+    ("Main Canal,o’leary  hay,1902-05-31,2", unknown),
+    ("{oleary},,2", `day 2: "" isn't a date such as 1902-05-31`),
+    ("Mesa Lateral,,1902-05-31,2", "day 2: the name is blank"),
+    ("{oleary},1902-05-31,2\n".repeat(2), "day 3: this right already has an order, on line 2"),
+    ("Mian Canal,,,2", `day 2: there's no canal called "Mian Canal"`),
+    ("Main Canal,,,60.01", "day 2: \"60.01\" isn't {flow.format_up_to(60_00)}"),
+    ("Main Canal,,,60\nMAIN canal,,,2", "day 3: this canal already has a limit, on line 2"),
+  )
+
+  expect resaved(day_header + rows) == expected
+}
+
+test "a day file has just its four columns, so a district's file is never taken for one" {
+  expect resaved(each(sample_canals, sample_farms, "")).starts_with("day 1: there's no ")
+  expect resaved(day_header.replace("\n", each(",entitlement\n", ",notes\n", ",\n")))
+    == "day 1: a day file has only the columns canal, farm, priority_date, today_cfs"
+}
+
+// Saves the district's figures, and reads them into the same district without them.
+fn expect_day_is_kept(plain: District, today: District) {
+  found = read_day(plain, write_day(today))
+  expect found.orders == today.orders and found.limits == today.limits
+}
+
+test "every order and limit is read back as it was saved" (plan: Plan) {
+  scale = each(1, 25_000_009)
+  expect_day_is_kept(plan.district(scale), plan.today(scale))
+}
+
+// The district's files have so many columns that they can hold a name with many commas and lines.
+fn expect_names_are_kept(canal: Str, farm: Str) {
+  spare = ",".repeat(canal.count(",") + farm.count(","))
+  (canal_cell, farm_cell) = (canal.replace("\"", "\"\""), farm.replace("\"", "\"\""))
+  plain = read(
+    "canal,fed_by,capacity{spare}\n\"{canal_cell}\",,9{spare}",
+    "farm,canal,entitlement,priority_date{spare}\n\"{farm_cell}\",\"{canal_cell}\",5,0001-05-31{spare}",
+  )
+
+  var today = copy plain
+  today.set_limit(0, 2_00)
+  today.set_order(0, 1_00)
+  expect_day_is_kept(plain, today)
+}
+
+const awkward: List<Str> = [
+  ",",
+  ", , , ,",
+  "\"",
+  "\n",
+  "\r",
+  "\r\n",
+  "\u{feff}",
+  "=",
+  "'",
+  "\u{307}",
+  "i",
+]
+
+test "a day file keeps a right and a canal, whatever punctuation their names have" {
+  for first in awkward {
+    for second in awkward {
+      expect_names_are_kept("{first}{second}Ditch{first}", "{second}Smith{first}{second}Sons")
+    }
+  }
+}
+
+test "a day file keeps a right and a canal of any name" (canal: Text, farm: Text) {
+  // The district's files refuse a blank name.
+  if not is_blank([canal]) and not is_blank([farm]) { expect_names_are_kept(canal, farm) }
+}
+
+test "no text makes reading a day file panic" (rows: Text) {
+  expect not resaved(each("", day_header) + rows).is_empty()
 }
 
 test "no text makes reading panic" (canals: Text, farms: Text) {
