@@ -1,6 +1,7 @@
 // Where the clerk is in the district, and how she moves around it. This module knows nothing about
 // the screen.
 import ./allocation { Allocation, is_newer }
+import ./day_file
 import ./district { District, is_ascending, route_up }
 import ./figure { Figure }
 import ./flow { Flow }
@@ -21,7 +22,9 @@ pub data Place { page: Page, selected: Size = 0 }
 
 const first_place = Place { page: :outlets(:supply) }
 
-pub data Prompt { figure: Figure, typed: Text = "", was_refused: Bool = false }
+pub type Refusal = mistyped | unsaved(reason: Text)
+
+pub data Prompt { figure: Figure, typed: Text = "", refusal: Refusal? = none }
 
 // A figure that was entered, and how things stood just before.
 pub data Change { figure: Figure, before: Allocation }
@@ -32,6 +35,8 @@ pub type App {
   pub readonly has_supply: Bool,
   pub prompt: Prompt?,
   pub readonly last_change: Change? = none,
+  // Where the orders and limits are saved, if they're to outlast the program.
+  day_path: Path?,
   farm_names: Frozen<search.Index>,
   pub readonly place: Place = first_place,
   // The places that going back returns to, the latest last.
@@ -39,12 +44,13 @@ pub type App {
 }
 
 // With no supply, the app begins by asking for one.
-pub fn App.new(take district: District, supply: Flow?) -> App {
+pub fn App.new(take district: District, supply: Flow?, take day_path: Path? = none) -> App {
   names = district.farms.map(farm => farm.name)
   App {
     allocation: Allocation.new(district, supply else 0),
     has_supply: supply is not none,
     prompt: if supply is none { Prompt { figure: :supply } } else { none },
+    day_path,
     farm_names: Frozen.of(search.Index.new(names)),
   }
 }
@@ -61,12 +67,20 @@ pub fn App.figure_at_hand(self) -> Figure? {
 pub fn App.answer_prompt(edit self) {
   edit prompt = @prompt else return
   amount = prompt.figure.read(@allocation.district, prompt.typed) else {
-    prompt.was_refused = true
+    prompt.refusal = :mistyped
     return
   }
 
   figure = prompt.figure
-  before = replace(edit @allocation, figure.applied(@allocation, amount))
+  after = figure.applied(@allocation, amount)
+  if figure is not :supply and @day_path is some(path) {
+    day_file.save(path, @allocation.district, after.district) catch e {
+      prompt.refusal = :unsaved("{e}")
+      return
+    }
+  }
+
+  before = replace(edit @allocation, after)
   if @has_supply { @last_change = Change { figure, before } }
   @has_supply = true
   @prompt = none

@@ -1,4 +1,4 @@
-// whose-water CANALS FARMS [SUPPLY]
+// whose-water CANALS FARMS [SUPPLY] [--day FILE]
 //
 // Loads an irrigation district, and lets the clerk browse it until she quits.
 import cli
@@ -8,6 +8,7 @@ import system
 import terminal
 import extra/term_ui as ui
 import ./app { App }
+import ./day_file
 import ./district { District }
 import ./flow
 import ./sheets
@@ -18,9 +19,12 @@ data Options {
   canals: cli.File,  // a CSV file with the columns canal, fed_by and capacity
   farms: cli.File,   // a CSV file with the columns farm, canal, entitlement and priority_date
   supply: Text?,     // today's supply, in cfs, which is asked for if it's left out
+  day: cli.File?,    // a CSV file that keeps today's orders and limits, which may not exist yet
 }
 
-Options is cli.Cli { canals as "CANALS", farms as "FARMS", supply as "SUPPLY" }
+Options is cli.Cli {
+  canals as "CANALS", farms as "FARMS", supply as "SUPPLY", day as "--day FILE"
+}
 
 type LoadError { message: LogLine }
 
@@ -28,11 +32,19 @@ type LoadError { message: LogLine }
 const time_to_stop = 5s
 
 fn load(options: Options) -> District {
-  sheets.read(io.read_text(options.canals.path()), io.read_text(options.farms.path())) catch e {
+  {
+    district = sheets.read(io.read_text(options.canals.path()), io.read_text(options.farms.path()))
+    if options.day is some(day) { day_file.load(day.path(), district) } else { district }
+  } catch e {
     fail match e {
       io.Error(problem) => LoadError { message: "{problem}" }
       sheets.SheetError(problem) => {
-        file = if problem.sheet is :canals { options.canals } else { options.farms }
+        file = match problem.sheet {
+          :canals => options.canals
+          :farms => options.farms
+          :day => options.day else panic("a day file is only read if one is named")
+        }
+
         reason = system.unquoted_line(problem.message)
         LoadError { message: "{file.path().display()}, line {problem.line}: {reason}" }
       }
@@ -63,7 +75,7 @@ fn main() -> u8 {
   }
 
   district = load(options) catch e { return io.report(1, "whose-water: {e.message}") }
-  var app = App.new(district, supply)
+  var app = App.new(district, supply, options.day?.path())
   ending = run_on_screen(edit app) catch e {
     return io.report(1, "whose-water: can't use the terminal: {e}")
   }

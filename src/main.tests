@@ -88,3 +88,39 @@ test "with no supply on the command line, it asks for one" {
   Stdin.after(2s, "q")
   expect main() == 0 and Stdout.out.contains("Supply 2.50 cfs")
 }
+
+const day_header = "canal,farm,priority_date,today_cfs\n"
+
+test "with --day, an order is there at the next start, and the district's files are as they were" {
+  run_as_written()
+  Env.arguments.extend(["--day", "day.csv"])
+  Stdin.after(1s, "\ro1\r")
+  Stdin.after(2s, "q")
+  expect main() == 0
+  expect Fs.files["day.csv"] == (day_header + "Main,Lee,1902-05-31,1.00\n").bytes
+  for name, contents in disk_with_district().files { expect Fs.files[name] == contents }
+
+  Stdout.out.clear()
+  Stdin.after(1s, "q")
+  expect main() == 0 and Stdout.out.contains("1.00 of 1.00 cfs delivered")
+}
+
+test "a mistake in the day file is reported with that file's name and line" {
+  Fs.files["day.csv"] = (day_header + "Main,,,1\nMain,,,2\n").into_bytes()
+  Env.arguments.extend(["--day", "day.csv"])
+  expect main() == 1 and Stdout.out.is_empty()
+  expect Log.lines == [`whose-water: "day.csv", line 3: this canal already has a limit, on line 2`]
+}
+
+test "a day file that can't be read isn't taken for a missing one" {
+  Fs.files["day.csv"] = [0xff]
+  Env.arguments.extend(["--day", "day.csv"])
+  expect main() == 1 and Log.lines[0].starts_with(`whose-water: "day.csv": `)
+}
+
+test "a district's file is refused as the day file, and left as it was" {
+  name = each("canals.csv", "farms.csv")
+  Env.arguments.extend(["--day", name])
+  expect main() == 1 and Log.lines[0].starts_with("whose-water: \"{name}\", line 1: ")
+  expect Fs.files == disk_with_district().files
+}

@@ -3,7 +3,7 @@ import unicode
 import extra/term_ui as ui
 import extra/tui { Run, Style }
 import ./allocation { Allocation }
-import ./app { App, Page, Prompt }
+import ./app { App, Page, Prompt, Refusal }
 import ./details
 import ./district { District, route_up }
 import ./figure { Figure }
@@ -166,14 +166,8 @@ fn prompt_dialog(edit app: App, figure: Figure) {
     now = flow.text(figure.now(app.allocation))
     hint = if app.has_supply { "now {now}" } else { "such as 42.5" }
     is_entered = ui.text_input("amount", edit prompt.typed, placeholder: hint)
-    if prompt.was_refused {
-      allowed = if figure is :supply {
-        flow.format
-      } else {
-        flow.format_up_to(figure.most(district))
-      }
-
-      ui.text("Type {allowed}.", style: ui.theme().error)
+    if prompt.refusal is some(refusal) {
+      ui.text(complaint(district, figure, refusal), style: ui.theme().error)
     }
 
     if is_entered { app.answer_prompt() }
@@ -196,4 +190,12 @@ fn subject(district: District, figure: Figure) {
 
   ui.text(name, style: bold)
   ui.text("A blank restores its {usual} of {flow.text(figure.most(district))}.")
+}
+
+fn complaint(district: District, figure: Figure, refusal: Refusal) -> Text {
+  match refusal {
+    :mistyped if figure is :supply => "Type {flow.format}."
+    :mistyped => "Type {flow.format_up_to(figure.most(district))}."
+    :unsaved(reason) => "It couldn't be saved, so nothing has changed.\n{reason}"
+  }
 }

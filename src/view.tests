@@ -1,5 +1,8 @@
 // These tests run the view on the sample district, with no terminal.
+import io
+import system { FakeDisk }
 import extra/tui
+import ./day_file
 import ./district { Canal, Farm }
 import ./model { Plan, Supply }
 import ./sheets
@@ -14,14 +17,19 @@ const page_down = "\x1b[6~"
 const right = "\x1b[C"
 const left = "\x1b[D"
 
+with Fs, Disk, FileInfo, FileControl = FakeDisk.new()
+
 type Desk { app: App, session: ui.Session }
 
 fn Desk.new(
   canals: Str = sample_canals,
   farms: Str = sample_farms,
   supply: flow.Flow? = 40_00,
+  day: Path? = none,
 ) -> Desk {
-  app = App.new(sheets.read(canals, farms), supply)
+  var district = sheets.read(canals, farms)
+  if day is some(path) { district = day_file.load(path, district) }
+  app = App.new(district, supply, day)
   Desk { app, session: ui.Session.new((80, 24)) }
 }
 
@@ -546,7 +554,7 @@ test "after any entries, w lists just the rights whose water the model says has 
       district.set_order(at, order)
     } else if at == district.farms.size {
       limit = Int(amount) % (district.canals[0].capacity + 1)
-      _ = desk.press(left.repeat(12) + "o{model.cfs(limit)}" + enter)
+      _ = desk.press(escape.repeat(2) + "o{model.cfs(limit)}" + enter)
       district.set_limit(0, limit)
     } else {
       today = amount / 4
@@ -564,6 +572,89 @@ test "after any entries, w lists just the rights whose water the model says has 
     expect desk.changes() == expected
     _ = desk.press(escape)
   }
+}
+
+const day_header = "canal,farm,priority_date,today_cfs\n"
+
+test "the day file has each entry at once, and starting again gives the same water" {
+  var first = Desk.new(day: "day.csv")
+  _ = first.press("s40" + enter)
+  expect not io.exists("day.csv")
+  _ = first.press(to_highline + "o8" + enter)
+  expect io.read_text("day.csv") == day_header + "Highline Canal,,,8.00\n"
+  _ = first.order("hale", "0")
+  expect io.read_text("day.csv")
+    == day_header + "Highline Canal,,,8.00\nOrchard Lateral,Hale Orchards,1887-03-22,0.00\n"
+
+  var desk = Desk.new(day: "day.csv")
+  expect desk.app.allocation.today == first.app.allocation.today
+  expect desk.page_of("oleary").contains("3.50 of its 5.00 cfs")
+  expect desk.press("w").contains("Nothing has been entered")
+  _ = desk.press("s30" + enter)
+  expect desk.rows() == [
+    "Okafor Seed Farm 1910-06-17 Willow Lateral 6.00 1.00",
+    "Three Sisters Farm 1910-06-17 Willow Lateral 3.00 0.50",
+    "Dunmore Alfalfa 1915-05-20 Slough Ditch 2.50 0.00",
+  ]
+
+  expect desk.press("to" + enter + "o" + enter).contains("There are no limits or orders today.")
+  expect io.read_text("day.csv") == day_header
+}
+
+test "an order in a day file that's spelled another way is served" {
+  io.save("day.csv", day_header + "mesa lateral,o’leary  hay,1902-05-31,2")
+  var desk = Desk.new(day: "day.csv")
+  _ = desk.press("/oleary")
+  expect desk.selected() == "O'Leary Hay 1902-05-31 2.00 *2.00 ━━━━━━━━ served"
+}
+
+test "a name with commas and quote marks keeps its order" {
+  farms = sample_farms + "\"Smith, \"\"Bud\"\" & Sons\",Main Canal,5,1850-01-01\n"
+  var first = Desk.new(farms: farms, day: "day.csv")
+  _ = first.order("smith", "1")
+  var desk = Desk.new(farms: farms, day: "day.csv")
+  expect desk.page_of("smith").contains("All of today's order of 1.00 cfs.")
+}
+
+test "if the day file's folder is gone, the screen says so and nothing changes" {
+  io.make_folders("days")
+  var desk = Desk.new(day: "days/day.csv")
+  before = desk.page_of("whitlock")
+  io.remove_tree("days")
+  screen = desk.press("o0" + enter)
+  expect screen.contains("It couldn't be saved") and screen.contains("no such file or folder")
+  expect unwrapped(desk.press(escape)) == before and before.contains("All of its 8.00 cfs.")
+  expect desk.press("t").contains("There are no limits or orders today.")
+  expect desk.press("w").contains("Nothing has been entered")
+}
+
+test "wherever a save fails, the day file agrees with the screen, and Enter tries again" {
+  var desk = Desk.new(day: "day.csv")
+  if each(false, true) { _ = desk.order("hale", "1") }
+  Fs.failing_changes = [each(0..10)]
+  is_refused = desk.order("whitlock", "0").contains("It couldn't be saved")
+  Fs.failing_changes = []
+  expect desk.app.allocation.today.deliveries[2] == if is_refused { 8_00 } else { 0 }
+  expect Desk.new(day: "day.csv").app.allocation.today == desk.app.allocation.today
+
+  if is_refused { _ = desk.press(enter) }
+  expect Desk.new(day: "day.csv").app.allocation.today.deliveries[2] == 0
+}
+
+test "a power cut during a save leaves the old figures or the new, and the new once it's accepted" {
+  var desk = Desk.new(day: "day.csv")
+  _ = desk.order("hale", "1")
+  before = desk.app.allocation
+  Disk.power_loss_after = each(0..10)
+  is_accepted = not desk.order("whitlock", "0").contains("It couldn't be saved")
+  Disk.restart(each(0..10))
+  found = Desk.new(day: "day.csv").app.allocation.today
+  expect found == before.with_order(2, 0).today or (found == before.today and not is_accepted)
+}
+
+test "without a day file, nothing is written" {
+  var desk = Desk.new()
+  expect desk.order("whitlock", "0").contains("1 off") and Fs.files.is_empty()
 }
 
 test "after a new supply is typed, each farm's page is about that farm at that supply" (
