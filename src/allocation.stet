@@ -296,6 +296,9 @@ fn fit_to_canal(district: District, canal: Size, edit amounts: List<Flow>) {
   }
 
   below = district.farms_below[canal]
+
+  // Most canals have room, and this is much quicker than rationing them.
+  if below.sum(farm => Int(amounts[farm])) <= district.limits[canal] { return }
   demands = below.map(farm => Demand { right: district.farms[farm].right, amount: amounts[farm] })
   shares = ration(demands, district.limits[canal])
   for at, farm in below {

@@ -12,8 +12,9 @@ pub type District {
   pub readonly canals: List<Canal>,
   // The oldest right comes first.
   pub readonly farms: List<Farm>,
-  // For each canal, the farms whose water passes through it, in the same order.
-  pub readonly farms_below: List<List<Size>>,
+  // For each canal, the farms whose water passes through it, in the same order. It's shared, since
+  // it's huge if the canals run deep, and each order or limit makes a copy of the district.
+  pub readonly farms_below: Frozen<List<List<Size>>>,
   // What each farm wants today. A farm that has no order of its own wants its whole entitlement.
   pub readonly orders: List<Flow>,
   // What each canal can carry today, which is its capacity unless it's been limited.
@@ -80,7 +81,7 @@ pub fn District.new(take canals: List<Canal>, take farms: List<Farm>) -> Distric
   claim every at, canal in result.canals { result.limits[at] == canal.capacity }
 
   farms.sort_by(farm => farm.right.priority)
-  farms_below = list_farms_below(canals, farms)
+  farms_below = Frozen.of(list_farms_below(canals, farms))
   orders = farms.map(farm => farm.right.entitlement)
   limits = canals.map(canal => canal.capacity)
   District { canals, farms, farms_below, orders, limits }
@@ -203,6 +204,6 @@ test "farms are put in order of priority, and listed under every canal on their 
 
   district = District.new(canals, farms)
   expect district.farms.map(farm => farm.name) == ["Old", "New", "Also new"]
-  expect district.farms_below == [[0, 1, 2], [0, 1], [], [1]]
+  expect district.farms_below.value == [[0, 1, 2], [0, 1], [], [1]]
   expect route_up(district.canals, 3) == [3, 1, 0]
 }

@@ -1,6 +1,7 @@
 // Types into the built program, PROGRAM, on a terminal of its own, and checks what it draws.
 //
-// It browses the sample, and then a district of 10,000 canals and 100,000 rights.
+// It browses the sample, and then a district of 10,000 canals and 100,000 rights. Each is started
+// again with the day file that it saved.
 import exec
 import io
 import net
@@ -23,7 +24,7 @@ fn wait_for(terminal: net.Conn, edit screen: tui.Pane, text: Str) {
 fn browse(canals: Str, farms: Str, steps: [(Str, Str)]) {
   io.save("canals.csv", canals)
   io.save("farms.csv", farms)
-  program = settings.program("PROGRAM") else panic("PROGRAM isn't set")
+  program = settings.text("PROGRAM") else panic("PROGRAM isn't set")
   options = exec.Start {
     input: :terminal,
     output: :terminal,
@@ -32,8 +33,8 @@ fn browse(canals: Str, farms: Str, steps: [(Str, Str)]) {
     input_permit: exec.any_input(),
   }
 
-  :started(child) =
-    exec.start("{program} canals.csv farms.csv", options) else panic("it didn't start")
+  :started(child) = exec.start("{program} canals.csv farms.csv --day day.csv", options)
+    else panic("it didn't start")
   terminal = Exec.stream(child, :input) else panic("it has no terminal")
   var screen = tui.Pane.new(80, 24, 0)
   wait_for(terminal, edit screen, "Today's supply")
@@ -67,7 +68,12 @@ fn main() {
     ("40\r", "7 served, 3 short, 8 dry"),
     ("\r\r\r", "short: Orchard Lateral"),
     ("/stonecrop\r", "Wouldn't help."),
+    ("/whitlock\ro0\r", "8 served, 2 short, 7 dry, 1 off"),
+    ("w", "Dunmore Alfalfa"),
   ])
+
+  browse(sample_canals, sample_farms, [("40\r", "8 served, 2 short, 7 dry, 1 off")])
+  io.remove("day.csv")
 
   (canals, farms) = large_district()
   browse(canals, farms, [
@@ -75,5 +81,11 @@ fn main() {
     ("/99909\r", "0.50 of its 1.00 cfs (50%)."),
     ("/99999\r", "Other rights would fill Canal 0 first."),
     ("s10000000\r", "60,000 served, 0 short, 40,000 dry"),
+    ("/99900\ro0\r", "59,999 served, 100 short, 39,900 dry, 1 off"),
+    ("w", "Farm 160 "),
+    ("\x1b[Dg\x1b[D", "Canal 9990"),
+    ("o0\r", "shut"),
   ])
+
+  browse(canals, farms, [("10000000\r", "1 off"), ("t", "*0.00")])
 }
