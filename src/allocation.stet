@@ -2,9 +2,9 @@
 //
 // Every farm starts with today's order. Each canal, from the smallest branches up, then rations
 // today's limit among the farms below it, and last of all the supply is rationed among everyone.
-part proofs/allocation
+part proofs/allocation, proofs/orders
 
-import ./district { District, canals_nest }
+import ./district { District, canals_nest, is_ascending }
 import ./flow { Flow }
 import ./rationing { Demand, is_out_of_proportion, limit_needed, ration }
 
@@ -174,6 +174,7 @@ pub fn Allocation.with_order(self, farm: Size, order: Flow) -> Allocation {
   claim terminates
   claim result.supply == @supply and result.district.limits == @district.limits
   claim result.district.orders == @district.orders.with_item_at(farm, order)
+  claim result.district.farms == @district.farms and result.district.canals == @district.canals
 
   var district = copy @district.value
   district.set_order(farm, order)
@@ -186,6 +187,7 @@ pub fn Allocation.with_limit(self, canal: Size, limit: Flow) -> Allocation {
   claim terminates
   claim result.supply == @supply and result.district.orders == @district.orders
   claim result.district.limits == @district.limits.with_item_at(canal, limit)
+  claim result.district.farms == @district.farms and result.district.canals == @district.canals
 
   var district = copy @district.value
   district.set_limit(canal, limit)
@@ -229,6 +231,35 @@ pub proof fn more_supply_harms_nobody(allocation: Allocation, farm: Size, supply
     allocation.supply,
     supply,
   )
+}
+
+// Lowering an order takes water from no other right. If the new order still covers what the right
+// was getting, nobody's water changes.
+pub proof fn lower_order_harms_nobody(allocation: Allocation, farm: Size, order: Flow) {
+  spec had = allocation.today.deliveries
+
+  require farm < allocation.district.farms.size and order <= allocation.district.orders[farm]
+
+  claim if allocation.with_order(farm, order) returns after {
+    every other, amount in after.today.deliveries {
+      (other == farm or amount >= had[other]) and (order < had[farm] or amount == had[other])
+    }
+  }
+
+  if allocation.with_order(farm, order) returns after {
+    prove asks_no_more(allocation, after)
+    prove every other, amount in after.today.deliveries {
+      amount >= min(had[other], after.district.orders[other])
+    } by {
+      keeps_what_it_wants(allocation, after, other)
+    }
+
+    if order >= had[farm] {
+      prove every other, amount in after.today.deliveries { amount == had[other] } by {
+        nobody_gains_alone(allocation, after, other)
+      }
+    }
+  }
 }
 
 // Two neighbors with rights of one date can compare their shares. Unless it has stopped at a lower
