@@ -95,20 +95,22 @@ pub fn District.has_order(self, farm: Size) -> Bool {
 pub fn District.has_limit(self, canal: Size) -> Bool { @limits[canal] < @canals[canal].capacity }
 
 pub fn District.limited_canals(self) -> List<Size> {
-  positions_where(@canals.size, canal => @has_limit(canal))
+  claim every at, canal in @canals { result.has(at) == (@limits[at] != canal.capacity) }
+  claim is_ascending(result)
+
+  List.filled_by(@canals.size, canal => Size(canal)).filter(canal => @has_limit(canal))
 }
 
 // The oldest right comes first.
 pub fn District.farms_with_orders(self) -> List<Size> {
-  positions_where(@farms.size, farm => @has_order(farm))
+  claim every at, farm in @farms { result.has(at) == (@orders[at] != farm.right.entitlement) }
+  claim is_ascending(result)
+
+  List.filled_by(@farms.size, farm => Size(farm)).filter(farm => @has_order(farm))
 }
 
 pub fn District.has_orders_or_limits(self) -> Bool {
   not @limited_canals().is_empty() or not @farms_with_orders().is_empty()
-}
-
-fn positions_where(count: Size, is_wanted: fn(Size) -> Bool) -> List<Size> {
-  List.filled_by(count, at => Size(at)).filter(at => is_wanted(at))
 }
 
 pub fn District.set_order(edit self, farm: Size, order: Flow) {
