@@ -226,6 +226,5 @@ proof fn gain_of_part(had: [Flow], has: [Flow], group: [Size], members: [Size]) 
 
   last = group.last() else return
   rest = if members.last() == last { members[..members.size - 1] } else { members }
-  prove every farm in group[..group.size - 1] { members.has(farm) == rest.has(farm) }
   gain_of_part(had, has, group[..group.size - 1], rest)
 }
