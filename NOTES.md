@@ -34,10 +34,12 @@ In these rules, *short* means short of today's order, and a canal is *full* at t
 - The limit on commas in a row of several lines goes for the header too, and for a row whose cells are all blank.
 - A header that's joined to a row can gain its cells, and so get under that limit. To keep rule 8, a header of several lines is also refused if every line of the file could be a whole row. That is, each line that isn't blank has enough commas for the columns that are read, and for the cells of any one line when that's read by itself.
 - A row of a list shortens a long name in the middle, and so does its status, if that names a canal. A panel gives the whole name, and the right's date.
+- On a farm's page, the route from the supply is left out if its own canal's name is over 70 letters, to make room for the panel.
 - A new supply, order or limit keeps the page and the position in its list. The list may change, so another row may then be selected.
 - Any entry that's accepted is the last one for `w`, even if it repeats the figure that was there. One that's refused, canceled or can't be saved isn't, and nor is loading the day file.
 - Limits are listed and saved with each canal after its feeder.
 - In a day file, a row with the full figure is no order or limit, but still counts as that right's or canal's one row. A blank figure is refused, and so is a row with a farm and no date, or a date and no farm.
 - A line break in a name is saved as a space, which is the same name. Otherwise the limit on commas could refuse the program's own day file.
+- If a save fails after it has replaced the day file, the old figures are written back, if the disk allows it.
 - The day file is only read at the start. If it's edited while the program runs, or by a second copy of the program, the last save wins.
 - The first mistake in a file stops the program with that file's name and line, and exit code 1. A bad command line exits with 2.

@@ -1,10 +1,11 @@
 # Whose Water Today
 
-A full-screen terminal program for an irrigation district's clerk. At a given supply, it shows who is served, which older right or full canal stops the rest, and whether more supply would help. It only reads its two files, and needs a terminal of about 80 by 24 or larger.
+A full-screen terminal program for an irrigation district's clerk. At a given supply, it shows who is served, which older right or full canal stops the rest, and whether more supply would help. It never writes the district's two files, and needs a terminal of about 80 by 24 or larger.
 
     stet build
     tmp/main sample/canals.csv sample/farms.csv       # asks for today's supply
     tmp/main sample/canals.csv sample/farms.csv 40    # starts at 40 cubic feet per second (cfs)
+    tmp/main sample/canals.csv sample/farms.csv --day today.csv    # keeps today's orders and limits
 
 At 40 cfs, type `/melon` and press Enter. The rights ahead of the farm are listed below this:
 
@@ -27,12 +28,30 @@ At 40 cfs, type `/melon` and press Enter. The rights ahead of the farm are liste
 | `/` | find a farm by name. Until you type, it lists every right, oldest first |
 | `g` | on a farm's page, go to its headgate |
 | `s` | enter another supply |
+| `o` | enter today's order or limit: for the page's own right on a farm's page, and otherwise for the selected right or canal |
+| `t` | list today's limits, and then the orders, oldest right first |
+| `w` | list the rights whose water the last order, limit or supply changed. These are the gates to reset |
 | `q` | quit |
 
-While you type a name or a supply, letters and Left and Right edit it.
+While you type a name or a figure, letters and Left and Right edit it.
+
+## Today's orders and limits
+A right's *order* is from 0 to its entitlement, and a canal's *limit* is from 0 to its capacity. A blank, or the full figure, removes one. They stay when the supply changes.
+
+A right keeps its date, and gets at most its order. Rights of one date still share by their entitlements, and each stops at its order. A limit acts as the canal's capacity. A right that gets its whole order is served, and one that orders 0 is *off*. In a list, `*` marks a figure that's only for today, or a canal that's blamed and has such a figure. The panel gives the usual one too.
+
+They last until you quit, unless you give `--day FILE`. Then they're loaded from that file, if it exists, and saved there whole at each order or limit. If saving fails, the screen says so and nothing changes. The supply isn't saved.
+
+    canal,farm,priority_date,today_cfs
+    Highline Canal,,,8.00
+    Orchard Lateral,Hale Orchards,1887-03-22,0.00
+
+The day file is read by the rules below, except that it may have no other columns. An unknown canal or right, a second row for one, or a figure that's too large is refused with its line.
+
+On 100,000 rights, an entry takes about 0.2 to 0.4 seconds. It takes longer if the water passes through a great many overloaded canals in a row: up to 1.2 seconds for 100 of them, and 3 seconds or more for 1,000.
 
 ## The files
-Both are UTF-8 CSV with a header row. Rows and columns may come in any order, and other columns are ignored. Flows are in cfs, with up to two decimals. A canal whose `fed_by` is blank draws straight from the supply.
+The district's two files are UTF-8 CSV with a header row. Rows and columns may come in any order, and other columns are ignored. Flows are in cfs, with up to two decimals. A canal whose `fed_by` is blank draws straight from the supply.
 
     canal,fed_by,capacity
     Main Canal,,60
@@ -48,14 +67,16 @@ A farm has a row for each right that it holds. `canal` is the one that its headg
 **Quote marks.** A quoted cell may run over several lines, so two ditto marks (`"`) would make one cell of the rows between them. A row that runs over more than one line is therefore refused if it holds enough commas for two rows, counting those inside quotes. In a file of five columns, that's eight or more. If a real note is refused, put it on one line, where it may have any number of commas. A header that runs over lines is also refused if every line of the file could be a whole row.
 
 ## What's proved
-These hold at every supply, for every district of up to 4 billion rights. The proofs start from the district and the supply as they were read, and stop at the figures and names that go into a sentence or a row.
+These hold at every supply and with any orders and limits, for every district of up to 4 billion rights. A farm is short if it gets less than its order, and a canal is full at its limit. The proofs start from the district and today's figures as they were read, and stop at the figures and names that go into a sentence or a row.
 
 **The water**
-- Deliveries never exceed the supply, any canal's capacity or any farm's entitlement.
+- Deliveries never exceed the supply, any canal's capacity or limit, or any farm's entitlement or order.
 - The flow into each canal equals the deliveries below it.
 - A newer right gets water while an older one goes short only when a full canal blocks the older one.
-- Rights of one date share in proportion, and each odd hundredth goes where NOTES.md says, unless a full canal is in the way of one and not of the other. Of two on the same canal, the larger right never gets less. The odd hundredths can add up, so a large right among many small ones can get well over its exact share.
+- Rights of one date share in proportion to their entitlements, and each odd hundredth goes where NOTES.md says, unless one has its whole order, or a full canal is in the way of one and not of the other. Of two on the same canal, the larger right never gets less, unless it has stopped at a lower order. The odd hundredths can add up, so a large right among many small ones can get well over its exact share.
 - More supply never takes water from anyone.
+- Lowering an order never takes water from another right. If the new order still covers what the right was getting, nobody's water changes.
+- Setting an order or a limit changes no other order or limit, nor the supply.
 
 **Why a farm is short**
 - Every short farm has a cause, and it's true: the nearest full canal on its way, or if there's none, a supply that's used up. None of that water goes to a newer right.
@@ -65,18 +86,22 @@ These hold at every supply, for every district of up to 4 billion rights. The pr
 
 **Whether more supply would help**
 - If it's found not to help a farm, no supply would. If it's found to help, the farm starts to gain, and reaches its most, at exactly the supplies that are worked out.
-- A forecast names a canal just when no supply would serve the farm in full. That canal is the farm's cause once the supply is enough for all that the canals can carry. If a canal stops the farm today, it's that one, and more supply is found not to help.
+- A forecast names a canal just when no supply would bring the farm its whole order. That canal is the farm's cause once the supply is enough for all that the canals can carry. If a canal stops the farm today, it's that one, and more supply is found not to help.
 
 **The district**
 - Its rights are in order of date, and those of one date stay in the order that they were read in.
 - Each canal and farm is listed once under the canal or the supply that it draws from, and under no other.
-- Whether a farm is served, short or dry is right, and so are the counts and totals for each canal and for the district.
+- Whether a farm is served, short, dry or off is right, and so are the counts and totals for each canal and for the district.
+- The lists of today's limits and of today's orders have each canal or right whose figure isn't the usual one, once, and no other.
+- Comparing two sets of deliveries finds just the rights whose water differs, oldest first. That `w` compares the right two is only tested.
 
 **There's always an answer.** Working out the deliveries, causes, forecasts, rights ahead and counts always ends, and never crashes, unless memory runs out. How long it takes isn't proved.
 
 ## What's only tested
-- Putting the answers into words and rows. Each sentence about a farm or a canal, and each row's status, is compared with a model's on generated districts. A farm's share, reason and outlook, the counts and the rows are also tried with entitlements of up to 3,000,000 cfs.
+- Putting the answers into words and rows. Each sentence about a farm or a canal, and each row's status, is compared with a model's on generated districts, with and without orders and limits. A farm's share, reason and outlook, the counts and the rows are also tried with entitlements of up to 3,000,000 cfs.
 - Reading the files, finding a name, and the screens and keys. That these never crash is only tested too.
+- That starting again with a day file gives the same water. Generated figures and names are saved and read back, and a failing disk and a power cut are tried at each step of a save.
+- That an order or a limit is read as it's typed, and goes to the right or the canal that was meant.
 - That no line of a file is lost to its quote marks, and no right is counted twice for its case, spacing or apostrophes. Quote marks are tried in every pair of cells of some small files, and at random. Generated spellings are tried in each place where a name is written.
 - That all that's read out about a farm or a canal fits on an 80 by 24 screen, with names of up to 80 letters.
 - The built program, on the sample and on a district of 10,000 canals and 100,000 rights.
@@ -85,4 +110,5 @@ The deliveries are also compared with a model that hands out water a hundredth a
 
 ## What's checked as it runs
 - When a district is loaded: that it has no more rights than the limit above, each farm's canal exists, and each canal comes after its feeder.
+- That an order is within its entitlement, and a limit within its capacity, when it's set.
 - That a screen only asks about a farm or a canal that exists.
