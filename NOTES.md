@@ -1,7 +1,7 @@
 # Notes
 
 ## Open questions
-- **Should a day file with other columns be refused?** The ticket says that it has just four columns, but also that it's read by the other files' rules, which ignore other columns. It's refused, since the next save would wipe them out. That also keeps a district's own file from ever being taken for a day file.
+- **Is it right to round figures down?** The ticket doesn't say which way, and its cases fit rounding to the nearest hundredth too. But that would hand out 38.13 cfs of a supply of 38.126, and likewise exceed a capacity or a decree, against rules 1 and 2. The cost is that 0.009 acts as 0, and a spreadsheet's 2.9999999999999996 is 2.99.
 
 ## Rules that must always hold
 1. The district never hands out more than today's supply, and no canal carries more than its capacity, or than today's limit.
@@ -16,6 +16,8 @@
 10. Lowering an order never takes water from another right. If the new order still covers what the right was getting, nobody's water changes.
 11. Starting again with the same day file and supply gives everyone the same water as before, whatever their names.
 12. The district's two files are never written.
+13. A figure is never read as more than was written, so rules 1 and 2 hold for the figures as they're written too. One that's a whole number of hundredths is read exactly.
+14. A figure is read the same way wherever it's written.
 
 In these rules, *short* means short of today's order, and a canal is *full* at today's limit. A right with no order wants its entitlement, and a canal with no limit can carry its capacity.
 
@@ -29,7 +31,9 @@ In these rules, *short* means short of today's order, and a canal is *full* at t
 - A search ignores case, accents, spaces and punctuation. Exact matches come first, and then the oldest rights.
 - Farms may share a name. A second row with the same farm, canal and date is a duplicate even if its entitlement differs.
 - In the files' names, I, i and the Turkish İ and ı are one letter, so that "IŞIK" is "Işık" in another case. That also makes "Kır" the same as "Kir".
-- A flow is from 0 to 10,000,000 cfs, which keeps the arithmetic exact. One with more than two decimals is refused, not rounded. If a district's rights total more than 10,000,000 cfs, a forecast can name a supply that's too large to enter. Dates are written as 1902-05-31, and one in the future is just a very new right.
+- A flow may have any number of decimals, and is rounded down to a whole hundredth, once, as it's read. Everything else uses the rounded figure, including the checks against an entitlement, a capacity and the most of 10,000,000. Anything below zero is refused, however slightly, but -0 is 0.
+- Space around a figure is ignored, including a no-break space.
+- A flow is from 0 to 10,000,000 cfs, which keeps the arithmetic exact. If a district's rights total more than 10,000,000 cfs, a forecast can name a supply that's too large to enter. Dates are written as 1902-05-31, and one in the future is just a very new right.
 - Blank rows are skipped, even above the header. Only the columns that are read need headings of their own.
 - The limit on commas in a row of several lines goes for the header too, and for a row whose cells are all blank.
 - A header that's joined to a row can gain its cells, and so get under that limit. To keep rule 8, a header of several lines is also refused if every line of the file could be a whole row. That is, each line that isn't blank has enough commas for the columns that are read, and for the cells of any one line when that's read by itself.
