@@ -77,7 +77,7 @@ test "a missing file is reported" {
 }
 
 test "a supply that isn't a flow is refused" {
-  Env.arguments[2] = each("lots", "-1", "0.001")
+  Env.arguments[2] = each("lots", "-1", "-0.001", "10000000.011")
   expect main() == 2 and Log.lines.any(line => line.contains("SUPPLY must be a number of cfs"))
 }
 

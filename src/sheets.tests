@@ -73,7 +73,7 @@ test "a loop is reported by a canal that's in it" {
 test "a mistake among the farms is reported with its line" {
   main = "Main,,1\n"
   expect problem(main, "Lee,Mian,1,1900-01-01\n") == `farms 2: there's no canal called "Mian"`
-  expect problem(main, "Lee,Main,0.125,1900-01-01\n") == "farms 2: \"0.125\" isn't {flow.format}"
+  expect problem(main, "Lee,Main,0.12x,1900-01-01\n") == "farms 2: \"0.12x\" isn't {flow.format}"
   expect problem(main, "Lee,Main,1,1900-02-29\n")
     == `farms 2: "1900-02-29" isn't a date such as 1902-05-31`
 }

@@ -304,7 +304,8 @@ test "a new supply keeps the page, and does what the page said it would" {
 test "a supply that's mistyped or canceled changes nothing" {
   var desk = Desk.new()
   before = desk.press(enter)
-  expect desk.press("s" + each("4o", "-4", "4.005", "") + enter).contains("Type a number of cfs")
+  refusal = desk.press("s" + each("4o", "-4", "-0.001", "10000000.011", "") + enter)
+  expect refusal.contains("Type a number of cfs from 0 to 10000000.")
   expect desk.press(escape) == before
 }
 
@@ -392,8 +393,10 @@ test "the rights behind a canal that's shut today are dry, and not off" {
 test "an order that's refused or canceled changes nothing, and the most that's allowed is given" {
   var desk = Desk.new()
   before = desk.page_of("melons")
-  refusal = desk.press("o" + each("2.76", "-1", "1.234", "off") + enter)
-  expect refusal.contains("Type a number of cfs from 0 to 2.75,")
+  typed = each("2.76", "2.761", "-1", "-0.001", "1.333x", "1.33.3", "off")
+  refusal = desk.press("o" + typed + enter)
+  expect refusal.contains("Type a number of cfs from 0 to 2.75.")
+    and not refusal.contains("decimal")
   expect unwrapped(desk.press(escape)) == before
   expect unwrapped(desk.press("o1" + escape)) == before
 }
@@ -518,7 +521,7 @@ test "w only goes back to the last entry" {
 test "an entry that's refused leaves w as it was" {
   var desk = Desk.new()
   before = desk.press(to_willow + "o0" + enter + "w")
-  expect desk.press(escape + "o14.01" + enter).contains("from 0 to 14.00,")
+  expect desk.press(escape + "o14.01" + enter).contains("from 0 to 14.00.")
   expect desk.press(escape + "s-1" + enter + escape + "w") == before
 }
 
