@@ -81,6 +81,21 @@ test "a supply that isn't a flow is refused" {
   expect main() == 2 and Log.lines.any(line => line.contains("SUPPLY must be a number of cfs"))
 }
 
+test "a supply on the command line is rounded down" {
+  run_as_written()
+  (written, shown) = each(("40.004", "40.00"), ("2.999", "2.99"), ("10000000.001", "10000000.00"))
+  Env.arguments[2] = written
+  Stdin.after(1s, "q")
+  expect main() == 0 and Stdout.out.contains("Supply {shown} cfs")
+}
+
+test "a capacity that's only just below zero stops the program" {
+  Fs.files["canals.csv"].extend("East,Main,-0.001\n")
+  expect main() == 1
+  expect Log.lines
+    == [`whose-water: "canals.csv", line 3: "-0.001" isn't a number of cfs from 0 to 10000000`]
+}
+
 test "with no supply on the command line, it asks for one" {
   run_as_written()
   _ = Env.arguments.pop()

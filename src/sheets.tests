@@ -494,6 +494,14 @@ test "a full figure in a day file is no order or limit" {
     == day_header
 }
 
+test "a figure in a day file is rounded before it's compared with the full one" {
+  expect resaved(day_header + "Main Canal,,,60.009\nMain Canal,Whitlock Ranch,1954-03-19,4.005")
+    == day_header
+  expect resaved(day_header + "Main Canal,,,59.999") == day_header + "Main Canal,,,59.99\n"
+  expect resaved(day_header + "Main Canal,,,60.011")
+    == `day 2: "60.011" isn't a number of cfs from 0 to 60.00`
+}
+
 test "a mistake in a day file is reported with its line" {
   oleary = "mesa lateral,o’leary  hay"
   unknown = "day 2: \"o’leary  hay\" has no right of this date on this canal"

@@ -67,6 +67,8 @@ fn main() {
   browse(sample_canals, sample_farms, [
     ("40\r", "7 served, 3 short, 8 dry"),
     ("\r\r\r", "short: Orchard Lateral"),
+    ("s38.1299\r", "38.12 of 70.00 cfs delivered"),
+    ("s40.004\r", "40.00 of 70.00 cfs delivered"),
     ("/stonecrop\r", "Wouldn't help."),
     ("/whitlock\ro0\r", "8 served, 2 short, 7 dry, 1 off"),
     ("w", "Dunmore Alfalfa"),
