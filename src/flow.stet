@@ -1,5 +1,6 @@
 // Rates of flow, and how people write them.
 import decimal
+import unicode
 
 // Ten million cfs is more than any river carries.
 pub const max_flow = 1_000_000_000
@@ -17,7 +18,7 @@ pub fn format_up_to(most: Flow) -> Text { "a number of cfs from 0 to {text(most)
 // Reads a number of cfs with any number of decimals, such as "1.333". It's rounded down, since
 // rounding up would hand out water that the river, a canal or a right doesn't have.
 pub fn read(text: Str) -> Flow? {
-  written = try decimal.split(text.trim())
+  written = try decimal.split(unicode.trim(text))
   (digits, scale) = written.significant()
   if written.is_negative and not digits.is_empty() { return none }
 

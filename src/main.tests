@@ -81,9 +81,17 @@ test "a supply that isn't a flow is refused" {
   expect main() == 2 and Log.lines.any(line => line.contains("SUPPLY must be a number of cfs"))
 }
 
-test "a supply on the command line is rounded down" {
+test "a supply on the command line is read as it is anywhere else" {
   run_as_written()
-  (written, shown) = each(("40.004", "40.00"), ("2.999", "2.99"), ("10000000.001", "10000000.00"))
+  (written, shown) = each(
+    ("40.004", "40.00"),
+    ("2.999", "2.99"),
+    ("10000000.001", "10000000.00"),
+    ("+3.339E-1", "0.33"),
+    ("\u{a0}1.339\u{a0}", "1.33"),
+    ("-0.000", "0.00"),
+  )
+
   Env.arguments[2] = written
   Stdin.after(1s, "q")
   expect main() == 0 and Stdout.out.contains("Supply {shown} cfs")

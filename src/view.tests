@@ -736,6 +736,43 @@ test "an order or a limit that rounds to the full figure is removed" {
   expect desk.press("t").contains("There are no limits or orders today.")
 }
 
+// Returns the figure that's set by typing at the prompt that `keys` open, unless it's refused.
+fn entered(keys: Str, typed: Str) -> Int? {
+  var desk = Desk.new()
+  _ = desk.press(keys)
+  figure = desk.app.prompt?.figure else panic("these keys open a prompt")
+  _ = desk.press(typed + enter)
+  if desk.app.prompt is none { figure.now(desk.app.allocation) } else { none }
+}
+
+// Loads files of one canal and one right, unless they're refused.
+fn loaded(capacity: Str = "9", entitlement: Str = "9", day_row: Str = "") -> District? {
+  canals = "canal,fed_by,capacity\nMain,,{capacity}"
+  farms = "farm,canal,entitlement,priority_date\nLee,Main,{entitlement},1902-05-31"
+  sheets.read_day(sheets.read(canals, farms), day_header + day_row) catch _ { return none }
+}
+
+test "a figure is read the same way at each prompt and in each file" {
+  (written, expected): (Text, Int?) = each(
+    ("1.335", 133),
+    ("2." + "9".repeat(100), 299),
+    ("0.009", 0),
+    ("+3.339E-1", 33),
+    (" 1.339 ", 133),
+    ("\u{a0}1.339\u{a0}", 133),
+    ("-0.000", 0),
+    ("-0.001", none),
+    ("1.333x", none),
+    ("10000000.011", none),
+  )
+
+  for keys in ["s", "o", "/whitlock" + enter + "o"] { expect entered(keys, written) == expected }
+  expect loaded(capacity: written)?.canals[0].capacity == expected
+  expect loaded(entitlement: written)?.farms[0].right.entitlement == expected
+  expect loaded(day_row: "Main,,,{written}")?.limits[0] == expected
+  expect loaded(day_row: "Main,Lee,1902-05-31,{written}")?.orders[0] == expected
+}
+
 test "after a new supply is typed, each farm's page is about that farm at that supply" (
   plan: Plan,
   earlier: Supply,
