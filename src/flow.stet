@@ -21,11 +21,37 @@ pub fn read(text: Str) -> Flow? {
   written = try decimal.split(unicode.trim(text))
   (digits, scale) = written.significant()
   if written.is_negative and not digits.is_empty() { return none }
+  round_down(digits, scale)
+}
+
+// Rounds a figure of `digits` times 10^`scale` cfs. Returns none if it's still too large.
+fn round_down(digits: [u8], scale: Int) -> Flow? {
+  require digits.all(digit => digit.is_digit())
+
+  // The figure is `exact / divisor` hundredths. It never gains, and loses less than a hundredth.
+  spec exact = value_of_digits(digits, 10) * pow10(scale + 2)
+  spec divisor = pow10(-(scale + 2))
+  claim if result is some(rounded) { rounded * divisor <= exact < (rounded + 1) * divisor }
+  claim (result is none) == (exact >= (max_flow + 1) * divisor)
 
   extra_places = max(-scale - Cfs.places, 0)
+  proof dropping_digits_rounds_down(digits, extra_places)
   if extra_places >= digits.size { return 0 }
-  kept = try digits.first_bytes(digits.size - extra_places).parse_digits(10)
-  Flow.of(try decimal.from_digits(kept, scale + extra_places, Cfs.places))
+  kept = try digits[..digits.size - extra_places].parse_digits(10)
+  if kept == 0 { return 0 }
+  Flow.of(try kept.checked_mul(try Int(10).checked_pow(max(scale + Cfs.places, 0))))
+}
+
+proof fn dropping_digits_rounds_down(digits: [u8], dropped: Int) {
+  require dropped >= 0, digits.all(digit => digit.is_digit())
+  decreases dropped
+
+  spec kept = value_of_digits(digits[..max(digits.size - dropped, 0)], 10)
+  claim kept * pow10(dropped) <= value_of_digits(digits, 10) < (kept + 1) * pow10(dropped)
+
+  if dropped > 0 and digits.size > 0 {
+    dropping_digits_rounds_down(digits[..digits.size - 1], dropped - 1)
+  }
 }
 
 // Takes any Int, since a total may be more than one Flow.
