@@ -35,6 +35,11 @@ At 40 cfs, type `/melon` and press Enter. The rights ahead of the farm are liste
 
 While you type a name or a figure, letters and Left and Right edit it.
 
+## How figures are rounded
+A supply, a capacity, an entitlement, an order or a limit may have any number of decimals. Gates are set in hundredths, so each figure is **rounded down** to a whole hundredth, once, as it's read: 1.333 and 1.339 are both 1.33, and 0.009 acts as 0. Rounding up would hand out more than the river, a canal or a right has.
+
+Shares, statuses, totals, forecasts and the saved day file all use the rounded figure, and a right that gets all of it is served. So do the checks against an entitlement, a capacity and the most of 10,000,000 cfs: for a right of 2.75, an order of 2.759 is the full figure, and one of 2.761 is refused. Anything below zero is refused, however slightly.
+
 ## Today's orders and limits
 A right's *order* is from 0 to its entitlement, and a canal's *limit* is from 0 to its capacity. A blank, or the full figure, removes one. They stay when the supply changes.
 
@@ -51,7 +56,7 @@ The day file is read by the rules below, except that it may have no other column
 On 100,000 rights, an entry takes about 0.2 to 0.4 seconds. It takes longer if the water passes through a great many overloaded canals in a row: up to 1.2 seconds for 100 of them, and 3 seconds or more for 1,000.
 
 ## The files
-The district's two files are UTF-8 CSV with a header row. Rows and columns may come in any order, and other columns are ignored. Flows are in cfs, with up to two decimals. A canal whose `fed_by` is blank draws straight from the supply.
+The district's two files are UTF-8 CSV with a header row. Rows and columns may come in any order, and other columns are ignored. Flows are in cfs. A canal whose `fed_by` is blank draws straight from the supply.
 
     canal,fed_by,capacity
     Main Canal,,60
@@ -67,7 +72,10 @@ A farm has a row for each right that it holds. `canal` is the one that its headg
 **Quote marks.** A quoted cell may run over several lines, so two ditto marks (`"`) would make one cell of the rows between them. A row that runs over more than one line is therefore refused if it holds enough commas for two rows, counting those inside quotes. In a file of five columns, that's eight or more. If a real note is refused, put it on one line, where it may have any number of commas. A header that runs over lines is also refused if every line of the file could be a whole row.
 
 ## What's proved
-These hold at every supply and with any orders and limits, for every district of up to 4 billion rights. A farm is short if it gets less than its order, and a canal is full at its limit. The proofs start from the district and today's figures as they were read, and stop at the figures and names that go into a sentence or a row.
+These hold at every supply and with any orders and limits, for every district of up to 4 billion rights. A farm is short if it gets less than its order, and a canal is full at its limit. Apart from rounding, the proofs start from the district and today's figures as they were read, and stop at the figures and names that go into a sentence or a row.
+
+**Rounding**
+- Given a figure's digits and the place of its point, rounding never adds to it, and takes off less than a hundredth. So a whole number of hundredths stays as it is. It's too large just when it rounds to more than 10,000,000. Finding the digits, the point and the sign in what's written is only tested.
 
 **The water**
 - Deliveries never exceed the supply, any canal's capacity or limit, or any farm's entitlement or order.
@@ -101,7 +109,8 @@ These hold at every supply and with any orders and limits, for every district of
 - Putting the answers into words and rows. Each sentence about a farm or a canal, and each row's status, is compared with a model's on generated districts, with and without orders and limits. A farm's share, reason and outlook, the counts and the rows are also tried with entitlements of up to 3,000,000 cfs.
 - Reading the files, finding a name, and the screens and keys. That these never crash is only tested too.
 - That starting again with a day file gives the same water. Generated figures and names are saved and read back, and a failing disk and a power cut are tried at each step of a save.
-- That an order or a limit is read as it's typed, and goes to the right or the canal that was meant.
+- That a figure is read the same way in each file, at each prompt and on the command line, and that one below zero is refused.
+- That an order or a limit goes to the right or the canal that was meant.
 - That no line of a file is lost to its quote marks, and no right is counted twice for its case, spacing or apostrophes. Quote marks are tried in every pair of cells of some small files, and at random. Generated spellings are tried in each place where a name is written.
 - That all that's read out about a farm or a canal fits on an 80 by 24 screen, with names of up to 80 letters.
 - The built program, on the sample and on a district of 10,000 canals and 100,000 rights.

@@ -38,7 +38,7 @@ fn round_down(digits: [u8], scale: Int) -> Flow? {
   proof dropping_digits_rounds_down(digits, extra_places)
   if extra_places >= digits.size { return 0 }
   kept = try digits[..digits.size - extra_places].parse_digits(10)
-  if kept == 0 { return 0 }
+  if kept == 0 { return 0 }  // even if the power below wouldn't fit in an Int
   Flow.of(try kept.checked_mul(try Int(10).checked_pow(max(scale + Cfs.places, 0))))
 }
 
