@@ -72,34 +72,40 @@ A farm has a row for each right that it holds. `canal` is the one that its headg
 **Quote marks.** A quoted cell may run over several lines, so two ditto marks (`"`) would make one cell of the rows between them. A row that runs over more than one line is therefore refused if it holds enough commas for two rows, counting those inside quotes. In a file of five columns, that's eight or more. If a real note is refused, put it on one line, where it may have any number of commas. A header that runs over lines is also refused if every line of the file could be a whole row.
 
 ## What's proved
-These hold at every supply and with any orders and limits, for every district of up to 4 billion rights. A farm is short if it gets less than its order, and a canal is full at its limit. Apart from rounding, the proofs start from the district and today's figures as they were read, and stop at the figures and names that go into a sentence or a row.
+These hold at every supply and with any orders and limits, for every district of up to 4 billion rights. Each of a farm's rights counts as a farm of its own. A farm is *short* if it gets less than its order, and a canal is *full* at its limit. Where there's no order or limit, the entitlement or the capacity stands for it.
+
+The proofs cover rounding, and working out the answers from the district and today's figures as they were read. Reading them, and putting the answers on the screen, are only tested. So are a share's percentage, and what a canal has to spare.
 
 **Rounding**
-- Given a figure's digits and the place of its point, rounding never adds to it, and takes off less than a hundredth. So a whole number of hundredths stays as it is. It's too large just when it rounds to more than 10,000,000. Finding the digits, the point and the sign in what's written is only tested.
+- Rounding never adds to a figure, and takes off less than a hundredth. So a whole number of hundredths stays as it is.
+- Rounding refuses a figure that would still be over 10,000,000, and no other.
+- Finding a figure's digits, point, exponent and sign in what's written is only tested.
 
 **The water**
 - Deliveries never exceed the supply, any canal's capacity or limit, or any farm's entitlement or order.
 - The flow into each canal equals the deliveries below it.
 - A newer right gets water while an older one goes short only when a full canal blocks the older one.
-- Rights of one date share in proportion to their entitlements, and each odd hundredth goes where NOTES.md says, unless one has its whole order, or a full canal is in the way of one and not of the other. Of two on the same canal, the larger right never gets less, unless it has stopped at a lower order. The odd hundredths can add up, so a large right among many small ones can get well over its exact share.
+- Two rights of one date share in proportion to their entitlements, unless one has its whole order, or a full canal is in the way of just one of them. Shares are whole hundredths, and each odd hundredth goes where NOTES.md says. These can add up, so a large right among many small ones can get well over its exact share, or even all of a small supply.
+- If two rights have the same date, and headgates on the same canal, the larger never gets less, unless it has stopped at a lower order.
 - More supply never takes water from anyone.
 - Lowering an order never takes water from another right. If the new order still covers what the right was getting, nobody's water changes.
 - Setting an order or a limit changes no other order or limit, nor the supply.
 
 **Why a farm is short**
-- Every short farm has a cause, and it's true: the nearest full canal on its way, or if there's none, a supply that's used up. None of that water goes to a newer right.
+- Every short farm has a cause, and it's true: the nearest full canal on its way, or if there's none, a supply that's used up. None of that canal's or that supply's water goes to a newer right.
 - What older rights take of that water, and what rights of the farm's own date take, are totaled correctly. With the farm's share, they add up to all of it.
-- The older right that's named gets some of that water, and no newer one among the older rights does.
-- The rights ahead of a farm are all the others on that canal, or in the district, that are older or of its date. Each is listed once, the nearest in date first.
+- The older right that's named has the latest date of the older rights that get some of that water.
+- The rights ahead of a farm are all the others that are older or of its date. If a full canal stops the farm, only those whose water passes through that canal count. Each is listed once, the nearest in date first.
 
 **Whether more supply would help**
 - If it's found not to help a farm, no supply would. If it's found to help, the farm starts to gain, and reaches its most, at exactly the supplies that are worked out.
-- A forecast names a canal just when no supply would bring the farm its whole order. That canal is the farm's cause once the supply is enough for all that the canals can carry. If a canal stops the farm today, it's that one, and more supply is found not to help.
+- A forecast names a canal if no supply would bring the farm its whole order, and otherwise names none. With enough supply for all that the canals can carry, that canal is what stops the farm.
+- If a full canal stops a farm today, the forecast names that canal, and finds that more supply wouldn't help.
 
 **The district**
 - Its rights are in order of date, and those of one date stay in the order that they were read in.
 - Each canal and farm is listed once under the canal or the supply that it draws from, and under no other.
-- Whether a farm is served, short, dry or off is right, and so are the counts and totals for each canal and for the district.
+- Each farm has the right status: *served* if it gets its whole order, *short* if it gets part, *dry* if it gets none, and *off* if its order was lowered to 0. The counts and totals for each canal and for the district are right too.
 - The lists of today's limits and of today's orders have each canal or right whose figure isn't the usual one, once, and no other.
 - Comparing two sets of deliveries finds just the rights whose water differs, oldest first. That `w` compares the right two is only tested.
 
