@@ -32,3 +32,47 @@ These follow README.md or NOTES.md, so they aren't counted as bugs. Each was see
 6. **`o` and then Enter removes an order,** while the empty field shows "now 1.00" as if Enter would keep that. The line above it does say that a blank restores the entitlement.
 7. **Rounding down can cost a whole hundredth.** A spreadsheet's 2.9999999999999996 is 2.99, and a right of 0.009 is "served" with nothing. This is the open question in NOTES.md.
 8. **A search for `Lot 11-2` lists Lot 1-12 first,** if that's the older right, since punctuation is ignored. Should the name that's spelled just as it was typed come first?
+
+## 2027-01-08, of ba39b93
+A second review of the same code, which looked where the first didn't. One more small bug, in showing names that have line breaks. No wrong share or lost order was seen. The first review's bug and questions still stand.
+
+### What was tried
+All of it was typed into the built program, on a terminal.
+- 120 random runs of 22 actions on the sample, each sent a key at a time and then all at once. The screens and the day files were the same both ways.
+- Clicks and the wheel in lists and behind a prompt, wide figures far down a list of 3,000, and screens under 80 by 24.
+- Closing the terminal, SIGHUP, SIGTERM and SIGKILL with one order saved and another half typed. The first was kept each time. Ctrl-Z and `fg` keep what was typed.
+- About 50 odd files and command lines: encodings, line endings, semicolons, title and total rows, date formats, kinds of space, pipes, and no farms at all. Each loaded rightly or was refused with a reason, but for 5 below.
+- Names with line breaks, tabs, emoji, Arabic and Japanese, and a canal called "supply".
+- 100,000 rights all of one date, all on one canal, each on its own canal, and each with an order in the day file. Loading, searching and each entry took under 0.3 seconds. For long chains of canals, see 7 below.
+
+### Bugs
+**1. Line breaks in names can push the rights ahead of a farm off an 80 by 24 screen, and cut its reason short.** Start at a supply of 6 with these two files, and type `/ito` and Enter.
+
+    canal,fed_by,capacity
+    "Orchard Lateral
+    North Extension
+    Below Siphon 4
+    Division 2",,5
+
+In the farms file, each CANAL stands for that same quoted cell of four lines.
+
+    farm,canal,entitlement,priority_date
+    Hale Orchards,CANAL,4,1890-01-01
+    Ito Peach Farm,CANAL,4,1900-01-01
+    Baca Pasture,CANAL,4,1900-01-01
+
+- *The right answer* is the whole panel, with Baca Pasture and Hale Orchards listed below it. That's what is shown if the line breaks are spaces. README.md allows a cell of several lines, and says that all that's read out fits at 80 by 24 with names of up to 80 letters. This one has 57.
+- *The program* starts a new line at each break, in all four places that name the canal. The reason ends "The rights of its date share…", without its figure of 1.00, the forecast is cut too, and no right ahead is listed.
+- A canal's name of three lines is enough to hide every right ahead, if Hale's name has two. Down and Page Down don't bring them back. In rows and in the route, each break is shown as `?`.
+
+### For the owner to decide
+These aren't counted as bugs, since an owner could fairly want them. Each was seen, and could hurt a user.
+1. **An old day file is taken for today's.** One that was last saved years ago loads with no word of its age, and its limit cuts the water. On the first screen, the only sign is the column heading `* today`. Should the program say how many orders and limits it loaded, and when they were saved?
+2. **A mistyped `--day` path starts with no orders, and no warning.** With `--day nodir/today.csv`, whose folder doesn't exist, everyone's share is worked out as if there were none. Nothing is said until an entry can't be saved. Should a missing folder be refused at the start?
+3. **`w` forgets gates that haven't been reset yet.** On the sample at 40, Hale Orchards orders 0, and `w` lists five gates. Enter 0 again, and it says "Nobody's water changed." Likewise, after a supply of 30 and then an order of 4 from Hale, it has only the order's two gates. Should it keep its list until the clerk clears it?
+4. **Two gates can look alike in a list.** At 80 columns, `w` shows both Whitlock Ranch North Pasture and Whitlock Ranch South Pasture as `Whitlock Ranc…th Pasture`. If they share a date and a canal, she has to select a row to learn which gate gets which figure.
+5. **A thousands comma can be read as the end of a figure, if its row leaves out the last cell.** Under the header `canal,fed_by,capacity,notes`, the row `Main Canal,,1,500` loads with a capacity of 1.00.
+6. **Only the nearest of two full canals is named.** On the sample at 40, limit Orchard Lateral to 4.5 and Highline Canal to 6. Ito Peach Farm is told only of Orchard Lateral's limit, but is still dry when that's lifted. Should the reason name both?
+7. **A long chain of canals takes gigabytes, even if none is overloaded.** With 100,000 rights spread along it, a chain of 3,000 takes 1.4 GiB and 3 seconds to load, and one of 10,000 takes 4.5 GiB and 10 seconds. README.md gives times for overloaded chains, and nothing on memory.
+8. **A file that isn't UTF-8 is refused with no line.** The sample's farms, saved as Windows-1252, get only "it isn't UTF-8 text", for the one ñ in Peña. NOTES.md gives a mistake its line. Should this one have a line too, or should such a file be read?
+9. **A ditto mark that a spreadsheet has saved becomes a farm's name.** Write the second Whitlock Ranch as `""""`, which is one `"` in CSV. The file loads, but `/whitlock` finds only the served right, and not the dry one.
