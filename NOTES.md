@@ -1,7 +1,7 @@
 # Notes
 
 ## Open questions
-- **Is it right to round figures down?** The ticket doesn't say which way, and its cases fit rounding to the nearest hundredth too. But that would hand out 38.13 cfs of a supply of 38.126, and likewise exceed a capacity or a decree, against rules 1 and 2. The cost is that 0.009 acts as 0, and a spreadsheet's 2.9999999999999996 is 2.99.
+None.
 
 ## Rules that must always hold
 1. The district never hands out more than today's supply, and no canal carries more than its capacity, or than today's limit.
@@ -31,7 +31,7 @@ In these rules, *short* means short of today's order, and a canal is *full* at t
 - A search ignores case, accents, spaces and punctuation. Exact matches come first, and then the oldest rights.
 - Farms may share a name. A second row with the same farm, canal and date is a duplicate even if its entitlement differs.
 - In the files' names, I, i and the Turkish İ and ı are one letter, so that "IŞIK" is "Işık" in another case. That also makes "Kır" the same as "Kir".
-- A flow may have any number of decimals, and is rounded down to a whole hundredth, once, as it's read. Everything else uses the rounded figure, including the checks against an entitlement, a capacity and the most of 10,000,000. Anything below zero is refused, however slightly, but -0 is 0.
+- A flow may have any number of decimals, and is rounded down to a whole hundredth, once, as it's read, so 0.009 acts as 0 and 2.9999999999999996 is 2.99. Everything else uses the rounded figure, including the checks against an entitlement, a capacity and the most of 10,000,000. Anything below zero is refused, however slightly, but -0 is 0.
 - Space around a figure is ignored, including a no-break space.
 - A flow is from 0 to 10,000,000 cfs, which keeps the arithmetic exact. If a district's rights total more than 10,000,000 cfs, a forecast can name a supply that's too large to enter. Dates are written as 1902-05-31, and one in the future is just a very new right.
 - Blank rows are skipped, even above the header. Only the columns that are read need headings of their own.
