@@ -655,6 +655,47 @@ test "a power cut during a save leaves the old figures or the new, and the new o
   expect found == before.with_order(2, 0).today or (found == before.today and not is_accepted)
 }
 
+const changed_elsewhere = "The day file was changed elsewhere."
+const hale_off = "Orchard Lateral,Hale Orchards,1887-03-22,0.00\n"
+const okafor_at_1 = "Willow Lateral,Okafor Seed Farm,1910-06-17,1.00\n"
+
+test "a second copy can't save over the first one's order until it's started again" {
+  var first = Desk.new(day: "day.csv"), second = Desk.new(day: "day.csv")
+  _ = first.order("hale", "0")
+  refusal = second.order("okafor", "1")
+  expect refusal.contains(changed_elsewhere) and refusal.contains("start again to load it.")
+  expect second.press(escape).contains("4.67 of its 6.00 cfs")
+  expect second.press("t").contains("There are no limits or orders today.")
+  expect second.press("w").contains("Nothing has been entered")
+  expect io.read_text("day.csv") == day_header + hale_off
+
+  second = Desk.new(day: "day.csv")
+  _ = second.order("okafor", "1")
+  expect second.changes().has("Dunmore Alfalfa 1915-05-20 Slough Ditch 1.00 6.00")
+  expect first.order("ito", "1").contains(changed_elsewhere)
+  expect io.read_text("day.csv") == day_header + hale_off + okafor_at_1
+}
+
+test "a limit that's added by hand stops orders and limits, but not a new supply" {
+  var desk = Desk.new(day: "day.csv")
+  _ = desk.order("hale", "0")
+  edited = day_header + hale_off + "Highline Canal,,,8.00\n"
+  io.save("day.csv", edited)
+  expect desk.order("okafor", "1").contains(changed_elsewhere)
+  expect desk.press(escape.repeat(3) + "o50" + enter).contains(changed_elsewhere)
+  expect desk.press(escape + "s30" + enter).contains("Supply 30.00 cfs")
+  expect io.read_text("day.csv") == edited
+}
+
+test "a day file that's deleted, or replaced by an identical copy, is still saved" {
+  var desk = Desk.new(day: "day.csv")
+  _ = desk.order("hale", "0")
+  io.remove("day.csv")
+  if each(false, true) { io.save("day.csv", day_header + hale_off) }
+  expect desk.order("okafor", "1").contains("All of today's order of 1.00 cfs.")
+  expect io.read_text("day.csv") == day_header + hale_off + okafor_at_1
+}
+
 test "without a day file, nothing is written" {
   var desk = Desk.new()
   expect desk.order("whitlock", "0").contains("1 off") and Fs.files.is_empty()
