@@ -1,6 +1,8 @@
 // These tests run the view on the sample district, with no terminal.
 import io
+import sim
 import system { FakeDisk }
+import tasks
 import extra/tui
 import ./day_file
 import ./district { Canal, Farm }
@@ -694,6 +696,129 @@ test "a day file that's deleted, or replaced by an identical copy, is still save
   if each(false, true) { io.save("day.csv", day_header + hale_off) }
   expect desk.order("okafor", "1").contains("All of today's order of 1.00 cfs.")
   expect io.read_text("day.csv") == day_header + hale_off + okafor_at_1
+}
+
+// What may happen to a day file that two copies share. `failure` picks a change that the disk
+// fails.
+type Sharing =
+  | entry(is_second: Bool, figure: u8, failure: u8?)
+  | restart(is_second: Bool)
+  | edit_by_hand(u8)
+  | deletion
+
+// There are few, so that two copies often enter the same one.
+const shared_figures: List<Text> = [
+  "/hale{enter}o0",
+  "/hale{enter}o",
+  "/okafor{enter}o1",
+  "{to_highline}o8",
+]
+
+const hand_edits: List<Text> = [
+  day_header,
+  day_header + hale_off,
+  day_header + hale_off + "\n",
+  day_header + "Slough Ditch,,,2\n",
+]
+
+fn day_on_disk() -> Text? {
+  io.read_text("day.csv") catch io.Error { reason: :missing, .. } { return none }
+}
+
+fn figures_of(desk: Desk) -> (List<flow.Flow>, List<flow.Flow>) {
+  (desk.app.allocation.district.orders, desk.app.allocation.district.limits)
+}
+
+test "a copy saves just when the day file is gone, or is as that copy last read or wrote it" (
+  steps: [Sharing],
+) {
+  if each(false, true) { io.save("day.csv", day_header) }
+  var desks: List<Desk> = [Desk.new(day: "day.csv"), Desk.new(day: "day.csv")]
+  var known: List<Text?> = [day_on_disk(), day_on_disk()]
+  for step in steps.first_items(12) {
+    match step {
+      :entry(is_second, figure, failure) => {
+        at = if is_second { 1 } else { 0 }
+        edit desk = desks[at]
+        (found, before) = (day_on_disk(), figures_of(desk))
+        _ = desk.press(escape.repeat(3) + shared_figures[figure % 4])
+        Fs.failing_changes = if failure is some(change) { [Int(change) % 8] } else { [] }
+        screen = desk.press(enter)
+        Fs.failing_changes = []
+
+        is_foreign = found is not none and found != known[at]
+        is_saved = desk.app.prompt is none
+        if failure is none {
+          expect is_saved == not is_foreign and screen.contains(changed_elsewhere) == is_foreign
+        }
+
+        if not is_saved { expect figures_of(desk) == before }
+        if is_foreign {
+          expect not is_saved and day_on_disk() == found
+        } else if day_on_disk() is some(written) {
+          expect figures_of(Desk.new(day: "day.csv")) == figures_of(desk)
+          known[at] = written
+        } else {
+          expect not is_saved and found is none
+        }
+      }
+      :restart(is_second) => {
+        at = if is_second { 1 } else { 0 }
+        desks[at] = Desk.new(day: "day.csv")
+        known[at] = day_on_disk()
+      }
+      :edit_by_hand(choice) => io.save("day.csv", hand_edits[choice % 4])
+      :deletion => io.remove("day.csv")
+    }
+  }
+}
+
+test "when copies save at the same moment, the file has each order that's accepted, and no other" {
+  if each(false, true) { io.save("day.csv", day_header) }
+  sim.set_max_delay(10ms)  // A copy only waits a few seconds for its turn.
+  orders = [("hale", "Hale Orchards"), ("okafor", "Okafor Seed Farm"), ("ito", "Ito Peach Farm")]
+  screens = simulate(only: [], () => tasks.map(orders, ((typed, _)) => {
+    var desk = Desk.new(day: "day.csv")
+    _ = tasks.sleep(1s)
+    desk.order(typed, "0")
+  }))
+
+  saved = io.read_text("day.csv")
+  expect saved.lines().size == 2
+  for at, (_, name) in orders {
+    expect screens[at].contains(if saved.contains(name) { "1 off" } else { changed_elsewhere })
+  }
+}
+
+test "a failed save doesn't stop the next, even if the old figures couldn't be written back" {
+  var desk = Desk.new(day: "day.csv")
+  if each(false, true) { _ = desk.order("hale", "1") }
+  Fs.failing_changes = [each(0..8), each(0..8)]
+  if desk.order("whitlock", "0").contains("It couldn't be saved") { _ = desk.press(escape) }
+  Fs.failing_changes = []
+  expect desk.order("okafor", "1").contains("All of today's order of 1.00 cfs.")
+  expect figures_of(Desk.new(day: "day.csv")) == figures_of(desk)
+}
+
+test "if the disk goes away during a save, Enter tries again once it's back" {
+  var desk = Desk.new(day: "day.csv")
+  if each(false, true) { _ = desk.order("hale", "1") }
+  Fs.failing_calls = [each(0..60)] + List.filled(100, 0)
+  is_refused = desk.order("whitlock", "0").contains("It couldn't be saved")
+  Fs.failing_calls = []
+  if is_refused { _ = desk.press(enter) }
+  expect desk.app.prompt is none and io.read_text("day.csv").contains("Whitlock Ranch")
+}
+
+test "an order that one copy failed to save, and another then saved, isn't the first one's to undo" {
+  var first = Desk.new(day: "day.csv"), second = Desk.new(day: "day.csv")
+  Fs.free_bytes = 0
+  expect first.order("hale", "0").contains("It couldn't be saved")
+  Fs.free_bytes = 1_000_000
+  _ = second.order("hale", "0")
+  _ = first.press(escape)
+  expect first.order("okafor", "1").contains(changed_elsewhere)
+  expect io.read_text("day.csv") == day_header + hale_off
 }
 
 test "without a day file, nothing is written" {
