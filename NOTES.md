@@ -1,7 +1,7 @@
 # Notes
 
 ## Open questions
-None.
+- **Does rule 15 have to hold in these two instants?** An editor doesn't take turns, so what it writes between a save's last look and its rename is lost. And if one copy's disk fails just as another saves the very same figures, the first may take them for its own, and undo them or save over them. Closing the first takes an editor that locks, and the second takes a lock file beside the day file, which the program may not write today.
 
 ## Rules that must always hold
 1. The district never hands out more than today's supply, and no canal carries more than its capacity, or than today's limit.
@@ -18,6 +18,7 @@ None.
 12. The district's two files are never written.
 13. A figure is never read as more than was written, so rules 1 and 2 hold for the figures as they're written too. One that's a whole number of hundredths is read exactly.
 14. A figure is read the same way wherever it's written.
+15. A save never wipes out an order or a limit that this copy hadn't read.
 
 In these rules, *short* means short of today's order, and a canal is *full* at today's limit. A right with no order wants its entitlement, and a canal with no limit can carry its capacity.
 
@@ -45,5 +46,7 @@ In these rules, *short* means short of today's order, and a canal is *full* at t
 - In a day file, a row with the full figure is no order or limit, but still counts as that right's or canal's one row. A blank figure is refused, and so is a row with a farm and no date, or a date and no farm.
 - A line break in a name is saved as a space, which is the same name. Otherwise the limit on commas could refuse the program's own day file.
 - If a save fails after it has replaced the day file, the old figures are written back, if the disk allows it.
-- The day file is only read at the start. If it's edited while the program runs, or by a second copy of the program, the last save wins.
+- The day file is only loaded at the start. A change to it is any change to its bytes, even one that leaves the same figures. If it has been deleted, the next save has all of this copy's figures.
+- Copies take turns to save. One that has waited 5 seconds for its turn says that it couldn't save.
+- If a save fails and the file then can't be read, the same entry can be tried again. But if that save did reach the file, a different entry is refused as changed elsewhere, since another copy could have written those figures (rule 15).
 - The first mistake in a file stops the program with that file's name and line, and exit code 1. A bad command line exits with 2.

@@ -51,6 +51,8 @@ They last until you quit, unless you give `--day FILE`. Then they're loaded from
     Highline Canal,,,8.00
     Orchard Lateral,Hale Orchards,1887-03-22,0.00
 
+If the day file holds anything other than what this copy of the program last read or wrote, an order or a limit is refused, and nothing changes. That happens when a second copy has saved, or the file was edited by hand. Start again to load it. A file that has been deleted is written afresh.
+
 The day file is read by the rules below, except that it may have no other columns. An unknown canal or right, a second row for one, or a figure that's too large is refused with its line.
 
 On 100,000 rights, an entry takes about 0.2 to 0.4 seconds. It takes longer if the water passes through a great many overloaded canals in a row: up to 1.2 seconds for 100 of them, and 3 seconds or more for 1,000.
@@ -115,6 +117,7 @@ The proofs cover rounding, and working out the answers from the district and tod
 - Putting the answers into words and rows. Each sentence about a farm or a canal, and each row's status, is compared with a model's on generated districts, with and without orders and limits. A farm's share, reason and outlook, the counts and the rows are also tried with entitlements of up to 3,000,000 cfs.
 - Reading the files, finding a name, and the screens and keys. That these never crash is only tested too.
 - That starting again with a day file gives the same water. Generated figures and names are saved and read back, and a failing disk and a power cut are tried at each step of a save.
+- That a save doesn't wipe out what was written elsewhere. Two copies take generated turns among hand edits, deletions and disk failures, and three save at the same moment. NOTES.md gives two instants that aren't covered.
 - That a figure is read the same way in each file, at each prompt and on the command line, and that one below zero is refused.
 - That an order or a limit goes to the right or the canal that was meant.
 - That no line of a file is lost to its quote marks, and no right is counted twice for its case, spacing or apostrophes. Quote marks are tried in every pair of cells of some small files, and at random. Generated spellings are tried in each place where a name is written.

@@ -1,7 +1,8 @@
 // Where the clerk is in the district, and how she moves around it. This module knows nothing about
 // the screen.
+import io
 import ./allocation { Allocation, is_newer }
-import ./day_file
+import ./day_file { ChangedElsewhere, DayFile }
 import ./district { District, is_ascending, route_up }
 import ./figure { Figure }
 import ./flow { Flow }
@@ -22,7 +23,7 @@ pub data Place { page: Page, selected: Size = 0 }
 
 const first_place = Place { page: :outlets(:supply) }
 
-pub type Refusal = mistyped | unsaved(reason: Text)
+pub type Refusal = mistyped | changed_elsewhere | unsaved(reason: Text)
 
 pub data Prompt { figure: Figure, typed: Text = "", refusal: Refusal? = none }
 
@@ -36,7 +37,7 @@ pub type App {
   pub prompt: Prompt?,
   pub readonly last_change: Change? = none,
   // Where the orders and limits are saved, if they're to outlast the program.
-  day_path: Path?,
+  day: DayFile?,
   farm_names: Frozen<search.Index>,
   pub readonly place: Place = first_place,
   // The places that going back returns to, the latest last.
@@ -44,13 +45,13 @@ pub type App {
 }
 
 // With no supply, the app begins by asking for one.
-pub fn App.new(take district: District, supply: Flow?, take day_path: Path? = none) -> App {
+pub fn App.new(take district: District, supply: Flow?, take day: DayFile? = none) -> App {
   names = district.farms.map(farm => farm.name)
   App {
     allocation: Allocation.new(district, supply else 0),
     has_supply: supply is not none,
     prompt: if supply is none { Prompt { figure: :supply } } else { none },
-    day_path,
+    day,
     farm_names: Frozen.of(search.Index.new(names)),
   }
 }
@@ -73,9 +74,13 @@ pub fn App.answer_prompt(edit self) {
 
   figure = prompt.figure
   after = figure.applied(@allocation, amount)
-  if figure is not :supply and @day_path is some(path) {
-    day_file.save(path, @allocation.district, after.district) catch e {
-      prompt.refusal = :unsaved("{e}")
+  if figure is not :supply and edit @day is some(day) {
+    day.save(@allocation.district, after.district) catch e {
+      prompt.refusal = match e {
+        ChangedElsewhere(_) => :changed_elsewhere
+        io.Error(problem) => :unsaved("{problem}")
+      }
+
       return
     }
   }

@@ -1,24 +1,73 @@
-// Keeps today's limits and orders on disk.
+// Keeps today's limits and orders on disk, where other copies of the program and people with
+// editors may change them too.
 import io
 import ./district { District }
 import ./sheets
 
-// A missing file means that there are none yet.
-pub fn load(path: Path, take district: District) -> District {
-  text = io.read_text(path) catch io.Error { reason: :missing, .. } { return district }
-  sheets.read_day(district, text)
+pub type DayFile {
+  path: Path,
+  // What this copy last read or wrote. It's shared, since each key makes a copy of the app.
+  known: Frozen<Text>?,
+  // Whether a save failed, and the file then couldn't be read to see what that had left.
+  is_in_doubt: Bool = false,
 }
 
-// Replaces the figures of `before` with those of `after`.
-pub fn save(path: Path, before: District, after: District) {
-  text = sheets.write_day(after)
-  io.save(path, text) catch e {
-    // A save can fail after it has replaced the file. The clerk is told that nothing has changed,
-    // so the old figures are put back. If that fails too, the first failure is the one to report.
-    {
-      if io.read_text(path) == text { io.save(path, sheets.write_day(before)) }
-    } catch _ {}
+pub data ChangedElsewhere {}
 
+// The screen is frozen while a save waits for another copy's, which may have been stopped halfway.
+const longest_wait = 5s
+
+// A missing file means that there are none yet.
+pub fn load(take path: Path, take district: District) -> (DayFile, District) {
+  text = io.read_text(path) catch io.Error { reason: :missing, .. } {
+    return (DayFile { path, known: none }, district)
+  }
+
+  today = sheets.read_day(district, text)
+  (DayFile { path, known: Frozen.of(text) }, today)
+}
+
+// Replaces the figures of `before` with those of `after`, unless the file was changed elsewhere.
+pub fn DayFile.save(edit self, before: District, after: District) {
+  text = sheets.write_day(after)
+  var has_begun = false
+  io.update(@path, wait: longest_wait, found => {
+    if found is some(bytes) and not @may_replace(bytes, before, text) { fail ChangedElsewhere {} }
+    has_begun = true
+    copy text.bytes
+  }) catch io.Error(e) {
+    if has_begun { @put_back(before, text) }
     fail e
   }
+
+  @known = Frozen.of(text)
+  @is_in_doubt = false
+}
+
+fn DayFile.may_replace(self, found: [u8], before: District, text: Str) -> Bool {
+  if @known is some(known) and found == known.value.bytes { return true }
+
+  // The failed save may have left either of these. If it didn't, replacing them still loses
+  // nothing.
+  @is_in_doubt and (found == text.bytes or found == sheets.write_day(before).bytes)
+}
+
+// A save of `text` can fail after it has replaced the file. The clerk is told that nothing has
+// changed, so the old figures are put back. If that fails too, the first failure is the one to
+// report.
+fn DayFile.put_back(edit self, before: District, text: Str) {
+  old_text = sheets.write_day(before)
+  io.update(@path, wait: longest_wait, found => {
+    if found != text.bytes { fail ChangedElsewhere {} }
+    copy old_text.bytes
+  }) catch _ {}
+
+  // Whichever of the two is there now, it mustn't be taken for someone else's at the next save.
+  left = io.read_text(@path) catch e {
+    @is_in_doubt = e.reason is not :missing
+    return
+  }
+
+  if left == text or left == old_text { @known = Frozen.of(left) }
+  @is_in_doubt = false
 }

@@ -8,7 +8,7 @@ import system
 import terminal
 import extra/term_ui as ui
 import ./app { App }
-import ./day_file
+import ./day_file { DayFile }
 import ./district { District }
 import ./flow
 import ./sheets
@@ -31,10 +31,11 @@ type LoadError { message: LogLine }
 // How long the program has to finish after a signal such as SIGTERM.
 const time_to_stop = 5s
 
-fn load(options: Options) -> District {
+fn load(options: Options) -> (DayFile?, District) {
   {
     district = sheets.read(io.read_text(options.canals.path()), io.read_text(options.farms.path()))
-    if options.day is some(day) { day_file.load(day.path(), district) } else { district }
+    file = options.day else return (none, district)
+    day_file.load(file.path(), district)
   } catch e {
     fail match e {
       io.Error(problem) => LoadError { message: "{problem}" }
@@ -74,8 +75,8 @@ fn main() -> u8 {
     )
   }
 
-  district = load(options) catch e { return io.report(1, "whose-water: {e.message}") }
-  var app = App.new(district, supply, options.day?.path())
+  (day, district) = load(options) catch e { return io.report(1, "whose-water: {e.message}") }
+  var app = App.new(district, supply, day)
   ending = run_on_screen(edit app) catch e {
     return io.report(1, "whose-water: can't use the terminal: {e}")
   }

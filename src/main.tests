@@ -12,7 +12,7 @@ fn disk_with_district() -> FakeDisk {
 }
 
 with Env = FakeEnv { vars: Map(), arguments: ["canals.csv", "farms.csv", "3"] },
-  Fs, Disk = disk_with_district(),
+  Fs, Disk, FileInfo, FileControl = disk_with_district(),
   Log = FakeLog.new(),
   Signals = FakeSignals.new(),
   Stdin = FakeStdin { input: [], stays_open: true },

@@ -196,6 +196,9 @@ fn complaint(district: District, figure: Figure, refusal: Refusal) -> Text {
   match refusal {
     :mistyped if figure is :supply => "Type {flow.format}."
     :mistyped => "Type {flow.format_up_to(figure.most(district))}."
+    :changed_elsewhere =>
+      "It wasn't saved, so nothing has changed.\nThe day file was changed elsewhere.\n"
+        + "Quit, and start again to load it."
     :unsaved(reason) => "It couldn't be saved, so nothing has changed.\n{reason}"
   }
 }

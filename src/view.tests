@@ -29,9 +29,14 @@ fn Desk.new(
   supply: flow.Flow? = 40_00,
   day: Path? = none,
 ) -> Desk {
-  var district = sheets.read(canals, farms)
-  if day is some(path) { district = day_file.load(path, district) }
-  app = App.new(district, supply, day)
+  district = sheets.read(canals, farms)
+  app = if day is some(path) {
+    (file, today) = day_file.load(path, district)
+    App.new(today, supply, file)
+  } else {
+    App.new(district, supply)
+  }
+
   Desk { app, session: ui.Session.new((80, 24)) }
 }
 
