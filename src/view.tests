@@ -184,6 +184,56 @@ test "a farm is found by name, with a row for each of its rights" {
   expect desk.press(escape).contains("Find a farm: whit")
 }
 
+const farms_header = "farm,canal,entitlement,priority_date\n"
+
+// Returns the names of the farms that a search lists.
+fn Desk.found(edit self, typed: Str) -> List<Text> {
+  _ = @press("/{typed}")
+  farms = @app.allocation.district.farms
+  names = @app.entries().map(entry => {
+    :farm(at) = entry else panic("a search only lists farms")
+    farms[at].name
+  })
+
+  _ = @press(escape)
+  names
+}
+
+test "a farm's whole name opens that farm, and not an older one that's nearly the same" {
+  (older, newer) = each(
+    ("Baca ½ Share", "Baca ¼ Share"),
+    ("Farm Ⅱ", "Farm Ⅲ"),
+    ("राम", "रीमा"),
+    ("Lot 11-2", "Lot 1-12"),
+  )
+
+  rows = "{older},Main Canal,4,1890-05-01\n{newer},Main Canal,2,1931-06-02"
+  var desk = Desk.new(farms: farms_header + rows, supply: 4_00)
+  page = desk.page_of(newer)
+  expect page.contains("{newer}, right of 1931-06-02") and page.contains("None of its 2.00 cfs.")
+}
+
+test "a search lists the name that was typed, then other exact matches, and then the rest" {
+  rows = """
+    Lot 1-12 Annex,Main Canal,1,1880-01-01
+    Lot 11-2,Main Canal,4,1890-05-01
+    Lot 1-12,Main Canal,2,1931-06-02
+    """
+
+  var desk = Desk.new(farms: farms_header + rows, supply: 4_00)
+  expect desk.found("lot  1-12") == ["Lot 1-12", "Lot 11-2", "Lot 1-12 Annex"]
+  expect desk.found("lot112") == ["Lot 11-2", "Lot 1-12", "Lot 1-12 Annex"]
+  expect desk.page_of("lot  1-12").contains("None of its 2.00 cfs.")
+}
+
+test "a fraction counts in a search, and accents and punctuation don't" {
+  rows = "Baca ½ Share,Main Canal,4,1890-05-01\nBaca ¼ Share,Main Canal,2,1931-06-02"
+  var desk = Desk.new(farms: farms_header + rows, supply: 4_00), sample = Desk.new()
+  expect desk.found("baca ¼") == ["Baca ¼ Share"]
+  expect desk.found("baca") == ["Baca ½ Share", "Baca ¼ Share"]
+  expect sample.found("pena") == ["Peña Family Farm"] and sample.found("oleary") == ["O'Leary Hay"]
+}
+
 test "two farms with one name are told apart by their canals" {
   var desk =
     Desk.new(farms: sample_farms + "Lee,Coyote Ditch,1,1990-01-01\nLee,Slough Ditch,1,1990-01-01\n")
