@@ -19,6 +19,7 @@
 13. A figure is never read as more than was written, so rules 1 and 2 hold for the figures as they're written too. One that's a whole number of hundredths is read exactly.
 14. A figure is read the same way wherever it's written.
 15. A save never wipes out an order or a limit that this copy hadn't read.
+16. Typing a farm's whole name and Enter opens a farm of that name.
 
 In these rules, *short* means short of today's order, and a canal is *full* at today's limit. A right with no order wants its entitlement, and a canal with no limit can carry its capacity.
 
@@ -29,7 +30,7 @@ In these rules, *short* means short of today's order, and a canal is *full* at t
 - Rights of one date share in whole hundredths of a cfs. An odd hundredth goes to the right that it leaves with the smallest fraction of its entitlement, and in a tie to the one that's first in the file. This can favor a large right: if one of 10 cfs and 200 of 0.05 share 9.99, it gets 60% and they get 40%. It matters more that a rising supply never takes water from anyone.
 - If a canal on a short farm's way is full, that's given as the cause even when the supply is used up too. Of several full canals, it's the one nearest the farm.
 - The rights ahead of a farm are those on the full canal that stops it, or else those of the whole district. Rights of its own date are listed first, and then the older ones from newest to oldest.
-- A search ignores case, accents, spaces and punctuation. Exact matches come first, and then the oldest rights.
+- Symbols such as + and ´ are punctuation to a search. Its accents include the marks that are often left out: Hebrew's and Arabic's vowel points, the nukta and the virama, and marks of tone or voicing.
 - Farms may share a name. A second row with the same farm, canal and date is a duplicate even if its entitlement differs.
 - In the files' names, I, i and the Turkish İ and ı are one letter, so that "IŞIK" is "Işık" in another case. That also makes "Kır" the same as "Kir".
 - A flow may have any number of decimals, and is rounded down to a whole hundredth, once, as it's read, so 0.009 acts as 0 and 2.9999999999999996 is 2.99. Everything else uses the rounded figure, including the checks against an entitlement, a capacity and the most of 10,000,000. Anything below zero is refused, however slightly, but -0 is 0.

@@ -35,6 +35,8 @@ At 40 cfs, type `/melon` and press Enter. The rights ahead of the farm are liste
 
 While you type a name or a figure, letters and Left and Right edit it.
 
+A search ignores case, accents, spaces and punctuation. Fractions, numerals such as Ⅲ, and vowel signs such as Hindi's count. First come the names that are the same as what was typed, by the files' rule below, then the other exact matches, and then the rest. In each group the oldest right is first.
+
 ## How figures are rounded
 A supply, a capacity, an entitlement, an order or a limit may have any number of decimals. Gates are set in hundredths, so each figure is **rounded down** to a whole hundredth, once, as it's read: 1.333 and 1.339 are both 1.33, and 0.009 acts as 0. Rounding up would hand out more than the river, a canal or a right has.
 

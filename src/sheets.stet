@@ -162,8 +162,8 @@ fn right_key(farm: Str, canal: Size, priority: Int) -> RightKey {
 }
 
 // Two names in the files are the same if their keys are. A search ignores more than this does, and
-// would take "Lot 1-12" for "Lot 11-2".
-fn name_key(name: Str) -> Text {
+// also finds "Lot 1-12" for "Lot 11-2".
+pub fn name_key(name: Str) -> Text {
   var key = ""
   for char in unicode.name_key(name).chars {
     match char {
