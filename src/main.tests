@@ -147,3 +147,18 @@ test "a district's file is refused as the day file, and left as it was" {
   expect main() == 1 and Log.lines[0].starts_with("whose-water: \"{name}\", line 1: ")
   expect Fs.files == disk_with_district().files
 }
+
+test "a day file whose folder doesn't exist is refused" {
+  path = each("nodir/today.csv", "nodir/")
+  Env.arguments.extend(["--day", path])
+  Terminal.attached = false  // If the path were accepted, the program would wait for a key.
+  expect main() == 1 and Log.lines == ["whose-water: \"{path}\": no such file or folder"]
+}
+
+test "a day file that's missing is named on the screen, and quitting leaves no file" {
+  run_as_written()
+  Env.arguments.extend(["--day", "todya.csv"])
+  Stdin.after(1s, "q")
+  expect main() == 0 and Stdout.out.contains("todya.csv wasn't found")
+  expect Fs.files == disk_with_district().files
+}

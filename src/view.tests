@@ -876,6 +876,23 @@ test "an order that one copy failed to save, and another then saved, isn't the f
   expect io.read_text("day.csv") == day_header + hale_off
 }
 
+const not_found = "The day file day.csv wasn't found, so there are no orders or limits."
+
+test "the first page says that the day file wasn't found, until the first save" {
+  var desk = Desk.new(supply: each(40_00, none), day: "day.csv")
+  if not desk.app.has_supply { _ = desk.press("40" + enter) }
+  expect desk.press("").contains(not_found) and Fs.files.is_empty()
+  _ = desk.order("hale", "0")
+  first_page = desk.press(escape + escape)
+  expect first_page.contains("Acequia Madre") and not first_page.contains("found")
+}
+
+test "there's no notice without a day file, or for one that has only its header" {
+  io.save("day.csv", day_header)
+  var desk = Desk.new(), with_file = Desk.new(day: "day.csv")
+  expect not desk.press("").contains("found") and with_file.press("") == desk.press("")
+}
+
 test "without a day file, nothing is written" {
   var desk = Desk.new()
   expect desk.order("whitlock", "0").contains("1 off") and Fs.files.is_empty()
