@@ -893,6 +893,43 @@ test "there's no notice without a day file, or for one that has only its header"
   expect not desk.press("").contains("found") and with_file.press("") == desk.press("")
 }
 
+test "wherever --day leads, the file is loaded, or said to be missing, or the start is refused" {
+  long = "the-north-division-" + "x".repeat(100)
+  io.make_folders("days/{long}")
+  io.save("days/today.csv", day_header + hale_off)
+  folder = each("days", "dyas", "days/{long}", "days/2027", "dyas/../days", "days/today.csv")
+  name = each("today.csv", "todya.csv")
+  path = system.any_path("{folder}/{name}")
+  if io.stat(system.any_path(folder))?.kind != :folder {
+    expect Desk.new(day: path) fails io.Error { .. }
+    return
+  }
+
+  var desk = Desk.new(day: path)
+  screen = desk.press("").words().list().join("")
+  expect screen.contains("1off") == io.exists(path) and screen.contains("AcequiaMadre")
+  expect screen.contains("{folder}/{name}wasn'tfound") == not io.exists(path)
+}
+
+test "nothing but a save takes the notice off the first page" (choices: List<u8>) {
+  var desk = Desk.new(day: "day.csv"), has_saved = false
+  for choice in choices.first_items(12) {
+    match choice % 6 {
+      0 => _ = desk.press("s30" + enter)
+      1 => _ = desk.press("o61" + enter)
+      2 => Fs.failing_changes = [Int(choice) / 6 % 8]
+      3 => Fs.files["day.csv"] = (day_header + "Slough Ditch,,,2\n").into_bytes()
+      4 => _ = Fs.files.swap_remove("day.csv")
+      else => {
+        _ = desk.press("o{choice / 6}" + enter)
+        has_saved = has_saved or desk.app.prompt is none
+      }
+    }
+
+    expect desk.press(escape).contains(not_found) == not has_saved
+  }
+}
+
 test "without a day file, nothing is written" {
   var desk = Desk.new()
   expect desk.order("whitlock", "0").contains("1 off") and Fs.files.is_empty()
