@@ -49,6 +49,8 @@ A right keeps its date, and gets at most its order. Rights of one date still sha
 
 They last until you quit, unless you give `--day FILE`. Then they're loaded from that file, if it exists, and saved there whole at each order or limit. If saving fails, the screen says so and nothing changes. The supply isn't saved.
 
+If the file wasn't found, the first page says so until the first save, which is what creates it. If its folder doesn't exist either, the program refuses to start, with exit code 1.
+
     canal,farm,priority_date,today_cfs
     Highline Canal,,,8.00
     Orchard Lateral,Hale Orchards,1887-03-22,0.00

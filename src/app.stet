@@ -37,7 +37,7 @@ pub type App {
   pub prompt: Prompt?,
   pub readonly last_change: Change? = none,
   // Where the orders and limits are saved, if they're to outlast the program.
-  day: DayFile?,
+  pub readonly day: DayFile?,
   farm_names: Frozen<search.Index>,
   pub readonly place: Place = first_place,
   // The places that going back returns to, the latest last.

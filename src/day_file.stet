@@ -1,11 +1,14 @@
 // Keeps today's limits and orders on disk, where other copies of the program and people with
 // editors may change them too.
 import io
+import unix { FileInfo }
 import ./district { District }
 import ./sheets
 
 pub type DayFile {
-  path: Path,
+  pub readonly path: Path,
+  // Whether it wasn't found at the start, and this copy hasn't saved it since.
+  pub readonly was_missing: Bool = false,
   // What this copy last read or wrote. It's shared, since each key makes a copy of the app.
   known: Frozen<Text>?,
   // Whether a save failed, and the file then couldn't be read to see what that had left.
@@ -17,14 +20,23 @@ pub data ChangedElsewhere {}
 // The screen is frozen while a save waits for another copy's, which may have been stopped halfway.
 const longest_wait = 5s
 
-// A missing file means that there are none yet.
+// A missing file means that there are none yet, so long as its folder exists.
 pub fn load(take path: Path, take district: District) -> (DayFile, District) {
   text = io.read_text(path) catch io.Error { reason: :missing, .. } {
-    return (DayFile { path, known: none }, district)
+    expect_folder(path)
+    return (DayFile { path, was_missing: true, known: none }, district)
   }
 
   today = sheets.read_day(district, text)
   (DayFile { path, known: Frozen.of(text) }, today)
+}
+
+// The program's limits cover just the file, so `io.stat` would be denied its folder.
+fn expect_folder(path: Path) {
+  if FileInfo.open_parent(path, :read) is :failed(reason) { fail io.error(path, reason) }
+
+  // With a slash at its end, the missing name is itself a folder.
+  if path.display().ends_with("/") { fail io.error(path, :missing) }
 }
 
 // Replaces the figures of `before` with those of `after`, unless the file was changed elsewhere.
@@ -40,6 +52,7 @@ pub fn DayFile.save(edit self, before: District, after: District) {
     fail e
   }
 
+  @was_missing = false
   @known = Frozen.of(text)
   @is_in_doubt = false
 }

@@ -55,7 +55,14 @@ fn header(allocation: Allocation) {
 fn heading(edit app: App) {
   district = app.allocation.district
   match app.place.page {
-    :outlets(:supply) => ui.label("Supply", style: bold)
+    :outlets(:supply) => {
+      if app.day is some(day) and day.was_missing {
+        notice = "The day file {day.path.display()} wasn't found, so there are no orders or limits."
+        ui.text(notice, style: ui.theme().error)
+      }
+
+      ui.label("Supply", style: bold)
+    }
     :outlets(:canal(canal)) => route_to(district, canal)
     :farm(farm) => {
       canal = district.farms[farm].canal

@@ -66,6 +66,7 @@ fn large_district() -> (Text, Text) {
 fn main() {
   browse(sample_canals, sample_farms, [
     ("40\r", "7 served, 3 short, 8 dry"),
+    ("", "The day file day.csv wasn't found"),
     ("\r\r\r", "short: Orchard Lateral"),
     ("s38.1299\r", "38.12 of 70.00 cfs delivered"),
     ("s40.004\r", "40.00 of 70.00 cfs delivered"),
