@@ -474,6 +474,59 @@ test "o asks about a farm's own page, or else the selected row, and is a letter 
   expect desk.press(escape + "/tow").contains("Find a farm: tow") and desk.app.prompt is none
 }
 
+// Returns the lines inside the open box, which is 50 columns wide, without the page behind it.
+fn Desk.box(edit self) -> List<Text> {
+  lines =
+    @press("").lines().map(line => line.pad_end(80).char_list()[15..65].map(c => "{c}").join(""))
+  top = lines.find_where(line => line.starts_with("╭ Today's")) else panic("no box is open")
+  var inside = List<Text>()
+  for line in lines[top + 1..] {
+    if line.starts_with("╰") { break }
+    inside.push(line.replace("│", "").trim())
+  }
+
+  inside
+}
+
+test "the box gives an order outside its empty field, and says that a blank removes it" {
+  var desk = Desk.new()
+  _ = desk.order("okafor", "1")
+  _ = desk.press("o")
+  expect desk.box() == [
+    "Okafor Seed Farm, right of 1910-06-17",
+    "Today's order is 1.00.",
+    "Its entitlement is 6.00.",
+    "Enter on a blank removes the order.",
+    "",
+    "enter accept  escape cancel",
+  ]
+
+  expect desk.press(escape).contains("All of today's order of 1.00 cfs.")
+  expect desk.page_of("dunmore").contains("3.00 of its 6.50 cfs")
+  expect desk.order("okafor", "").contains("4.67 of its 6.00 cfs")
+  expect desk.page_of("dunmore").contains("None of its 6.50 cfs.")
+}
+
+test "the box gives a limit outside its empty field, and says that a blank removes it" {
+  var desk = Desk.new()
+  _ = desk.press(to_highline + "o8" + enter + "o")
+  expect desk.box() == [
+    "Highline Canal",
+    "Today's limit is 8.00.",
+    "Its capacity is 22.00.",
+    "Enter on a blank removes the limit.",
+    "",
+    "enter accept  escape cancel",
+  ]
+}
+
+test "the supply's box has the supply in its empty field, where Enter changes nothing" {
+  var desk = Desk.new()
+  _ = desk.press("s")
+  expect desk.box() == ["now 40.00", "enter accept  escape cancel"]
+  expect desk.press(enter + escape).contains("Supply 40.00 cfs")
+}
+
 test "orders and limits stay when the supply changes" {
   var desk = Desk.new()
   _ = desk.press(to_willow + "o1" + enter)
