@@ -527,6 +527,31 @@ test "the supply's box has the supply in its empty field, where Enter changes no
   expect desk.press(enter + escape).contains("Supply 40.00 cfs")
 }
 
+test "Enter on an empty field keeps any figure that's shown there, and removes one only if it says so" (
+  plan: Plan,
+  supply: Supply,
+  choice: u8,
+) {
+  district = plan.today()
+  var figures: List<Figure> = [:supply]
+  for at in 0..district.farms.size { figures.push(:order(at)) }
+  for at in 0..district.canals.size { figures.push(:limit(at)) }
+  figure = figures[Int(choice) % figures.size]
+
+  var desk = Desk { app: App.new(district, supply), session: ui.Session.new((80, 24)) }
+  desk.app.prompt = Prompt { figure }
+  (box, before) = (desk.box(), figure.now(desk.app.allocation))
+  _ = desk.press(enter)
+  after = figure.now(desk.app.allocation)
+
+  (field, above) = (box[box.size - 2], box[..box.size - 2].join(" "))
+  expect field == if figure is :supply { "now {model.cfs(after)}" } else { "" }
+  expect above.contains("Enter on a blank removes") == (after != before)
+  if figure is not :supply {
+    expect above.contains(" {model.cfs(before)}.") and above.contains(" {model.cfs(after)}.")
+  }
+}
+
 test "orders and limits stay when the supply changes" {
   var desk = Desk.new()
   _ = desk.press(to_willow + "o1" + enter)
