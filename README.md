@@ -43,7 +43,7 @@ A supply, a capacity, an entitlement, an order or a limit may have any number of
 Shares, statuses, totals, forecasts and the saved day file all use the rounded figure, and a right that gets all of it is served. So do the checks against an entitlement, a capacity and the most of 10,000,000 cfs: for a right of 2.75, an order of 2.759 is the full figure, and one of 2.761 is refused. Anything below zero is refused, however slightly.
 
 ## Today's orders and limits
-A right's *order* is from 0 to its entitlement, and a canal's *limit* is from 0 to its capacity. A blank, or the full figure, removes one. They stay when the supply changes.
+A right's *order* is from 0 to its entitlement, and a canal's *limit* is from 0 to its capacity. A blank, or the full figure, removes one. The box for `o` gives the figure that stands, and Escape leaves it as it is. They stay when the supply changes.
 
 A right keeps its date, and gets at most its order. Rights of one date still share by their entitlements, and each stops at its order. A limit acts as the canal's capacity. A right that gets its whole order is served, and one that orders 0 is *off*. In a list, `*` marks a figure that's only for today, or a canal that's blamed and has such a figure. The panel gives the usual one too.
 

@@ -169,9 +169,15 @@ fn prompt_dialog(edit app: App, figure: Figure) {
   ui.dialog("prompt", "Today's {noun_for(figure)}, in cfs", () => {
     edit prompt = app.prompt else return
     district = app.allocation.district
-    subject(district, figure)
-    now = flow.text(figure.now(app.allocation))
-    hint = if app.has_supply { "now {now}" } else { "such as 42.5" }
+    subject(app.allocation, figure)
+
+    // Enter on a blank removes an order or a limit, so its field mustn't seem to hold a figure.
+    hint: Text = match figure {
+      :order(_) | :limit(_) => ""
+      :supply if app.has_supply => "now {flow.text(app.allocation.supply)}"
+      :supply => "such as 42.5"
+    }
+
     is_entered = ui.text_input("amount", edit prompt.typed, placeholder: hint)
     if prompt.refusal is some(refusal) {
       ui.text(complaint(district, figure, refusal), style: ui.theme().error)
@@ -187,8 +193,9 @@ fn prompt_dialog(edit app: App, figure: Figure) {
   })
 }
 
-// Says whose order or limit is being asked for.
-fn subject(district: District, figure: Figure) {
+// Says whose order or limit is being asked for, and what a blank would do.
+fn subject(allocation: Allocation, figure: Figure) {
+  district = allocation.district
   (name, usual): (Text, Str) = match figure {
     :supply => return
     :order(farm) => (wording.right_name(district.farms[farm]), "entitlement")
@@ -196,7 +203,14 @@ fn subject(district: District, figure: Figure) {
   }
 
   ui.text(name, style: bold)
-  ui.text("A blank restores its {usual} of {flow.text(figure.most(district))}.")
+  (now, most) = (figure.now(allocation), figure.most(district))
+  if now == most {
+    return ui.text("A blank restores its {usual} of {flow.text(most)}.")
+  }
+
+  ui.text("Today's {noun_for(figure)} is {flow.text(now)}.")
+  ui.text("Its {usual} is {flow.text(most)}.")
+  ui.text("Enter on a blank removes the {noun_for(figure)}.")
 }
 
 fn complaint(district: District, figure: Figure, refusal: Refusal) -> Text {
