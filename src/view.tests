@@ -1229,6 +1229,26 @@ test "at 80 by 24, there's room for an order behind a limit, with rights ahead a
   expect_all_on_screen(district, each(31_00, 90_00) * scale)
 }
 
+test "a canal's name of four lines leaves room for the reason and the rights ahead" {
+  name = "Orchard Lateral\nNorth Extension\nBelow Siphon 4\nDivision 2"
+  canals = "canal,fed_by,capacity\n\"CANAL\",,5\n"
+  farms = """
+    farm,canal,entitlement,priority_date
+    Hale Orchards,"CANAL",4,1890-01-01
+    Ito Peach Farm,"CANAL",4,1900-01-01
+    Baca Pasture,"CANAL",4,1900-01-01
+    """
+
+  ending = each("\n", "\r\n")
+  broken = [canals, farms].map(file => file.replace("CANAL", name).replace("\n", ending))
+  spaced = [canals, farms].map(file => file.replace("CANAL", name.replace("\n", " ")))
+  var desk = Desk.new(broken[0], broken[1], 6_00), plain = Desk.new(spaced[0], spaced[1], 6_00)
+  page = desk.page_of("ito")
+  expect page.contains("0.50 of its 4.00") and page.contains("The rights of its date share 1.00.")
+  expect page.contains("Baca Pasture 1900-01-01") and page.contains("Hale Orchards 1890-01-01")
+  expect desk.press("") == plain.press("/ito" + enter)
+}
+
 // Each farm's name has to end with "Farm" and its own digit.
 fn expect_all_on_screen(district: District, supply: flow.Flow) {
   var desk = Desk { app: App.new(district, supply), session: ui.Session.new((80, 24)) }
