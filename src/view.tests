@@ -1249,6 +1249,55 @@ test "a canal's name of four lines leaves room for the reason and the rights ahe
   expect desk.press("") == plain.press("/ito" + enter)
 }
 
+// The line endings of files, and Unicode's other line breaks.
+const line_breaks: List<Str> = [
+  "\n",
+  "\r\n",
+  "\r",
+  "\x0b",
+  "\x0c",
+  "\u{85}",
+  "\u{2028}",
+  "\u{2029}",
+]
+
+// Returns a file of the sample with its names quoted, and `gap` for each space in them.
+fn with_gaps(file: Str, gap: Str) -> Text {
+  rows = file.lines().map(line => {
+    line.split(',').map(cell => "\"{cell.replace(" ", gap)}\"").join(",")
+  })
+
+  rows.join("\n")
+}
+
+const every_page: List<Text> = [
+  enter,
+  enter,
+  down,
+  escape,
+  "/ito{enter}",
+  "/orchards",
+  "/melon{enter}",
+  "g",
+  "t",
+  "w",
+  "o",
+  "o1{enter}",
+  "s55{enter}",
+]
+
+test "every screen is the same whether names have line breaks or spaces" (choices: List<u8>) {
+  (line_break, count) = (each(line_breaks), each(1, 2))
+  var desks = [line_break.repeat(count), " ".repeat(count)].map(gap => {
+    Desk.new(with_gaps(sample_canals, gap), with_gaps(sample_farms, gap))
+  })
+
+  for choice in choices.first_items(12) {
+    keys = every_page[Int(choice) % every_page.size]
+    expect desks[0].press(keys) == desks[1].press(keys)
+  }
+}
+
 // Each farm's name has to end with "Farm" and its own digit.
 fn expect_all_on_screen(district: District, supply: flow.Flow) {
   var desk = Desk { app: App.new(district, supply), session: ui.Session.new((80, 24)) }
