@@ -20,6 +20,7 @@
 14. A figure is read the same way wherever it's written.
 15. A save never wipes out an order or a limit that this copy hadn't read.
 16. Typing a farm's whole name and Enter opens a farm of that name.
+17. Every screen is the same whether a name has line breaks or spaces.
 
 In these rules, *short* means short of today's order, and a canal is *full* at today's limit. A right with no order wants its entitlement, and a canal with no limit can carry its capacity.
 
@@ -45,7 +46,7 @@ In these rules, *short* means short of today's order, and a canal is *full* at t
 - Any entry that's accepted is the last one for `w`, even if it repeats the figure that was there. One that's refused, canceled or can't be saved isn't, and nor is loading the day file.
 - Limits are listed and saved with each canal after its feeder.
 - In a day file, a row with the full figure is no order or limit, but still counts as that right's or canal's one row. A blank figure is refused, and so is a row with a farm and no date, or a date and no farm.
-- A line break in a name is saved as a space, which is the same name. Otherwise the limit on commas could refuse the program's own day file.
+- A line break in a name is a space in the day file and in messages too. A vertical tab, a form feed and Unicode's other line and paragraph separators count as line breaks.
 - If a save fails after it has replaced the day file, the old figures are written back, if the disk allows it.
 - The day file is only loaded at the start. A change to it is any change to its bytes, even one that leaves the same figures. If it has been deleted, the next save has all of this copy's figures.
 - Copies take turns to save. One that has waited 5 seconds for its turn says that it couldn't save.

@@ -73,7 +73,7 @@ A farm has a row for each right that it holds. `canal` is the one that its headg
     farm,canal,entitlement,priority_date
     Whitlock Ranch,Main Canal,8,1882-05-01
 
-**Names.** Two names are the same if they differ only in case, in how much space is between their words, or in the style of an apostrophe (' ’ ‘ ʼ ʻ). Tabs and no-break spaces are space. This goes for farms, and for canals wherever they're written. A second row for the same canal is refused, and so is one for the same farm, canal and date. Other spellings aren't caught: other punctuation counts, as do accents and whether there's a space at all, so a right that's entered for both "O'Leary" and "OLeary" is counted twice. The screens show each name as its own row spells it.
+**Names.** Two names are the same if they differ only in case, in how much space is between their words, or in the style of an apostrophe (' ’ ‘ ʼ ʻ). Tabs and no-break spaces are space. This goes for farms, and for canals wherever they're written. A second row for the same canal is refused, and so is one for the same farm, canal and date. Other spellings aren't caught: other punctuation counts, as do accents and whether there's a space at all, so a right that's entered for both "O'Leary" and "OLeary" is counted twice. The screens show each name as its own row spells it, with one space for each line break.
 
 **Quote marks.** A quoted cell may run over several lines, so two ditto marks (`"`) would make one cell of the rows between them. A row that runs over more than one line is therefore refused if it holds enough commas for two rows, counting those inside quotes. In a file of five columns, that's eight or more. If a real note is refused, put it on one line, where it may have any number of commas. A header that runs over lines is also refused if every line of the file could be a whole row.
 
@@ -123,9 +123,10 @@ The proofs cover rounding, and working out the answers from the district and tod
 - That starting again with a day file gives the same water. Generated figures and names are saved and read back, and a failing disk and a power cut are tried at each step of a save.
 - That a save doesn't wipe out what was written elsewhere. Two copies take generated turns among hand edits, deletions and disk failures, and three save at the same moment. NOTES.md gives two instants that aren't covered.
 - That a figure is read the same way in each file, at each prompt and on the command line, and that one below zero is refused.
+- That typing a farm's whole name lists a farm of that name first.
 - That an order or a limit goes to the right or the canal that was meant.
 - That no line of a file is lost to its quote marks, and no right is counted twice for its case, spacing or apostrophes. Quote marks are tried in every pair of cells of some small files, and at random. Generated spellings are tried in each place where a name is written.
-- That all that's read out about a farm or a canal fits on an 80 by 24 screen, with names of up to 80 letters.
+- That all that's read out about a farm or a canal fits on an 80 by 24 screen, with names of up to 80 letters, and that line breaks in names change no screen.
 - The built program, on the sample and on a district of 10,000 canals and 100,000 rights.
 
 The deliveries are also compared with a model that hands out water a hundredth at a time.

@@ -10,8 +10,8 @@ import ./rationing { Right }
 pub type Sheet = canals | farms | day
 pub data SheetError { sheet: Sheet, line: Size, message: Text }
 
-// Below the header, `cells` has the columns that were asked for, in that order, without the spaces
-// around them.
+// Below the header, `cells` has the columns that were asked for, in that order, each on one line
+// and without the spaces around it.
 data Row { sheet: Sheet, line: Size, cells: List<Text> }
 
 const line_breaks = ascii_set("\r\n")
@@ -141,11 +141,8 @@ pub fn write_day(district: District) -> Text {
   text
 }
 
-// A row of several lines could be refused for the commas in its names. So a line break is written
-// as a space, which leaves a name the same.
 fn add_row(edit text: Text, cells: [Text]) {
-  one_line = cells.map(cell => cell.replace("\r", " ").replace("\n", " "))
-  csv.add_exact_row(edit text, one_line, ',', line_ending: :lf)
+  csv.add_exact_row(edit text, cells, ',', line_ending: :lf)
 }
 
 fn canal_positions(canals: [Canal]) -> Map<Text, Size> {
@@ -205,7 +202,7 @@ fn read_rows(sheet: Sheet, text: Str, columns: [Str]) -> List<Row> {
         fail csv.ParseError { line: reader.line, kind: :wrong_cell_count }
       }
 
-      cells: List<Text> = positions.map(at => copy unicode.trim(reader.row[at]))
+      cells: List<Text> = positions.map(at => on_one_line(unicode.trim(reader.row[at])))
       rows.push(Row { sheet, line: reader.line, cells })
     }
   } catch csv.ParseError(problem) {
@@ -213,6 +210,23 @@ fn read_rows(sheet: Sheet, text: Str, columns: [Str]) -> List<Row> {
   }
 
   rows
+}
+
+// Puts a space for each line break, which leaves a name the same. A name of several lines would
+// crowd the screen, and could get its row in the day file refused for its commas.
+fn on_one_line(cell: Str) -> Text {
+  var line = "", previous = ' '
+  for char in cell.chars {
+    match char {
+      '\n' if previous == '\r' => {}
+      '\n' | '\r' | '\x0b' | '\x0c' | '\u{85}' | '\u{2028}' | '\u{2029}' => line.push(' ')
+      else => line.push_char(char)
+    }
+
+    previous = char
+  }
+
+  line
 }
 
 // Returns the first row that isn't blank, as it's written.
