@@ -47,6 +47,8 @@ const alphabetic: List<Int> =
   unicode.property_ranges("Alphabetic") else panic("Unicode defines this property")
 
 fn counts(char: Char) -> Bool {
+  // This is just for speed.
+  if char < '\u{80}' { return char is 'a'..='z' | 'A'..='Z' | '0'..='9' }
   if unicode.category(char) is :decimal_number | :letter_number | :other_number { return true }
 
   // It's in a range if the next bound is that range's last, or is the character itself.
