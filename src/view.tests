@@ -205,6 +205,9 @@ test "a farm's whole name opens that farm, and not an older one that's nearly th
     ("Farm Ⅱ", "Farm Ⅲ"),
     ("राम", "रीमा"),
     ("Lot 11-2", "Lot 1-12"),
+    ("Pena", "Pen\u{303}a"),
+    ("ab", "a\u{200c}b"),
+    ("★", "☆"),
   )
 
   rows = "{older},Main Canal,4,1890-05-01\n{newer},Main Canal,2,1931-06-02"
