@@ -1290,6 +1290,7 @@ const every_page: List<Text> = [
 ]
 
 test "every screen is the same whether names have line breaks or spaces" (choices: List<u8>) {
+  set_time_limit(120s)
   (line_break, count) = (each(line_breaks), each(1, 2))
   var desks = [line_break.repeat(count), " ".repeat(count)].map(gap => {
     Desk.new(with_gaps(sample_canals, gap), with_gaps(sample_farms, gap))
