@@ -1,8 +1,5 @@
 # Notes
 
-## Open questions
-- **Does rule 15 have to hold in these two instants?** An editor doesn't take turns, so what it writes between a save's last look and its rename is lost. And if one copy's disk fails just as another saves the very same figures, the first may take them for its own, and undo them or save over them. Closing the first takes an editor that locks, and the second takes a lock file beside the day file, which the program may not write today.
-
 ## Rules that must always hold
 1. The district never hands out more than today's supply, and no canal carries more than its capacity, or than today's limit.
 2. No farm gets more than its entitlement, or than today's order.
@@ -18,7 +15,7 @@
 12. The district's two files are never written.
 13. A figure is never read as more than was written, so rules 1 and 2 hold for the figures as they're written too. One that's a whole number of hundredths is read exactly.
 14. A figure is read the same way wherever it's written.
-15. A save never wipes out an order or a limit that this copy hadn't read.
+15. A save never wipes out an order or a limit that this copy hadn't read, except in two instants. What an editor writes between a save's last look and its rename is lost. And if one copy's disk fails just as another saves the very same figures, the first may take them for its own, and undo them or save over them.
 16. Typing a farm's whole name and Enter opens a farm of that name.
 17. Every screen is the same whether a name has line breaks or spaces.
 
