@@ -1,13 +1,13 @@
 import sim
 import system { FakeDisk }
 import tasks
+import ./samples { canals_header, farms_header }
 
 with Fs, Disk, FileInfo, FileControl = FakeDisk.new()
 
 // This is much shorter than the test with screens in view.tests, so more interleavings are tried.
 test "of two saves at the same moment, one is kept and the other is refused" {
-  district =
-    sheets.read("canal,fed_by,capacity\nA,,1\nB,,1", "farm,canal,entitlement,priority_date")
+  district = sheets.read(canals_header + "A,,1\nB,,1", farms_header.trim())
   if each(false, true) { io.save("day.csv", sheets.write_day(district)) }
   (loaded, _) = load("day.csv", district)
   sim.set_max_delay(10ms)  // A copy only waits a few seconds for its turn.

@@ -2,12 +2,12 @@
 import sockets { FakeSignals }
 import system { FakeDisk, FakeEnv, FakeLog, FakeStdin, FakeStdout }
 import unix { FakeTerminal }
+import ./samples { canals_header, day_header, farms_header }
 
 fn disk_with_district() -> FakeDisk {
   var disk = FakeDisk.new()
-  disk.files["canals.csv"] = copy "canal,fed_by,capacity\nMain,,10\n".bytes
-  disk.files["farms.csv"] =
-    copy "farm,canal,entitlement,priority_date\nLee,Main,4,1902-05-31\n".bytes
+  disk.files["canals.csv"] = (canals_header + "Main,,10\n").into_bytes()
+  disk.files["farms.csv"] = (farms_header + "Lee,Main,4,1902-05-31\n").into_bytes()
   disk
 }
 
@@ -111,8 +111,6 @@ test "with no supply on the command line, it asks for one" {
   Stdin.after(2s, "q")
   expect main() == 0 and Stdout.out.contains("Supply 2.50 cfs")
 }
-
-const day_header = "canal,farm,priority_date,today_cfs\n"
 
 test "with --day, an order is there at the next start, and the district's files are as they were" {
   run_as_written()

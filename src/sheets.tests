@@ -1,11 +1,6 @@
 import ./allocation { Allocation }
 import ./model { Plan, cfs }
-
-const canals_header = "canal,fed_by,capacity\n"
-const farms_header = "farm,canal,entitlement,priority_date\n"
-const day_header = "canal,farm,priority_date,today_cfs\n"
-const sample_canals: Str = embed "../sample/canals.csv"
-const sample_farms: Str = embed "../sample/farms.csv"
+import ./samples { canals_header, day_header, farms_header, sample_canals, sample_farms }
 
 // Reads these rows below the usual headers, and returns the error.
 fn problem(canals: Str, farms: Str = "") -> Text {
@@ -192,7 +187,7 @@ test "among other columns and blank rows, a mistake is found on its line" (clutt
   panic("the mistake was accepted")
 }
 
-const main_canal = "canal,fed_by,capacity\nMain,,100\n"
+const main_canal = canals_header + "Main,,100\n"
 const noted_header = "farm,canal,entitlement,priority_date,notes\n"
 const joined = "a quote mark may have joined several rows into this one"
 
@@ -377,8 +372,7 @@ test "a note or a heading is refused just when it spans lines with the commas of
 }
 
 test "a right that's entered again in another spelling is a duplicate" {
-  farms = """
-    farm,canal,entitlement,priority_date
+  farms = farms_header + """
     O'Leary Hay,Main,5,1902-05-31
     O’Leary  Hay,Main,5,1902-05-31
     Birch,Main,5,1910-01-01

@@ -3,57 +3,16 @@ import io
 import sim
 import system { FakeDisk }
 import tasks
-import extra/tui
-import ./day_file
+import ./desk {
+  Desk, down, enter, escape, fact, left, page_down, right, to_highline, to_willow, unwrapped,
+  wide_screen,
+}
 import ./district { Canal, Farm }
 import ./model { Plan, Supply }
+import ./samples { canals_header, day_header, farms_header, sample_canals, sample_farms }
 import ./sheets
 
-const sample_canals: Str = embed "../sample/canals.csv"
-const sample_farms: Str = embed "../sample/farms.csv"
-
-const enter = "\r"
-const escape = "\x1b"
-const down = "\x1b[B"
-const page_down = "\x1b[6~"
-const right = "\x1b[C"
-const left = "\x1b[D"
-
 with Fs, Disk, FileInfo, FileControl = FakeDisk.new()
-
-type Desk { app: App, session: ui.Session }
-
-fn Desk.new(
-  canals: Str = sample_canals,
-  farms: Str = sample_farms,
-  supply: flow.Flow? = 40_00,
-  day: Path? = none,
-) -> Desk {
-  district = sheets.read(canals, farms)
-  app = if day is some(path) {
-    (file, today) = day_file.load(path, district)
-    App.new(today, supply, file)
-  } else {
-    App.new(district, supply)
-  }
-
-  Desk { app, session: ui.Session.new((80, 24)) }
-}
-
-fn Desk.render(edit self) -> tui.Frame {
-  @session.render((edit provider) => with ui.View = edit provider { show(edit @app) })
-}
-
-// Returns the text on the screen after these keys.
-fn Desk.press(edit self, keys: Str) -> Text {
-  @session.send_keys(keys, uses_alt: false)
-  @render().text()
-}
-
-// Returns the selected row, with one space between its words.
-fn Desk.selected(edit self) -> Text {
-  ui.highlighted_text(@render()).lines().last()?.words().list().join(" ") else ""
-}
 
 test "the first page lists the canals that draw from the supply" {
   var desk = Desk.new()
@@ -84,13 +43,12 @@ test "going back returns to the row that was opened, and stops at the supply" {
 }
 
 test "farms share a canal however they spell it, and it's shown as its own row has it" {
-  farms = """
-    farm,canal,entitlement,priority_date
+  farms = farms_header + """
     Ash,O'Leary Ditch,5,1901-05-31
     Birch,o’leary  ditch,5,1902-05-31
     """
 
-  var desk = Desk.new("canal,fed_by,capacity\nO'Leary Ditch,,5", farms, 10_00)
+  var desk = Desk.new(canals_header + "O'Leary Ditch,,5", farms, 10_00)
   _ = desk.press(enter)
   expect desk.selected() == "Ash 1901-05-31 5.00 5.00 ━━━━━━━━ served"
   screen = desk.press(down + enter)
@@ -99,13 +57,12 @@ test "farms share a canal however they spell it, and it's shown as its own row h
 }
 
 test "each right of a farm is shown as its own row spells it" {
-  farms = """
-    farm,canal,entitlement,priority_date
+  farms = farms_header + """
     O'Leary Hay,ka'u ditch,5,1902-05-31
     O’LEARY  Hay,ka'u ditch,5,1905-05-31
     """
 
-  var desk = Desk.new("canal,fed_by,capacity\nKaʻu  Ditch,,5", farms, 10_00)
+  var desk = Desk.new(canals_header + "Kaʻu  Ditch,,5", farms, 10_00)
   found = desk.press("/oleary")
   expect found.contains("O'Leary Hay") and found.contains("O’LEARY  Hay")
   page = desk.press(down + enter)
@@ -113,7 +70,7 @@ test "each right of a farm is shown as its own row spells it" {
 }
 
 test "a canal with nothing on it says so" {
-  var desk = Desk.new(farms: "farm,canal,entitlement,priority_date")
+  var desk = Desk.new(farms: farms_header.trim())
   expect desk.press(down + enter + enter + down).contains("Nothing draws from here.")
 }
 
@@ -156,7 +113,7 @@ test "Page Down reaches the oldest right ahead, on a list that's longer than the
 }
 
 test "every right ahead can be reached, however many there are" {
-  var farms = "farm,canal,entitlement,priority_date\n"
+  var farms: Text = farms_header
   for at in 0..=120 { farms.add("Farm {at},Main Canal,1,{1880 + at}-01-01\n") }
   var desk = Desk.new(farms: farms)
   _ = desk.press("/120" + enter)
@@ -182,21 +139,6 @@ test "a farm is found by name, with a row for each of its rights" {
   expect screen.contains("Whitlock Ranch, right of 1954-03-19")
     and screen.contains("15 older rights")
   expect desk.press(escape).contains("Find a farm: whit")
-}
-
-const farms_header = "farm,canal,entitlement,priority_date\n"
-
-// Returns the names of the farms that a search lists.
-fn Desk.found(edit self, typed: Str) -> List<Text> {
-  _ = @press("/{typed}")
-  farms = @app.allocation.district.farms
-  names = @app.entries().map(entry => {
-    :farm(at) = entry else panic("a search only lists farms")
-    farms[at].name
-  })
-
-  _ = @press(escape)
-  names
 }
 
 test "a farm's whole name opens that farm, and not an older one that's nearly the same" {
@@ -255,8 +197,8 @@ test "a long name hides neither its own end nor the date of its right" {
 test "long names that differ at the end are told apart in a list" {
   lateral = "North Fork Highline Canal Lateral No."
   var desk = Desk.new(
-    "canal,fed_by,capacity\n{lateral} 12,,1\n{lateral} 13,,1",
-    "farm,canal,entitlement,priority_date\nFarm on {lateral} 13,{lateral} 13,2,1902-05-31",
+    canals_header + "{lateral} 12,,1\n{lateral} 13,,1",
+    farms_header + "Farm on {lateral} 13,{lateral} 13,2,1902-05-31",
   )
 
   _ = desk.press("")
@@ -269,9 +211,9 @@ test "long names that differ at the end are told apart in a list" {
 }
 
 test "the district's totals aren't cut off" {
-  var farms = "farm,canal,entitlement,priority_date\n"
+  var farms: Text = farms_header
   for at in 0..30_000 { farms.add("Farm {at},Main,100,190{at % 3}-01-01\n") }
-  var desk = Desk.new("canal,fed_by,capacity\nMain,,2000000", farms, 1_500_000_00)
+  var desk = Desk.new(canals_header + "Main,,2000000", farms, 1_500_000_00)
 
   // This page has no panel that could repeat the figure.
   expect desk.press("/zzz").contains("3000000.00")
@@ -369,18 +311,6 @@ test "a supply that's mistyped or canceled changes nothing" {
   expect desk.press(escape) == before
 }
 
-// Finds a farm, and returns its page with the lines joined.
-fn Desk.page_of(edit self, name: Str) -> Text { unwrapped(@press("/{name}" + enter)) }
-
-// Enters an order for the oldest right with this name, and returns its page.
-fn Desk.order(edit self, name: Str, typed: Str) -> Text {
-  unwrapped(@press("/{name}" + enter + "o{typed}" + enter))
-}
-
-// From the first page, these select a canal.
-const to_highline: Text = enter
-const to_willow: Text = enter + down + enter
-
 test "a right that orders 0 is off, and its water goes to others" {
   var desk = Desk.new()
   page = desk.order("whitlock", "0")
@@ -477,20 +407,6 @@ test "o asks about a farm's own page, or else the selected row, and is a letter 
   expect desk.press(escape + "/tow").contains("Find a farm: tow") and desk.app.prompt is none
 }
 
-// Returns the lines inside the open box, which is 50 columns wide, without the page behind it.
-fn Desk.box(edit self) -> List<Text> {
-  lines =
-    @press("").lines().map(line => line.pad_end(80).char_list()[15..65].map(c => "{c}").join(""))
-  top = lines.find_where(line => line.starts_with("╭ Today's")) else panic("no box is open")
-  var inside = List<Text>()
-  for line in lines[top + 1..] {
-    if line.starts_with("╰") { break }
-    inside.push(line.replace("│", "").trim())
-  }
-
-  inside
-}
-
 test "the box gives an order outside its empty field, and says that a blank removes it" {
   var desk = Desk.new()
   _ = desk.order("okafor", "1")
@@ -541,7 +457,7 @@ test "Enter on an empty field keeps any figure that's shown there, and removes o
   for at in 0..district.canals.size { figures.push(:limit(at)) }
   figure = figures[Int(choice) % figures.size]
 
-  var desk = Desk { app: App.new(district, supply), session: ui.Session.new((80, 24)) }
+  var desk = Desk.of(district, supply)
   desk.app.prompt = Prompt { figure }
   (box, before) = (desk.box(), figure.now(desk.app.allocation))
   _ = desk.press(enter)
@@ -560,17 +476,6 @@ test "orders and limits stay when the supply changes" {
   _ = desk.press(to_willow + "o1" + enter)
   _ = desk.order("whitlock", "0")
   expect desk.press("s100" + enter).contains("1 off") and desk.page_of("okafor").contains("0.67 of")
-}
-
-// Returns the page's rows, by moving down them from the selected one.
-fn Desk.rows(edit self) -> List<Text> {
-  var rows = List<Text>()
-  for _ in @app.place.selected..@app.entries().size {
-    rows.push(@selected())
-    _ = @press(down)
-  }
-
-  rows
 }
 
 test "t lists the limits, and then the orders from the oldest right" {
@@ -604,12 +509,6 @@ test "on t, Enter opens a row, o changes it, and Escape goes back" {
   expect desk.rows() == ["▸ Highline Canal 8.00 *8.00 ━━━━━━━━ full"]
   expect unwrapped(desk.press(escape)).contains("Hale Orchards, right of 1887-03-22")
   expect desk.order("hale", "0") == start
-}
-
-// Opens the page of changes, and returns its rows.
-fn Desk.changes(edit self) -> List<Text> {
-  _ = @press("w")
-  @rows()
 }
 
 test "w lists the gates to reset, and the same ones when the order is removed" {
@@ -685,7 +584,7 @@ test "after any entries, w lists just the rights whose water the model says has 
   entries: [(u8, u8)],
 ) {
   var district = plan.today(), today: Size = supply
-  var desk = Desk { app: App.new(district, supply), session: ui.Session.new((160, 26)) }
+  var desk = Desk.of(district, supply, wide_screen)
   for (choice, amount) in entries.first_items(4) {
     before = model.deliveries_at(district, today)
     at = Int(choice) % (district.farms.size + 2)
@@ -714,8 +613,6 @@ test "after any entries, w lists just the rights whose water the model says has 
     _ = desk.press(escape)
   }
 }
-
-const day_header = "canal,farm,priority_date,today_cfs\n"
 
 test "the day file has each entry at once, and starting again gives the same water" {
   var first = Desk.new(day: "day.csv")
@@ -1103,8 +1000,8 @@ fn entered(keys: Str, typed: Str) -> Int? {
 
 // Loads files of one canal and one right, unless they're refused.
 fn loaded(capacity: Str = "9", entitlement: Str = "9", day_row: Str = "") -> District? {
-  canals = "canal,fed_by,capacity\nMain,,{capacity}"
-  farms = "farm,canal,entitlement,priority_date\nLee,Main,{entitlement},1902-05-31"
+  canals = canals_header + "Main,,{capacity}"
+  farms = farms_header + "Lee,Main,{entitlement},1902-05-31"
   sheets.read_day(sheets.read(canals, farms), day_header + day_row) catch _ { return none }
 }
 
@@ -1139,8 +1036,7 @@ test "after a new supply is typed, each farm's page is about that farm at that s
   gets = model.deliveries_at(district, supply)
   days = district.farms.map(farm => farm.right.priority)
 
-  // The screen is wide enough that no sentence wraps.
-  var desk = Desk { app: App.new(district, earlier), session: ui.Session.new((160, 26)) }
+  var desk = Desk.of(district, earlier, wide_screen)
   _ = desk.press("s{model.cfs(supply)}" + enter)
   for at, farm in district.farms {
     screen = desk.press("/{farm.name}" + enter)
@@ -1175,7 +1071,7 @@ test "g reaches every gate, and each canal on the way back is explained" (
   district = plan.today()
   expected = Allocation.new(district, supply)
   gets = model.deliveries_at(district, supply)
-  var desk = Desk { app: App.new(district, supply), session: ui.Session.new((160, 26)) }
+  var desk = Desk.of(district, supply, wide_screen)
   for farm in district.farms {
     _ = desk.press("/{farm.name}" + enter + "g")
     expect desk.selected().starts_with("{farm.name} ")
@@ -1220,12 +1116,12 @@ test "at 80 by 24, all that's read out is on the screen, however long the names 
 test "at 80 by 24, there's room for an order behind a limit, with rights ahead and beside it" {
   owner = "The Whitlock Family Trust ".repeat(4).first_bytes(each(0..=80))
   scale = each(1, 100_000)
-  var farms = "farm,canal,entitlement,priority_date\n"
+  var farms: Text = farms_header
   for at, year in [1900, 1901, 1902, 1902, 1902, 1903] {
     farms.add("{owner}Farm {at},{owner}Canal 0,{20 * scale},{year}-01-01\n")
   }
 
-  var district = sheets.read("canal,fed_by,capacity\n{owner}Canal 0,,{40 * scale}", farms)
+  var district = sheets.read(canals_header + "{owner}Canal 0,,{40 * scale}", farms)
   district.set_limit(0, 33_00 * scale)
   district.set_order(1, 0)
   district.set_order(2, 14_00 * scale)
@@ -1234,9 +1130,8 @@ test "at 80 by 24, there's room for an order behind a limit, with rights ahead a
 
 test "a canal's name of four lines leaves room for the reason and the rights ahead" {
   name = "Orchard Lateral\nNorth Extension\nBelow Siphon 4\nDivision 2"
-  canals = "canal,fed_by,capacity\n\"CANAL\",,5\n"
-  farms = """
-    farm,canal,entitlement,priority_date
+  canals = canals_header + "\"CANAL\",,5\n"
+  farms = farms_header + """
     Hale Orchards,"CANAL",4,1890-01-01
     Ito Peach Farm,"CANAL",4,1900-01-01
     Baca Pasture,"CANAL",4,1900-01-01
@@ -1304,7 +1199,7 @@ test "every screen is the same whether names have line breaks or spaces" (choice
 
 // Each farm's name has to end with "Farm" and its own digit.
 fn expect_all_on_screen(district: District, supply: flow.Flow) {
-  var desk = Desk { app: App.new(district, supply), session: ui.Session.new((80, 24)) }
+  var desk = Desk.of(district, supply)
   expected = Allocation.new(district, supply)
   for at, farm in district.farms {
     canal = district.canals[farm.canal]
@@ -1323,23 +1218,13 @@ fn expect_all_on_screen(district: District, supply: flow.Flow) {
   }
 }
 
-// Joins the screen's lines, so that a sentence can be found wherever it wraps.
-fn unwrapped(screen: Str) -> Text { screen.replace("│", " ").words().list().join(" ") }
-
-// Returns what a panel says about a topic.
-fn fact(screen: Str, topic: Str) -> Text? {
-  rest = try screen.cut_text("│ {topic}").1
-  rest.cut_text("│").0.trim()
-}
-
 test "no keys make it panic, on a screen of any size" (
   plan: Plan,
   supply: Supply,
   size: (u8, u8),
   choices: List<u8>,
 ) {
-  session = ui.Session.new((Int(size.0), Int(size.1) / 4))
-  var desk = Desk { app: App.new(plan.today(), supply), session }
+  var desk = Desk.of(plan.today(), supply, (Int(size.0), Int(size.1) / 4))
   _ = desk.render()
   for choice in choices.first_items(40) {
     events = desk.session.active_events()
