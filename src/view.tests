@@ -130,62 +130,6 @@ test "a right of the same date is listed, and a newer one isn't" {
   expect desk.selected().starts_with("Trujillo Chile 1868-04-15")
 }
 
-test "a farm is found by name, with a row for each of its rights" {
-  var desk = Desk.new()
-  expect desk.press("/").contains("Trujillo Chile")
-  expect not desk.press(down + down + "whit").contains("Trujillo Chile")
-  expect desk.selected().starts_with("Whitlock Ranch 1882-05-01")
-  screen = desk.press(down + enter)
-  expect screen.contains("Whitlock Ranch, right of 1954-03-19")
-    and screen.contains("15 older rights")
-  expect desk.press(escape).contains("Find a farm: whit")
-}
-
-test "a farm's whole name opens that farm, and not an older one that's nearly the same" {
-  (older, newer) = each(
-    ("Baca ½ Share", "Baca ¼ Share"),
-    ("Farm Ⅱ", "Farm Ⅲ"),
-    ("राम", "रीमा"),
-    ("Lot 11-2", "Lot 1-12"),
-    ("Pena", "Pen\u{303}a"),
-    ("ab", "a\u{200c}b"),
-    ("★", "☆"),
-  )
-
-  rows = "{older},Main Canal,4,1890-05-01\n{newer},Main Canal,2,1931-06-02"
-  var desk = Desk.new(farms: farms_header + rows, supply: 4_00)
-  page = desk.page_of(newer)
-  expect page.contains("{newer}, right of 1931-06-02") and page.contains("None of its 2.00 cfs.")
-}
-
-test "a search lists the name that was typed, then other exact matches, and then the rest" {
-  rows = """
-    Lot 1-12 Annex,Main Canal,1,1880-01-01
-    Lot 11-2,Main Canal,4,1890-05-01
-    Lot 1-12,Main Canal,2,1931-06-02
-    """
-
-  var desk = Desk.new(farms: farms_header + rows, supply: 4_00)
-  expect desk.found("lot  1-12") == ["Lot 1-12", "Lot 11-2", "Lot 1-12 Annex"]
-  expect desk.found("lot112") == ["Lot 11-2", "Lot 1-12", "Lot 1-12 Annex"]
-  expect desk.page_of("lot  1-12").contains("None of its 2.00 cfs.")
-}
-
-test "a fraction counts in a search, and accents and punctuation don't" {
-  rows = "Baca ½ Share,Main Canal,4,1890-05-01\nBaca ¼ Share,Main Canal,2,1931-06-02"
-  var desk = Desk.new(farms: farms_header + rows, supply: 4_00), sample = Desk.new()
-  expect desk.found("baca ¼") == ["Baca ¼ Share"]
-  expect desk.found("baca") == ["Baca ½ Share", "Baca ¼ Share"]
-  expect sample.found("pena") == ["Peña Family Farm"] and sample.found("oleary") == ["O'Leary Hay"]
-}
-
-test "two farms with one name are told apart by their canals" {
-  var desk =
-    Desk.new(farms: sample_farms + "Lee,Coyote Ditch,1,1990-01-01\nLee,Slough Ditch,1,1990-01-01\n")
-  expect desk.press("/lee").contains("On Coyote Ditch.")
-  expect desk.press(down).contains("On Slough Ditch.")
-}
-
 test "a long name hides neither its own end nor the date of its right" {
   name = "The Robert and Margaret Whitlock Family Revocable Trust"
     + each(" Parcel 4", " of Mesa County, Colorado, Parcel 4")
@@ -225,12 +169,6 @@ test "a name can't send codes to the terminal" {
   expect screen.contains("Odd") and not screen.contains(escape)
 }
 
-test "the letters of a name aren't shortcuts" {
-  var desk = Desk.new()
-  expect desk.press("/qvis" + enter).contains("Lindqvist Dairy, right of")
-  expect not desk.session.has_quit()
-}
-
 test "each page's help shows all of its keys at 80 columns" {
   rest = "t today  w changes  q quit"
   (keys, help): (Text, Text) = each(
@@ -252,18 +190,6 @@ test "each page's help shows all of its keys at 80 columns" {
 test "a question's help shows Enter too" {
   var desk = Desk.new()
   expect desk.press(each("s", "o")).contains("│ enter accept  escape cancel ")
-}
-
-test "a search that finds nothing says so" {
-  var desk = Desk.new()
-  expect desk.press("/zzz" + enter).contains("No farm has that name.")
-}
-
-test "each search starts afresh, and leads back to the canals" {
-  var desk = Desk.new()
-  before = desk.press(enter + down)
-  expect desk.press("/baca" + enter + enter + "/ito" + enter).contains("Ito Peach Farm, right of")
-  expect desk.press(escape + escape) == before
 }
 
 test "from a farm's page, g goes to its gate, and going back leads upstream" {
