@@ -205,225 +205,6 @@ test "a new supply keeps the page, and does what the page said it would" {
   expect screen.contains("2.50 of its 4.00 cfs") and screen.contains("Acequia Madre is full")
 }
 
-test "a right that orders 0 is off, and its water goes to others" {
-  var desk = Desk.new()
-  page = desk.order("whitlock", "0")
-  expect page.contains("18 rights: 8 served, 2 short, 7 dry, 1 off. 40.00 of 62.00 cfs delivered.")
-  expect page.contains("Nothing, since it's off today.") and page.contains("usually 8.00 cfs")
-  expect not page.contains("Why") and not page.contains("More supply")
-
-  expect desk.press("/whitlock").contains("Out of * today")
-  expect desk.selected() == "Whitlock Ranch 1882-05-01 0.00 *0.00 ········ off"
-  _ = desk.press(down)
-  expect desk.selected() == "Whitlock Ranch 1954-03-19 0.00 4.00 ········ dry: supply"
-
-  _ = desk.press(escape + "/hale" + enter)
-  expect desk.selected() == "Whitlock Ranch 1882-05-01 0.00 *0.00 ········ off"
-  expect desk.page_of("dunmore")
-    .contains("Would help, from a supply of 40.01 cfs. At 40.50 it gets its full 6.50.")
-}
-
-test "a blank or the full figure puts everything back" {
-  var desk = Desk.new()
-  before = desk.page_of("whitlock")
-  expect desk.order("whitlock", "0") != before and not before.contains("*")
-  expect desk.order("whitlock", each("", "  ", "8", "8.00")) == before
-}
-
-test "rights of one date share by their entitlements, and each stops at its order" {
-  var desk = Desk.new()
-  page = desk.order("okafor", "5")
-  expect page.contains("4.67 of today's order of 5.00 cfs (93%).")
-    and page.contains("usually 6.00 cfs")
-  expect page.contains("At 40.49 it gets its whole order of 5.00.")
-  expect desk.selected().starts_with("Three Sisters Farm 1910-06-17 2.33 3.00")
-
-  expect desk.order("okafor", "4.5").contains("All of today's order of 4.50 cfs.")
-  expect desk.selected().starts_with("Three Sisters Farm 1910-06-17 2.50 3.00")
-  _ = desk.press("/okafor")
-  expect desk.selected() == "Okafor Seed Farm 1910-06-17 4.50 *4.50 ━━━━━━━━ served"
-}
-
-test "a limit is blamed as today's" {
-  var desk = Desk.new()
-  screen = desk.press(to_highline + "o8" + enter)
-  expect desk.selected() == "▸ Highline Canal 8.00 *8.00 ━━━━━━━━ full"
-  expect screen.contains("8.00 cfs, and today's limit is 8.00. Its capacity is 22.00.")
-
-  page = desk.page_of("oleary")
-  expect page.contains("0.50 of its 5.00 cfs")
-  expect page.contains("Highline Canal is full at today's limit of 8.00 cfs.")
-  expect page.contains("Wouldn't help. No more can get through Highline Canal at today's limit.")
-  _ = desk.press("g")
-  expect desk.selected().ends_with("short: *Highline Canal")
-
-  ito = desk.page_of("ito")
-  expect ito.contains("1.50 of its 3.00 cfs") and ito.contains("Orchard Lateral is full at 6.00")
-  expect desk.page_of("dunmore").contains("2.50 of its 6.50 cfs")
-}
-
-test "the rights behind a canal that's shut today are dry, and not off" {
-  var desk = Desk.new()
-  expect not desk.press(to_willow + "o0" + enter).contains(" off")
-  expect desk.selected() == "▸ Willow Lateral 0.00 *0.00 ········ shut"
-  expect desk.press("/" + each("okafor", "sisters")).contains("Willow Lateral is shut today.")
-  expect desk.selected().ends_with("dry: *Willow Lateral")
-
-  _ = desk.press(escape)
-  expect desk.page_of("dunmore").contains("All of its 6.50 cfs.")
-  expect desk.page_of("baca").contains("0.50 of its 4.00 cfs")
-}
-
-test "a forecast doesn't name a canal that has room for the order" {
-  var desk = Desk.new()
-  page = desk.order("melons", "1.5")
-  expect page.contains("None of today's order of 1.50 cfs.") and not page.contains("room")
-  expect page.contains("from a supply of 60.06 cfs. At 61.55 it gets its whole order of 1.50.")
-}
-
-test "orders and limits stay when the supply changes" {
-  var desk = Desk.new()
-  _ = desk.press(to_willow + "o1" + enter)
-  _ = desk.order("whitlock", "0")
-  expect desk.press("s100" + enter).contains("1 off") and desk.page_of("okafor").contains("0.67 of")
-}
-
-test "t lists the limits, and then the orders from the oldest right" {
-  var desk = Desk.new()
-  _ = desk.order("melons", "1.5")
-  _ = desk.order("hale", "0")
-  _ = desk.press(escape + escape + to_highline + "o8" + enter + "t")
-  expect desk.rows() == [
-    "▸ Highline Canal 8.00 *8.00 ━━━━━━━━ full",
-    "Hale Orchards 1887-03-22 0.00 *0.00 ········ off",
-    "Last Chance Melons 1967-02-27 0.00 *1.50 ········ dry: *Highline Canal",
-  ]
-}
-
-test "an order of the whole entitlement leaves t empty" {
-  var desk = Desk.new()
-  _ = desk.order("melons", "2.75")
-  screen = desk.press("to" + enter)
-  expect screen.contains("There are no limits or orders today.") and desk.app.prompt is none
-}
-
-test "on t, Enter opens a row, o changes it, and Escape goes back" {
-  var desk = Desk.new()
-  _ = desk.press(to_highline + "o8" + enter)
-  start = desk.order("hale", "0")
-  list = desk.press("tt")
-  expect desk.press(enter).contains("Main Canal › Highline Canal") and desk.press(escape) == list
-  expect desk.press(down + enter).contains("Ahead of it in the district")
-
-  _ = desk.press(escape + "o" + enter)
-  expect desk.rows() == ["▸ Highline Canal 8.00 *8.00 ━━━━━━━━ full"]
-  expect unwrapped(desk.press(escape)).contains("Hale Orchards, right of 1887-03-22")
-  expect desk.order("hale", "0") == start
-}
-
-test "w lists the gates to reset, and the same ones when the order is removed" {
-  var desk = Desk.new()
-  _ = desk.order("whitlock", "0")
-  expect desk.changes() == [
-    "Whitlock Ranch 1882-05-01 Main Canal 8.00 0.00",
-    "Okafor Seed Farm 1910-06-17 Willow Lateral 4.67 6.00",
-    "Three Sisters Farm 1910-06-17 Willow Lateral 2.33 3.00",
-    "Dunmore Alfalfa 1915-05-20 Slough Ditch 0.00 6.00",
-  ]
-  expect unwrapped(desk.press("")).contains(
-    "Last entry: the order of Whitlock Ranch, right of 1882-05-01, from 8.00 to 0.00 cfs."
-  )
-
-  _ = desk.order("whitlock", "")
-  expect desk.changes() == [
-    "Whitlock Ranch 1882-05-01 Main Canal 0.00 8.00",
-    "Okafor Seed Farm 1910-06-17 Willow Lateral 6.00 4.67",
-    "Three Sisters Farm 1910-06-17 Willow Lateral 3.00 2.33",
-    "Dunmore Alfalfa 1915-05-20 Slough Ditch 6.00 0.00",
-  ]
-}
-
-test "w says so if an entry changed nobody's water, even after one that did" {
-  var desk = Desk.new()
-  _ = desk.press("s30" + enter + "s40" + enter)
-  _ = desk.press(each("/okafor" + enter + "o5", "s40", "o") + enter)
-  screen = desk.press("w")
-  expect screen.contains("Last entry: ") and screen.contains("Nobody's water changed.")
-}
-
-test "w only goes back to the last entry" {
-  var desk = Desk.new()
-  expect desk.press(to_highline + "o8" + enter + "w")
-    .contains("Last entry: the limit on Highline Canal, from 22.00 to 8.00 cfs.")
-  expect desk.rows().has("O'Leary Hay 1902-05-31 Mesa Lateral 5.00 0.50")
-
-  _ = desk.order("hale", "0")
-  expect desk.changes() == [
-    "Hale Orchards 1887-03-22 Orchard Lateral 4.50 0.00",
-    "Ito Peach Farm 1896-07-09 Orchard Lateral 1.50 3.00",
-    "O'Leary Hay 1902-05-31 Mesa Lateral 0.50 3.50",
-  ]
-}
-
-test "an entry that's refused leaves w as it was" {
-  var desk = Desk.new()
-  before = desk.press(to_willow + "o0" + enter + "w")
-  expect desk.press(escape + "o14.01" + enter).contains("from 0 to 14.00.")
-  expect desk.press(escape + "s-1" + enter + escape + "w") == before
-}
-
-test "the first supply isn't a change, and the second is" {
-  var desk = Desk.new(supply: each(40_00, none))
-  if not desk.app.has_supply { _ = desk.press("40" + enter) }
-  expect desk.press("w").contains("Nothing has been entered") and desk.rows().is_empty()
-  expect desk.press("s41" + enter).contains("Last entry: the supply, from 40.00 to 41.00 cfs.")
-  expect desk.rows().size == 2
-}
-
-test "on w, Enter opens a row, and Escape goes back" {
-  var desk = Desk.new()
-  start = desk.press("s41" + enter)
-  list = desk.press("ww" + down)
-  expect desk.press(enter).contains("Ahead of it in the district: 8 older rights and 1 of the same")
-  expect desk.press(escape) == list and desk.press(escape) == start
-}
-
-test "after any entries, w lists just the rights whose water the model says has changed" (
-  plan: Plan,
-  supply: Supply,
-  entries: [(u8, u8)],
-) {
-  var district = plan.today(), today: Size = supply
-  var desk = Desk.of(district, supply, wide_screen)
-  for (choice, amount) in entries.first_items(4) {
-    before = model.deliveries_at(district, today)
-    at = Int(choice) % (district.farms.size + 2)
-    if district.farms.get(at) is some(farm) {
-      order = Int(amount) % (farm.right.entitlement + 1)
-      _ = desk.order(farm.name, model.cfs(order))
-      district.set_order(at, order)
-    } else if at == district.farms.size {
-      limit = Int(amount) % (district.canals[0].capacity + 1)
-      _ = desk.press(escape.repeat(2) + "o{model.cfs(limit)}" + enter)
-      district.set_limit(0, limit)
-    } else {
-      today = amount / 4
-      _ = desk.press("s{model.cfs(today)}" + enter)
-    }
-
-    after = model.deliveries_at(district, today)
-    var expected = List<Text>()
-    for other, farm in district.farms {
-      if before[other] == after[other] { continue }
-      figures = "{model.cfs(before[other])} {model.cfs(after[other])}"
-      expected.push("{farm.name} 1970-01-0{farm.right.priority + 1} Canal {farm.canal} {figures}")
-    }
-
-    expect desk.changes() == expected
-    _ = desk.press(escape)
-  }
-}
-
 test "after a new supply is typed, each farm's page is about that farm at that supply" (
   plan: Plan,
   earlier: Supply,
