@@ -55,6 +55,29 @@ test "an order in a day file that's spelled another way is served" {
   expect desk.selected() == "O'Leary Hay 1902-05-31 2.00 *2.00 ━━━━━━━━ served"
 }
 
+test "a day file from a spreadsheet is listed and saved in the program's own form" {
+  lines = [
+    "Today CFS,Farm,Canal,Priority Date",
+    "1,,coyote ditch,",
+    "5,,Slough Ditch,",
+    "60,,Main Canal,",
+    "5,,ACEQUIA MADRE,",
+  ]
+
+  io.save("day.csv", lines.join("\r\n") + "\r\n")
+  var desk = Desk.new(day: "day.csv")
+  expect desk.order("hale", "2").contains("All of today's order of 2.00 cfs.")
+  _ = desk.press("t")
+  expect desk.rows().map(row => row.trim_prefix("▸ ").words().list()[..2].join(" "))
+    == ["Acequia Madre", "Slough Ditch", "Coyote Ditch", "Hale Orchards"]
+  expect io.read_text("day.csv")
+    == day_header
+      + "Acequia Madre,,,5.00\nSlough Ditch,,,5.00\nCoyote Ditch,,,1.00\n"
+      + "Orchard Lateral,Hale Orchards,1887-03-22,2.00\n"
+  expect desk.page_of("pena").contains("2.73 of its 3.00 cfs")
+  expect desk.page_of("trujillo").contains("2.27 of its 2.50 cfs")
+}
+
 test "a name with commas and quote marks keeps its order" {
   farms = sample_farms + "\"Smith, \"\"Bud\"\" & Sons\",Main Canal,5,1850-01-01\n"
   var first = Desk.new(farms: farms, day: "day.csv")

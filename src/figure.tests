@@ -2,6 +2,7 @@
 import ./app { Prompt }
 import ./desk { Desk, down, enter, escape, to_highline, unwrapped }
 import ./model { Plan, Supply }
+import ./samples { canals_header, farms_header }
 
 test "nobody is shown as dry before a supply has been entered" {
   var desk = Desk.new(supply: none)
@@ -35,6 +36,25 @@ test "an order that's refused or canceled changes nothing, and the most that's a
     and not refusal.contains("decimal")
   expect unwrapped(desk.press(escape)) == before
   expect unwrapped(desk.press("o1" + escape)) == before
+}
+
+test "a forecast can name a supply that's too large to type, and each box gives its own most" {
+  var desk = Desk.new(
+    canals_header + "East,,10000000\nWest,,10000000",
+    farms_header + "Ash,East,10000000,1900-01-01\nBirch,West,5,2100-01-01",
+  )
+
+  page = desk.page_of("birch")
+  expect page.contains("None of its 5.00 cfs.")
+    and page.contains(
+      "Would help, from a supply of 10000000.01 cfs. At 10000005.00 it gets its full 5.00."
+    )
+
+  _ = desk.press("s10000000.01" + enter)
+  expect desk.box().has("Type a number of cfs from 0 to 10000000.")
+  _ = desk.press(escape)
+  _ = desk.order("ash", "10000000.01")
+  expect desk.box().has("Type a number of cfs from 0 to 10000000.00.")
 }
 
 test "o asks about a farm's own page, or else the selected row, and is a letter in a search" {

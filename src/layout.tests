@@ -32,6 +32,16 @@ test "long names that differ at the end are told apart in a list" {
     == "Farm on No…l No. 13 1902-05-31 1.00 2.00 ━━━━···· short: North …l No. 13"
 }
 
+test "a farm's page leaves out the route if its canal's name is over 70 letters" {
+  name = "x".repeat(each(70, 71))
+  var desk = Desk.new(canals_header + "{name},,5", farms_header + "Lee,{name},1,1902-05-31")
+  page = desk.press("/lee" + enter)
+  expect page.contains("Supply › {name}\n╭") == (name.size == 70)
+  expect page.contains("›") == (name.size == 70)
+  expect unwrapped(page).replace(" ", "").contains("On{name}.")
+  expect desk.press("g").contains("Supply › {name}")
+}
+
 test "the district's totals aren't cut off" {
   var farms: Text = farms_header
   for at in 0..30_000 { farms.add("Farm {at},Main,100,190{at % 3}-01-01\n") }

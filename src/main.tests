@@ -2,7 +2,7 @@
 import sockets { FakeSignals }
 import system { FakeDisk, FakeEnv, FakeLog, FakeStdin, FakeStdout }
 import unix { FakeTerminal }
-import ./samples { canals_header, day_header, farms_header }
+import ./samples { canals_header, day_header, farms_header, sample_canals, sample_farms }
 
 fn disk_with_district() -> FakeDisk {
   var disk = FakeDisk.new()
@@ -74,6 +74,12 @@ test "a command line without both files is refused" {
 test "a missing file is reported" {
   _ = Fs.files.swap_remove("canals.csv")
   expect main() == 1 and Log.lines == [`whose-water: "canals.csv": no such file or folder`]
+}
+
+test "a file that isn't UTF-8 is refused by its name" {
+  Fs.files["canals.csv"] = copy sample_canals.bytes
+  Fs.files["farms.csv"] = sample_farms.bytes.replace("ñ", [0xf1])  // as Windows-1252 has it
+  expect main() == 1 and Log.lines == [`whose-water: "farms.csv": it isn't UTF-8 text`]
 }
 
 test "a supply that isn't a flow is refused" {

@@ -58,6 +58,23 @@ test "a limit is blamed as today's" {
   expect desk.page_of("dunmore").contains("2.50 of its 6.50 cfs")
 }
 
+test "of two full canals the nearer is named, and the other once that has room" {
+  var desk = Desk.new()
+  _ = desk.press(to_highline + "o6" + enter + enter + "o4.5" + enter)
+  page = desk.page_of("ito")
+  expect page.contains("None of its 3.00 cfs.")
+    and page.contains(
+      "Orchard Lateral is full at today's limit of 4.50 cfs. "
+        + "The older right of Hale Orchards (1887-03-22) takes 4.50."
+    )
+
+  expect desk.press(escape + escape + "o" + enter + "w").contains("Nobody's water changed.")
+  expect desk.page_of("ito").contains(
+    "Highline Canal is full at today's limit of 6.00 cfs. "
+      + "Older rights take 6.00, ending with Yazzie Sheep Camp (1891-10-06)."
+  )
+}
+
 test "the rights behind a canal that's shut today are dry, and not off" {
   var desk = Desk.new()
   expect not desk.press(to_willow + "o0" + enter).contains(" off")

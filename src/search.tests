@@ -1,5 +1,5 @@
 // Finding a farm by name: first in an index, and then at the clerk's desk.
-import ./desk { Desk, down, enter, escape }
+import ./desk { Desk, down, enter, escape, left, right }
 import ./samples { farms_header, sample_farms }
 
 test "a name is found by any of its parts, however it's typed" {
@@ -175,6 +175,15 @@ test "the letters of a name aren't shortcuts" {
   var desk = Desk.new()
   expect desk.press("/qvis" + enter).contains("Lindqvist Dairy, right of")
   expect not desk.session.has_quit()
+}
+
+test "Left and Right edit a name or a figure, and don't leave it" {
+  var desk = Desk.new()
+  expect desk.press("/ale" + left.repeat(3) + "h").contains("Find a farm: hale")
+  expect desk.press(right).contains("Find a farm: hale")
+  expect desk.press(enter).contains("Hale Orchards, right of") and desk.app.place.page is :farm(_)
+  expect desk.press("o15" + left + "." + enter).contains("All of today's order of 1.50 cfs.")
+  expect desk.page_of("okafor").contains("5.67 of its 6.00 cfs")
 }
 
 test "a search that finds nothing says so" {

@@ -119,6 +119,15 @@ test "a right of the same date is listed, and a newer one isn't" {
   expect desk.selected().starts_with("Trujillo Chile 1868-04-15")
 }
 
+test "odd hundredths can favor a large right among many small ones of its date" {
+  var farms = farms_header + "Big,Main Canal,10,1900-01-01\n"
+  for at in 0..200 { farms.add("Small {at},Main Canal,0.05,1900-01-01\n") }
+  var desk = Desk.new(farms: farms, supply: 9_99)
+  expect model.amounts(desk.app.allocation.today) == [5_99] + List.filled(200, 2)
+  expect desk.press("s1.99" + enter).contains("0 served, 1 short, 200 dry.")
+  expect desk.page_of("big").contains("1.99 of its 10.00 cfs")
+}
+
 test "from a farm's page, g goes to its gate, and going back leads upstream" {
   var desk = Desk.new()
   expect desk.press("/melon" + enter + "g").contains("Mesa Lateral › Coyote Ditch")
