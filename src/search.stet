@@ -2,7 +2,7 @@
 // count.
 import text_search
 import unicode
-import ./sheets { name_key }
+import ./names { name_key }
 
 // `written` tells names apart as the files do, and `heard` leaves out what a search ignores.
 data Keys { written: Text, heard: Text }
