@@ -2,8 +2,8 @@
 // editors may change them too.
 import io
 import unix { FileInfo }
+import ./day_text
 import ./district { District }
-import ./sheets
 
 pub type DayFile {
   pub readonly path: Path,
@@ -27,7 +27,7 @@ pub fn load(take path: Path, take district: District) -> (DayFile, District) {
     return (DayFile { path, was_missing: true, known: none }, district)
   }
 
-  today = sheets.read_day(district, text)
+  today = day_text.read(district, text)
   (DayFile { path, known: Frozen.of(text) }, today)
 }
 
@@ -41,7 +41,7 @@ fn expect_folder(path: Path) {
 
 // Replaces the figures of `before` with those of `after`, unless the file was changed elsewhere.
 pub fn DayFile.save(edit self, before: District, after: District) {
-  text = sheets.write_day(after)
+  text = day_text.write(after)
   var has_begun = false
   io.update(@path, wait: longest_wait, found => {
     if found is some(bytes) and not @may_replace(bytes, before, text) { fail ChangedElsewhere {} }
@@ -62,14 +62,14 @@ fn DayFile.may_replace(self, found: [u8], before: District, text: Str) -> Bool {
 
   // The failed save may have left either of these. If it didn't, replacing them still loses
   // nothing.
-  @is_in_doubt and (found == text.bytes or found == sheets.write_day(before).bytes)
+  @is_in_doubt and (found == text.bytes or found == day_text.write(before).bytes)
 }
 
 // A save of `text` can fail after it has replaced the file. The clerk is told that nothing has
 // changed, so the old figures are put back. If that fails too, the first failure is the one to
 // report.
 fn DayFile.put_back(edit self, before: District, text: Str) {
-  old_text = sheets.write_day(before)
+  old_text = day_text.write(before)
   io.update(@path, wait: longest_wait, found => {
     if found != text.bytes { fail ChangedElsewhere {} }
     copy old_text.bytes

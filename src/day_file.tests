@@ -3,6 +3,7 @@ import sim
 import system { FakeDisk }
 import tasks
 import ./desk { Desk, enter, escape, to_highline, unwrapped }
+import ./district_files
 import ./flow { Flow }
 import ./samples { canals_header, day_header, farms_header, sample_farms }
 
@@ -328,8 +329,8 @@ test "when copies save at the same moment, the file has each order that's accept
 
 // This is much shorter than the test with screens above, so more interleavings are tried.
 test "of two saves at the same moment, one is kept and the other is refused" {
-  district = sheets.read(canals_header + "A,,1\nB,,1", farms_header.trim())
-  if each(false, true) { io.save("day.csv", sheets.write_day(district)) }
+  district = district_files.read(canals_header + "A,,1\nB,,1", farms_header.trim())
+  if each(false, true) { io.save("day.csv", day_text.write(district)) }
   (loaded, _) = load("day.csv", district)
   sim.set_max_delay(10ms)  // A copy only waits a few seconds for its turn.
   canals: List<Size> = [0, 1]

@@ -4,9 +4,9 @@ import extra/tui
 import ./app { App }
 import ./day_file { DayFile }
 import ./district { District }
+import ./district_files
 import ./flow { Flow }
 import ./samples { sample_canals, sample_farms }
-import ./sheets
 import ./view
 
 pub const enter = "\r"
@@ -32,7 +32,7 @@ pub fn Desk.new(
   supply: Flow? = 40_00,
   day: Path? = none,
 ) -> Desk {
-  district = sheets.read(canals, farms)
+  district = district_files.read(canals, farms)
   path = day else return Desk.of(district, supply)
   (file, loaded) = day_file.load(path, district)
   Desk.of(loaded, supply, day: file)

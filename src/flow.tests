@@ -1,10 +1,11 @@
 // Reading and rounding a figure: first by itself, and then wherever the clerk can write one.
 import io
 import system { FakeDisk }
+import ./day_text
 import ./desk { Desk, enter, escape, to_highline, to_willow }
 import ./district { District }
+import ./district_files
 import ./samples { canals_header, day_header, farms_header, sample_canals, sample_farms }
-import ./sheets
 
 with Fs, Disk, FileInfo, FileControl = FakeDisk.new()
 
@@ -150,7 +151,7 @@ fn entered(keys: Str, typed: Str) -> Int? {
 fn loaded(capacity: Str = "9", entitlement: Str = "9", day_row: Str = "") -> District? {
   canals = canals_header + "Main,,{capacity}"
   farms = farms_header + "Lee,Main,{entitlement},1902-05-31"
-  sheets.read_day(sheets.read(canals, farms), day_header + day_row) catch _ { return none }
+  day_text.read(district_files.read(canals, farms), day_header + day_row) catch _ { return none }
 }
 
 test "a figure is read the same way at each prompt and in each file" {

@@ -2,10 +2,10 @@
 import ./allocation { Allocation }
 import ./desk { Desk, down, enter, escape, left, unwrapped }
 import ./district { Canal, District, Farm }
+import ./district_files
 import ./flow { Flow }
 import ./model { Plan, Supply }
 import ./samples { canals_header, farms_header, sample_canals, sample_farms }
-import ./sheets
 import ./wording
 
 test "a long name hides neither its own end nor the date of its right" {
@@ -120,7 +120,7 @@ test "at 80 by 24, there's room for an order behind a limit, with rights ahead a
     farms.add("{owner}Farm {at},{owner}Canal 0,{20 * scale},{year}-01-01\n")
   }
 
-  var district = sheets.read(canals_header + "{owner}Canal 0,,{40 * scale}", farms)
+  var district = district_files.read(canals_header + "{owner}Canal 0,,{40 * scale}", farms)
   district.set_limit(0, 33_00 * scale)
   district.set_order(1, 0)
   district.set_order(2, 14_00 * scale)

@@ -10,6 +10,7 @@ import extra/term_ui as ui
 import ./app { App }
 import ./day_file { DayFile }
 import ./district { District }
+import ./district_files
 import ./flow
 import ./sheets
 import ./view
@@ -33,7 +34,8 @@ const time_to_stop = 5s
 
 fn load(options: Options) -> (DayFile?, District) {
   {
-    district = sheets.read(io.read_text(options.canals.path()), io.read_text(options.farms.path()))
+    district =
+      district_files.read(io.read_text(options.canals.path()), io.read_text(options.farms.path()))
     file = options.day else return (none, district)
     day_file.load(file.path(), district)
   } catch e {

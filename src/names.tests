@@ -1,5 +1,5 @@
+import ./district_files { main_canal, problem, problem_in_files, read, shares }
 import ./samples { canals_header, farms_header }
-import ./sheets { main_canal, problem, problem_in_files, read, shares }
 
 test "a right that's entered again in another spelling is a duplicate" {
   farms = farms_header + """

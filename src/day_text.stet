@@ -1,0 +1,54 @@
+// The text of a day file, which has a row for each of today's limits and orders.
+import csv
+import time
+import ./district { District }
+import ./district_files { RightKey, canal_positions, find_canal, right_key }
+import ./flow
+import ./sheets { day_columns, read_rows }
+
+// Returns the district with the limits and orders that a day file gives.
+pub fn read(take district: District, text: Str) -> District {
+  canals = canal_positions(district.canals)
+  var rights = Map<RightKey, Size>()
+  for at, farm in district.farms {
+    rights[right_key(farm.name, farm.canal, farm.right.priority)] = at
+  }
+
+  var limit_lines = Map<Size, Size>(), order_lines = Map<Size, Size>()
+  for row in read_rows(:day, text, day_columns) {
+    canal = find_canal(row, 0, canals)
+    if row.cells[1].is_empty() and row.cells[2].is_empty() {
+      row.expect_first("this canal already has a limit", canal, edit limit_lines)
+      district.set_limit(canal, row.flow_up_to(3, district.canals[canal].capacity))
+    } else {
+      farm = rights.get(right_key(row.name(1), canal, row.date(2).day_number()))
+        else fail row.error("\"{row.cells[1]}\" has no right of this date on this canal")
+
+      row.expect_first("this right already has an order", farm, edit order_lines)
+      district.set_order(farm, row.flow_up_to(3, district.farms[farm].right.entitlement))
+    }
+  }
+
+  district
+}
+
+// Returns a day file with the district's limits and orders.
+pub fn write(district: District) -> Text {
+  var text = "{day_columns.join(",")}\n"
+  for at in district.limited_canals() {
+    add_row(edit text, [district.canals[at].name, "", "", flow.text(district.limits[at])])
+  }
+
+  for at in district.farms_with_orders() {
+    farm = district.farms[at]
+    canal = district.canals[farm.canal]
+    date = time.Date.from_day_number(farm.right.priority)
+    add_row(edit text, [canal.name, farm.name, "{date}", flow.text(district.orders[at])])
+  }
+
+  text
+}
+
+fn add_row(edit text: Text, cells: [Text]) {
+  csv.add_exact_row(edit text, cells, ',', line_ending: :lf)
+}

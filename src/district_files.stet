@@ -1,0 +1,104 @@
+// Builds a district from its two files, one of canals and one of farms.
+import ./district { Canal, District, Farm }
+import ./names { name_key }
+import ./rationing { Right }
+import ./sheets { Row, read_rows }
+
+pub fn read(canals_csv: Str, farms_csv: Str) -> District {
+  canals = read_canals(canals_csv)
+  District.new(canals, read_farms(farms_csv, canals))
+}
+
+fn read_canals(text: Str) -> List<Canal> {
+  rows = read_rows(:canals, text, ["canal", "fed_by", "capacity"])
+  var positions = Map<Text, Size>()
+  for at, row in rows {
+    key = name_key(row.name(0))
+    if positions.get(key) is some(first) {
+      fail row.error("the canal \"{row.cells[0]}\" is already on line {rows[first].line}")
+    }
+
+    positions[key] = at
+  }
+
+  var canals = List<Canal>()
+  for row in rows {
+    feeder: Size? = if row.cells[1].is_empty() { none } else { find_canal(row, 1, positions) }
+    canals.push(Canal { name: row.cells[0], feeder, capacity: row.flow(2) })
+  }
+
+  feeders_first(canals, rows)
+}
+
+// Reorders the canals so that each comes after its feeder. Branches of one canal keep their order.
+fn feeders_first(canals: [Canal], rows: [Row]) -> List<Canal> {
+  var branches = List.filled(canals.size, List<Size>()), order = List<Size>()
+  for at, canal in canals {
+    if canal.feeder is some(feeder) { branches[feeder].push(at) } else { order.push(at) }
+  }
+
+  var new_positions = List<Size?>.filled(canals.size, none), ordered = List<Canal>()
+  while order.get(ordered.size) is some(at) {
+    canal = canals[at]
+    feeder = if canal.feeder is some(above) { new_positions[above] } else { none }
+    new_positions[at] = ordered.size
+    ordered.push(Canal { ..canal, feeder })
+    order.extend(branches[at])
+  }
+
+  if new_positions.find_where(position => position is none) is some(unreached) {
+    row = rows[loop_above(canals, unreached)]
+    fail row.error("the canal \"{row.cells[0]}\" is in a loop, and never reaches the supply")
+  }
+
+  ordered
+}
+
+// Returns a canal in the loop that cuts `start` off from the supply.
+fn loop_above(canals: [Canal], start: Size) -> Size {
+  var seen = Set<Size>(), canal = start
+  while seen.add(canal) {
+    canal = canals[canal].feeder else panic("a canal with no feeder is never cut off")
+  }
+
+  canal
+}
+
+fn read_farms(text: Str, canals: [Canal]) -> List<Farm> {
+  positions = canal_positions(canals)
+  var farms = List<Farm>(), lines = Map<RightKey, Size>()
+  for row in read_rows(:farms, text, ["farm", "canal", "entitlement", "priority_date"]) {
+    name = row.name(0)
+    canal = find_canal(row, 1, positions)
+    right = Right { entitlement: row.flow(2), priority: row.date(3).day_number() }
+
+    // A farm may hold several rights, but a row that's pasted twice would double one of them.
+    key = right_key(name, canal, right.priority)
+    if lines.get(key) is some(first) {
+      fail row.error("\"{name}\" already has a right of this date on this canal, on line {first}")
+    }
+
+    lines[key] = row.line
+    farms.push(Farm { name, canal, right })
+  }
+
+  farms
+}
+
+pub fn canal_positions(canals: [Canal]) -> Map<Text, Size> {
+  var positions = Map<Text, Size>()
+  for at, canal in canals { positions[name_key(canal.name)] = at }
+  positions
+}
+
+// What tells one right from another.
+pub type RightKey = (Text, Size, Int)
+
+pub fn right_key(farm: Str, canal: Size, priority: Int) -> RightKey {
+  (name_key(farm), canal, priority)
+}
+
+pub fn find_canal(row: Row, column: Size, positions: Map<Text, Size>) -> Size {
+  name = row.cells[column]
+  positions.get(name_key(name)) else fail row.error("there's no canal called \"{name}\"")
+}
