@@ -4,7 +4,7 @@ import time
 import ./district { District }
 import ./district_files { RightKey, canal_positions, find_canal, right_key }
 import ./flow
-import ./sheets { day_columns, read_rows }
+import ./sheets { Row, Sheet, Table }
 
 // Returns the district with the limits and orders that a day file gives.
 pub fn read(take district: District, text: Str) -> District {
@@ -15,26 +15,37 @@ pub fn read(take district: District, text: Str) -> District {
   }
 
   var limit_lines = Map<Size, Size>(), order_lines = Map<Size, Size>()
-  for row in read_rows(:day, text, day_columns) {
-    canal = find_canal(row, 0, canals)
-    if row.cells[1].is_empty() and row.cells[2].is_empty() {
+  for row in read_rows(text) {
+    canal = find_canal(row, :canal, canals)
+    if row.cell(:farm).is_empty() and row.cell(:priority_date).is_empty() {
       row.expect_first("this canal already has a limit", canal, edit limit_lines)
-      district.set_limit(canal, row.flow_up_to(3, district.canals[canal].capacity))
+      district.set_limit(canal, row.flow_up_to(:today_cfs, district.canals[canal].capacity))
     } else {
-      farm = rights.get(right_key(row.name(1), canal, row.date(2).day_number()))
-        else fail row.error("\"{row.cells[1]}\" has no right of this date on this canal")
+      farm = rights.get(right_key(row.name(:farm), canal, row.date(:priority_date).day_number()))
+        else fail row.error("\"{row.cell(:farm)}\" has no right of this date on this canal")
 
       row.expect_first("this right already has an order", farm, edit order_lines)
-      district.set_order(farm, row.flow_up_to(3, district.farms[farm].right.entitlement))
+      district.set_order(farm, row.flow_up_to(:today_cfs, district.farms[farm].right.entitlement))
     }
   }
 
   district
 }
 
+fn read_rows(text: Str) -> List<Row> {
+  table = Table.open(:day, text)
+
+  // Saving would wipe out any other column. This also refuses the district's own files.
+  if table.has_other_columns() {
+    fail table.header_error("a day file has only the columns {Sheet.day.headings().join(", ")}")
+  }
+
+  table.rows()
+}
+
 // Returns a day file with the district's limits and orders.
 pub fn write(district: District) -> Text {
-  var text = "{day_columns.join(",")}\n"
+  var text = "{Sheet.day.headings().join(",")}\n"
   for at in district.limited_canals() {
     add_row(edit text, [district.canals[at].name, "", "", flow.text(district.limits[at])])
   }

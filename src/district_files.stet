@@ -2,7 +2,7 @@
 import ./district { Canal, District, Farm }
 import ./names { name_key }
 import ./rationing { Right }
-import ./sheets { Row, read_rows }
+import ./sheets { Column, Row, read_rows }
 
 pub fn read(canals_csv: Str, farms_csv: Str) -> District {
   canals = read_canals(canals_csv)
@@ -10,12 +10,12 @@ pub fn read(canals_csv: Str, farms_csv: Str) -> District {
 }
 
 fn read_canals(text: Str) -> List<Canal> {
-  rows = read_rows(:canals, text, ["canal", "fed_by", "capacity"])
+  rows = read_rows(:canals, text)
   var positions = Map<Text, Size>()
   for at, row in rows {
-    key = name_key(row.name(0))
+    key = name_key(row.name(:canal))
     if positions.get(key) is some(first) {
-      fail row.error("the canal \"{row.cells[0]}\" is already on line {rows[first].line}")
+      fail row.error("the canal \"{row.cell(:canal)}\" is already on line {rows[first].line}")
     }
 
     positions[key] = at
@@ -23,8 +23,13 @@ fn read_canals(text: Str) -> List<Canal> {
 
   var canals = List<Canal>()
   for row in rows {
-    feeder: Size? = if row.cells[1].is_empty() { none } else { find_canal(row, 1, positions) }
-    canals.push(Canal { name: row.cells[0], feeder, capacity: row.flow(2) })
+    feeder: Size? = if row.cell(:fed_by).is_empty() {
+      none
+    } else {
+      find_canal(row, :fed_by, positions)
+    }
+
+    canals.push(Canal { name: row.cell(:canal), feeder, capacity: row.flow(:capacity) })
   }
 
   feeders_first(canals, rows)
@@ -48,7 +53,7 @@ fn feeders_first(canals: [Canal], rows: [Row]) -> List<Canal> {
 
   if new_positions.find_where(position => position is none) is some(unreached) {
     row = rows[loop_above(canals, unreached)]
-    fail row.error("the canal \"{row.cells[0]}\" is in a loop, and never reaches the supply")
+    fail row.error("the canal \"{row.cell(:canal)}\" is in a loop, and never reaches the supply")
   }
 
   ordered
@@ -67,10 +72,13 @@ fn loop_above(canals: [Canal], start: Size) -> Size {
 fn read_farms(text: Str, canals: [Canal]) -> List<Farm> {
   positions = canal_positions(canals)
   var farms = List<Farm>(), lines = Map<RightKey, Size>()
-  for row in read_rows(:farms, text, ["farm", "canal", "entitlement", "priority_date"]) {
-    name = row.name(0)
-    canal = find_canal(row, 1, positions)
-    right = Right { entitlement: row.flow(2), priority: row.date(3).day_number() }
+  for row in read_rows(:farms, text) {
+    name = row.name(:farm)
+    canal = find_canal(row, :canal, positions)
+    right = Right {
+      entitlement: row.flow(:entitlement),
+      priority: row.date(:priority_date).day_number(),
+    }
 
     // A farm may hold several rights, but a row that's pasted twice would double one of them.
     key = right_key(name, canal, right.priority)
@@ -98,7 +106,7 @@ pub fn right_key(farm: Str, canal: Size, priority: Int) -> RightKey {
   (name_key(farm), canal, priority)
 }
 
-pub fn find_canal(row: Row, column: Size, positions: Map<Text, Size>) -> Size {
-  name = row.cells[column]
+pub fn find_canal(row: Row, column: Column, positions: Map<Text, Size>) -> Size {
+  name = row.cell(column)
   positions.get(name_key(name)) else fail row.error("there's no canal called \"{name}\"")
 }

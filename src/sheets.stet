@@ -4,50 +4,121 @@ import time
 import unicode
 import ./flow { Flow }
 
-pub type Sheet = canals | farms | day
+// A column's name is its heading.
+pub type Column = canal | fed_by | capacity | farm | entitlement | priority_date | today_cfs
+
+// Each file has to have these columns, in any order.
+pub table Sheet | columns: [Column] {
+  canals        | [:canal, :fed_by, :capacity]
+  farms         | [:farm, :canal, :entitlement, :priority_date]
+  day           | [:canal, :farm, :priority_date, :today_cfs]
+}
+
+pub fn Sheet.headings(self) -> List<Str> { @columns.map(column => column.name) }
+
 pub data SheetError { sheet: Sheet, line: Size, message: Text }
 
-// Below the header, `cells` has the columns that were asked for, in that order, each on one line
-// and without the spaces around it.
-pub data Row { sheet: Sheet, line: Size, cells: List<Text> }
+// A file whose header has been read and accepted.
+pub type Table {
+  sheet: Sheet,
+  reader: csv.Reader,
+  header: WrittenRow,
+  // Where each of the sheet's columns is in a row as it's written.
+  positions: List<Size>,
+}
+
+// A row with all of its cells, just as the file has them.
+data WrittenRow { line: Size, cells: List<Text> }
+
+// A row below the header. It has a cell for each of its sheet's columns, on one line and without
+// the spaces around it.
+pub type Row { sheet: Sheet, pub readonly line: Size, cells: List<Text> }
 
 const line_breaks = ascii_set("\r\n")
-pub const day_columns: List<Str> = ["canal", "farm", "priority_date", "today_cfs"]
 
-pub fn read_rows(sheet: Sheet, text: Str, columns: [Str]) -> List<Row> {
+pub fn read_rows(sheet: Sheet, text: Str) -> List<Row> { Table.open(sheet, text).rows() }
+
+pub fn Table.open(sheet: Sheet, text: Str) -> Table {
+  var reader = csv.reader(text, ',')
+  header = read_header(sheet, edit reader)
+  if spans_lines(header.cells) and each_line_could_be_a_row(text, sheet.columns.size) {
+    fail joined_rows(sheet, header.line)
+  }
+
+  positions = find_columns(sheet, header)
+  Table { sheet, reader, header, positions }
+}
+
+pub fn Table.has_other_columns(self) -> Bool { @header.cells.size > @sheet.columns.size }
+
+pub fn Table.header_error(self, take message: Text) -> SheetError {
+  SheetError { sheet: @sheet, line: @header.line, message }
+}
+
+// Reads the rest of the file, and leaves out its blank rows.
+pub fn Table.rows(take self) -> List<Row> {
   var rows = List<Row>()
-  {
-    var reader = csv.reader(text, ',')
-    written = read_header(sheet, edit reader)
-    if spans_lines(written.cells) and each_line_could_be_a_row(text, columns.size) {
-      fail joined_rows(sheet, written.line)
+  while next_row(@sheet, edit @reader) {
+    line = @reader.line
+    written = @reader.row
+    if may_be_joined(written, @header.cells.size) { fail joined_rows(@sheet, line) }
+    if is_blank(written) { continue }
+    if written.size != @header.cells.size {
+      fail not_csv(@sheet, csv.ParseError { line, kind: :wrong_cell_count })
     }
 
-    headings = written.cells.map(cell => unicode.trim(cell).lower_ascii().replace(" ", "_"))
-    header = Row { ..written, cells: headings }
-    var positions = List<Size>()
-    for column in columns { positions.push(header.find_column(column)) }
-
-    // Saving would wipe out any other column. This also refuses the district's own files.
-    if sheet is :day and header.cells.size > columns.size {
-      fail header.error("a day file has only the columns {columns.join(", ")}")
-    }
-
-    while reader.next() {
-      if may_be_joined(reader.row, header.cells.size) { fail joined_rows(sheet, reader.line) }
-      if is_blank(reader.row) { continue }
-      if reader.row.size != header.cells.size {
-        fail csv.ParseError { line: reader.line, kind: :wrong_cell_count }
-      }
-
-      cells: List<Text> = positions.map(at => on_one_line(unicode.trim(reader.row[at])))
-      rows.push(Row { sheet, line: reader.line, cells })
-    }
-  } catch csv.ParseError(problem) {
-    fail SheetError { sheet, line: problem.line, message: "{problem.kind.message()}" }
+    cells: List<Text> = @positions.map(at => on_one_line(unicode.trim(written[at])))
+    rows.push(Row { sheet: @sheet, line, cells })
   }
 
   rows
+}
+
+// Returns false at the end of the file.
+fn next_row(sheet: Sheet, edit reader: csv.Reader) -> Bool {
+  reader.next() catch problem { fail not_csv(sheet, problem) }
+}
+
+fn not_csv(sheet: Sheet, problem: csv.ParseError) -> SheetError {
+  SheetError { sheet, line: problem.line, message: "{problem.kind.message()}" }
+}
+
+// Returns the first row that isn't blank.
+fn read_header(sheet: Sheet, edit reader: csv.Reader) -> WrittenRow {
+  // No row can be checked until the header has said how many columns there are.
+  var unchecked = List<WrittenRow>()
+  while next_row(sheet, edit reader) {
+    row = WrittenRow { line: reader.line, cells: reader.row }
+    unchecked.push(row)
+    if is_blank(row.cells) { continue }
+    if unchecked.first_where(seen => may_be_joined(seen.cells, row.cells.size)) is some(suspect) {
+      fail joined_rows(sheet, suspect.line)
+    }
+
+    return row
+  }
+
+  fail SheetError { sheet, line: 1, message: "there's no header row" }
+}
+
+fn find_columns(sheet: Sheet, header: WrittenRow) -> List<Size> {
+  headings = header.cells.map(cell => unicode.trim(cell).lower_ascii().replace(" ", "_"))
+  var positions = List<Size>()
+  for column in sheet.columns {
+    if headings.count(heading => heading == column.name) > 1 {
+      fail SheetError { sheet, line: header.line, message: "two columns are called {column.name}" }
+    }
+
+    position = headings.find_where(heading => heading == column.name) else fail SheetError {
+      sheet,
+      line: header.line,
+      message: "there's no column called {column.name}",
+    }
+
+    positions.push(position)
+  }
+
+  positions
 }
 
 // Puts a space for each line break, which leaves a name the same. A name of several lines would
@@ -65,24 +136,6 @@ fn on_one_line(cell: Str) -> Text {
   }
 
   line
-}
-
-// Returns the first row that isn't blank, as it's written.
-fn read_header(sheet: Sheet, edit reader: csv.Reader) -> Row {
-  // No row can be checked until the header has said how many columns there are.
-  var unchecked = List<Row>()
-  while reader.next() {
-    row = Row { sheet, line: reader.line, cells: reader.row }
-    unchecked.push(row)
-    if is_blank(row.cells) { continue }
-    if unchecked.first_where(seen => may_be_joined(seen.cells, row.cells.size)) is some(suspect) {
-      fail joined_rows(sheet, suspect.line)
-    }
-
-    return row
-  }
-
-  fail SheetError { sheet, line: 1, message: "there's no header row" }
 }
 
 // Spreadsheets save an empty row as a row of commas.
@@ -127,23 +180,22 @@ pub fn Row.error(self, take message: Text) -> SheetError {
   SheetError { sheet: @sheet, line: @line, message }
 }
 
-fn Row.find_column(self, heading: Str) -> Size {
-  if @cells.count(cell => cell == heading) > 1 { fail @error("two columns are called {heading}") }
-  @cells.find_where(cell => cell == heading) else fail @error("there's no column called {heading}")
+pub fn Row.cell(self, column: Column) -> Str {
+  @cells[@sheet.columns.find(column) else panic("this sheet has no such column")]
 }
 
-pub fn Row.name(self, column: Size) -> Str {
-  if @cells[column].is_empty() { fail @error("the name is blank") }
-  @cells[column]
+pub fn Row.name(self, column: Column) -> Str {
+  if @cell(column).is_empty() { fail @error("the name is blank") }
+  @cell(column)
 }
 
-pub fn Row.flow(self, column: Size) -> Flow {
-  flow.read(@cells[column]) else fail @error("\"{@cells[column]}\" isn't {flow.format}")
+pub fn Row.flow(self, column: Column) -> Flow {
+  flow.read(@cell(column)) else fail @error("\"{@cell(column)}\" isn't {flow.format}")
 }
 
-pub fn Row.flow_up_to(self, column: Size, most: Flow) -> Flow {
-  if flow.read(@cells[column]) is some(amount) and amount <= most { return amount }
-  fail @error("\"{@cells[column]}\" isn't {flow.format_up_to(most)}")
+pub fn Row.flow_up_to(self, column: Column, most: Flow) -> Flow {
+  if flow.read(@cell(column)) is some(amount) and amount <= most { return amount }
+  fail @error("\"{@cell(column)}\" isn't {flow.format_up_to(most)}")
 }
 
 // `lines` has the line of each canal or right that has had a row so far.
@@ -152,7 +204,7 @@ pub fn Row.expect_first(self, complaint: Str, subject: Size, edit lines: Map<Siz
   lines[subject] = @line
 }
 
-pub fn Row.date(self, column: Size) -> time.Date {
-  text = @cells[column]
+pub fn Row.date(self, column: Column) -> time.Date {
+  text = @cell(column)
   time.Date.parse(text) else fail @error("\"{text}\" isn't a date such as 1902-05-31")
 }
