@@ -18,13 +18,19 @@ pub fn read(take district: District, text: Str) -> District {
   for row in read_rows(text) {
     canal = find_canal(row, :canal, canals)
     if row.cell(:farm).is_empty() and row.cell(:priority_date).is_empty() {
-      row.expect_first("this canal already has a limit", canal, edit limit_lines)
+      row.expect_first(canal, edit limit_lines, first => {
+        "this canal already has a limit, on line {first}"
+      })
+
       district.set_limit(canal, row.flow_up_to(:today_cfs, district.canals[canal].capacity))
     } else {
       farm = rights.get(right_key(row.name(:farm), canal, row.date(:priority_date).day_number()))
         else fail row.error("\"{row.cell(:farm)}\" has no right of this date on this canal")
 
-      row.expect_first("this right already has an order", farm, edit order_lines)
+      row.expect_first(farm, edit order_lines, first => {
+        "this right already has an order, on line {first}"
+      })
+
       district.set_order(farm, row.flow_up_to(:today_cfs, district.farms[farm].right.entitlement))
     }
   }

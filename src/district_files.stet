@@ -11,13 +11,11 @@ pub fn read(canals_csv: Str, farms_csv: Str) -> District {
 
 fn read_canals(text: Str) -> List<Canal> {
   rows = read_rows(:canals, text)
-  var positions = Map<Text, Size>()
+  var positions = Map<Text, Size>(), lines = Map<Text, Size>()
   for at, row in rows {
-    key = name_key(row.name(:canal))
-    if positions.get(key) is some(first) {
-      fail row.error("the canal \"{row.cell(:canal)}\" is already on line {rows[first].line}")
-    }
-
+    name = row.name(:canal)
+    key = name_key(name)
+    row.expect_first(key, edit lines, first => "the canal \"{name}\" is already on line {first}")
     positions[key] = at
   }
 
@@ -81,12 +79,10 @@ fn read_farms(text: Str, canals: [Canal]) -> List<Farm> {
     }
 
     // A farm may hold several rights, but a row that's pasted twice would double one of them.
-    key = right_key(name, canal, right.priority)
-    if lines.get(key) is some(first) {
-      fail row.error("\"{name}\" already has a right of this date on this canal, on line {first}")
-    }
+    row.expect_first(right_key(name, canal, right.priority), edit lines, first => {
+      "\"{name}\" already has a right of this date on this canal, on line {first}"
+    })
 
-    lines[key] = row.line
     farms.push(Farm { name, canal, right })
   }
 

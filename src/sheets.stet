@@ -32,7 +32,7 @@ data WrittenRow { line: Size, cells: List<Text> }
 
 // A row below the header. It has a cell for each of its sheet's columns, on one line and without
 // the spaces around it.
-pub type Row { sheet: Sheet, pub readonly line: Size, cells: List<Text> }
+pub type Row { sheet: Sheet, line: Size, cells: List<Text> }
 
 const line_breaks = ascii_set("\r\n")
 
@@ -198,13 +198,19 @@ pub fn Row.flow_up_to(self, column: Column, most: Flow) -> Flow {
   fail @error("\"{@cell(column)}\" isn't {flow.format_up_to(most)}")
 }
 
-// `lines` has the line of each canal or right that has had a row so far.
-pub fn Row.expect_first(self, complaint: Str, subject: Size, edit lines: Map<Size, Size>) {
-  if lines.get(subject) is some(first) { fail @error("{complaint}, on line {first}") }
-  lines[subject] = @line
-}
-
 pub fn Row.date(self, column: Column) -> time.Date {
   text = @cell(column)
   time.Date.parse(text) else fail @error("\"{text}\" isn't a date such as 1902-05-31")
+}
+
+// Refuses a second row for one canal or right. `lines` has the line of each that has had a row so
+// far, and `complaint` is given the line of the first.
+pub fn Row.expect_first<K: Key>(
+  self,
+  take subject: K,
+  edit lines: Map<K, Size>,
+  complaint: fn(Size) -> Text,
+) {
+  if lines.get(subject) is some(first) { fail @error(complaint(first)) }
+  lines.put(subject, @line)
 }
