@@ -6,7 +6,7 @@ part proofs/allocation, proofs/orders
 
 import ./district { District, canals_nest, is_ascending }
 import ./flow { Flow }
-import ./rationing { Demand, is_out_of_proportion, limit_needed, ration }
+import ./rationing { Demand, is_out_of_proportion, flow_needed, ration }
 
 // There's a delivery for each farm, and a flow for each canal.
 pub data Water { deliveries: List<Flow>, flows: List<Int> }
@@ -199,7 +199,7 @@ pub fn Allocation.with_limit(self, canal: Size, limit: Flow) -> Allocation {
 pub fn Allocation.supply_needed(self, farm: Size, amount: Flow) -> Int {
   require farm < @ample.deliveries.size and 0 < amount <= @ample.deliveries[farm]
 
-  limit_needed(demands_for(@district, @ample.deliveries), farm, amount)
+  flow_needed(demands_for(@district, @ample.deliveries), farm, amount)
 }
 
 pub proof fn supply_needed_is_exact(
@@ -213,7 +213,7 @@ pub proof fn supply_needed_is_exact(
     (other.today.deliveries[farm] >= amount) == (supply >= allocation.supply_needed(farm, amount))
   }
 
-  rationing.limit_needed_is_exact(
+  rationing.flow_needed_is_exact(
     demands_for(allocation.district, allocation.ample.deliveries),
     farm,
     amount,

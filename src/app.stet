@@ -7,17 +7,17 @@ import ./district { District, is_ascending, route_up }
 import ./figure { Figure }
 import ./flow { Flow }
 import ./search
-import ./shortage { Limit, is_fellow_user, is_older_user }
+import ./shortage { Source, is_fellow_user, is_older_user }
 
 // A line of a page's list.
 pub type Entry = canal(Size) | farm(Size)
 
 pub type Page =
-  | outlets(Limit)  // the branches and headgates of a canal, or of the supply
-  | farm(Size)      // one farm, and the rights ahead of it
-  | search(Text)    // the farms whose names match
-  | today           // today's limits and orders
-  | changes         // the rights whose water the last entry changed
+  | outlets(Source)  // the branches and headgates of a canal, or of the supply
+  | farm(Size)       // one farm, and the rights ahead of it
+  | search(Text)     // the farms whose names match
+  | today            // today's limits and orders
+  | changes          // the rights whose water the last entry changed
 
 pub data Place { page: Page, selected: Size = 0 }
 
@@ -123,7 +123,7 @@ fn limits_and_orders(district: District) -> List<Entry> {
   limits + orders
 }
 
-fn outlets(district: District, source: Limit) -> List<Entry> {
+fn outlets(district: District, source: Source) -> List<Entry> {
   // Each canal and farm is listed once under what it draws from, and nowhere else.
   claim every at, canal in district.canals {
     result.has(:canal(at)) == match source {
@@ -161,13 +161,13 @@ fn rights_ahead(allocation: Allocation, farm: Size) -> List<Size> {
   require farm < allocation.district.farms.size
 
   spec district = allocation.district
-  spec limit = shortage.cause(allocation, farm) else :supply
+  spec source = shortage.cause(allocation, farm) else :supply
   claim never panics
   claim terminates
   claim every other: Size {
     result.has(other)
-      == (is_older_user(district, other, farm, limit)
-        or is_fellow_user(district, other, farm, limit))
+      == (is_older_user(district, other, farm, source)
+        or is_fellow_user(district, other, farm, source))
   }
 
   claim every at, other in result {

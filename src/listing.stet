@@ -6,7 +6,7 @@ import ./allocation { Allocation }
 import ./app { Entry }
 import ./district { District }
 import ./flow
-import ./shortage { Limit }
+import ./shortage { Source }
 import ./status { Status }
 import ./wording
 
@@ -152,8 +152,8 @@ fn farm_row(allocation: Allocation, at: Size) -> Row {
   farm = allocation.district.farms[at]
   status = Status.of(allocation, at)
   var label: Text = status.name
-  if shortage.cause(allocation, at) is some(limit) {
-    label.add(": {limit_name(allocation.district, limit)}")
+  if shortage.cause(allocation, at) is some(source) {
+    label.add(": {source_name(allocation.district, source)}")
   }
 
   Row {
@@ -174,8 +174,8 @@ table color_of(status: Status) -> Color {
   :off    => :usual
 }
 
-fn limit_name(district: District, limit: Limit) -> Text {
-  :canal(canal) = limit else return "supply"
+fn source_name(district: District, source: Source) -> Text {
+  :canal(canal) = source else return "supply"
   marked(district.canals[canal].name, district.has_limit(canal))
 }
 

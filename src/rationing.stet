@@ -1,4 +1,4 @@
-// Shares a limited flow among water rights: the oldest first, and rights of the same date in
+// Shares a flow among water rights: the oldest first, and rights of the same date in
 // proportion to their entitlements.
 //
 // Picture a level that rises through the priority dates. While it passes through a date, each right
@@ -11,7 +11,7 @@ import ./flow { Flow }
 
 pub data Right { priority: DayNumber, entitlement: Flow }
 
-// `amount` is what a right can still use, after any limits downstream.
+// `amount` is what a right can still use, after the canals downstream have been rationed.
 pub data Demand { right: Right, amount: Flow } where amount <= right.entitlement
 
 // The flows of this many rights can be added up in an Int. Their file would be over 60 GB.
@@ -55,21 +55,21 @@ fn shares_at(demands: [Demand], cutoff: Cutoff) -> List<Flow> {
   })
 }
 
-fn find_cutoff(demands: [Demand], limit: Size) -> Cutoff {
+fn find_cutoff(demands: [Demand], available: Size) -> Cutoff {
   claim lowest_level <= result.level <= highest_level and result.rounded_up <= demands.size
-  claim total_for(demands, result.level, result.rounded_up) <= limit
+  claim total_for(demands, result.level, result.rounded_up) <= available
   claim result.level == highest_level
-    or total_for(demands, result.level, result.rounded_up) == limit
+    or total_for(demands, result.level, result.rounded_up) == available
 
-  if total_at(demands, highest_level) <= limit {
+  if total_at(demands, highest_level) <= available {
     return Cutoff { level: highest_level, rounded_up: 0 }
   }
 
   prove every demand in demands { demand.filled_to(highest_level) == demand.amount }
-  level = find_level(demands, limit)
+  level = find_level(demands, available)
   var total = total_at(demands, level), rounded_up = 0
-  while total < limit {
-    invariant total == total_for(demands, level, rounded_up) and total <= limit
+  while total < available {
+    invariant total == total_for(demands, level, rounded_up) and total <= available
 
     demand = demands[rounded_up]
     total += demand.filled_to(level + 1) - demand.filled_to(level)
@@ -84,17 +84,17 @@ fn Demand.after_steps(self, step: Step) -> Flow {
   min(@amount, Flow(i128(@right.entitlement) * step / steps_per_day))
 }
 
-// Returns the highest level that `limit` is enough for. The date is found first, so that the long
-// search within it only has to visit the rights of that date.
-fn find_level(demands: [Demand], limit: Size) -> i128 {
-  proved require demands.sum(demand => demand.amount) > limit
+// Returns the highest level that `available` is enough for. The date is found first, so that the
+// long search within it only has to visit the rights of that date.
+fn find_level(demands: [Demand], available: Size) -> i128 {
+  proved require demands.sum(demand => demand.amount) > available
   claim lowest_level <= result < highest_level
   claim demands.sum(demand => demand.filled_to(result))
-    <= limit
+    <= available
     < demands.sum(demand => demand.filled_to(result + 1))
 
-  day = find_day(demands, limit)
-  left = limit - total_before(demands, day)
+  day = find_day(demands, available)
+  left = available - total_before(demands, day)
   sharing = demands.filter(demand => demand.right.priority == day)
   proof total_splits(demands, day, steps_per_day)
   prove every demand in demands {
@@ -121,18 +121,18 @@ fn find_level(demands: [Demand], limit: Size) -> i128 {
   start_of(day) + step
 }
 
-// Returns the priority date at which `limit` runs out.
-fn find_day(demands: [Demand], limit: Size) -> DayNumber {
-  proved require demands.sum(demand => demand.amount) > limit
-  claim wanted_before(demands, result) <= limit
-  claim wanted_before(demands, result + 1) > limit
+// Returns the priority date at which `available` runs out.
+fn find_day(demands: [Demand], available: Size) -> DayNumber {
+  proved require demands.sum(demand => demand.amount) > available
+  claim wanted_before(demands, result) <= available
+  claim wanted_before(demands, result + 1) > available
 
   var day: Int = first_day, too_late = last_day + 1
   while too_late - day > 1 {
-    invariant wanted_before(demands, day) <= limit < wanted_before(demands, too_late)
+    invariant wanted_before(demands, day) <= available < wanted_before(demands, too_late)
 
     middle = day + (too_late - day) / 2
-    if total_before(demands, middle) <= limit { day = middle } else { too_late = middle }
+    if total_before(demands, middle) <= available { day = middle } else { too_late = middle }
   }
 
   day
@@ -158,19 +158,19 @@ pub spec fn is_out_of_proportion(
     and (excess > 0 or (excess == 0 and is_rival_later))
 }
 
-// Returns each demand's share of `limit`.
-pub fn ration(demands: [Demand], limit: Size) -> List<Flow> {
+// Returns each demand's share of `available`.
+pub fn ration(demands: [Demand], available: Size) -> List<Flow> {
   require demands.size <= max_rights
   claim never panics
   claim terminates
   claim result.size == demands.size
   claim every at, demand in demands { result[at] <= demand.amount }
-  claim result.sum() <= limit
+  claim result.sum() <= available
 
-  // If a demand isn't met, then the whole limit is used, and none of it by a newer right.
+  // If a demand isn't met, then all of the water is used, and none of it by a newer right.
   claim every at, demand in demands {
     if result[at] < demand.amount {
-      result.sum() == limit and every other, rival in demands {
+      result.sum() == available and every other, rival in demands {
         if rival.right.priority > demand.right.priority { result[other] == 0 }
       }
     }
@@ -185,13 +185,13 @@ pub fn ration(demands: [Demand], limit: Size) -> List<Flow> {
     }
   }
 
-  cutoff = find_cutoff(demands, limit)
+  cutoff = find_cutoff(demands, available)
   proof cutoff_is_proportional(demands, cutoff)
   shares_at(demands, cutoff)
 }
 
-// Returns the smallest limit at which `ration` gives `amount` to the demand at `index`.
-pub fn limit_needed(demands: [Demand], index: Size, amount: Flow) -> Int {
+// Returns the smallest flow at which `ration` gives `amount` to the demand at `index`.
+pub fn flow_needed(demands: [Demand], index: Size, amount: Flow) -> Int {
   require index < demands.size <= max_rights and 0 < amount <= demands[index].amount
   claim never panics
   claim terminates
@@ -208,9 +208,10 @@ fn Right.level_just_short_of(self, amount: Flow) -> i128 {
   start_of(@priority) + (i128(amount) * steps_per_day - 1) / @entitlement
 }
 
-pub proof fn limit_needed_is_exact(demands: [Demand], index: Size, amount: Flow, limit: Size) {
+pub proof fn flow_needed_is_exact(demands: [Demand], index: Size, amount: Flow, available: Size) {
   require index < demands.size <= max_rights and 0 < amount <= demands[index].amount
-  claim (ration(demands, limit)[index] >= amount) == (limit >= limit_needed(demands, index, amount))
+  claim (ration(demands, available)[index] >= amount)
+    == (available >= flow_needed(demands, index, amount))
 
   needed = Cutoff { level: demands[index].right.level_just_short_of(amount), rounded_up: index + 1 }
   prove every found: Cutoff {

@@ -44,10 +44,13 @@ test "the earliest and latest dates, and the largest flows, are rationed exactly
   expect ration(demands, 3 * max_flow - 1) == [max_flow, max_flow, max_flow - 1]
 }
 
-test "rounding costs no right of one date two hundredths" (entitlements: List<Flow>, limit: Flow) {
+test "rounding costs no right of one date two hundredths" (
+  entitlements: List<Flow>,
+  available: Flow,
+) {
   owed = entitlements.sum(entitlement => Int(entitlement))
-  shares = ration(wanting(entitlements.map(entitlement => (5, entitlement))), limit)
+  shares = ration(wanting(entitlements.map(entitlement => (5, entitlement))), available)
   for at, entitlement in entitlements {
-    expect shares[at] == entitlement or i128(shares[at] + 2) * owed > i128(limit) * entitlement
+    expect shares[at] == entitlement or i128(shares[at] + 2) * owed > i128(available) * entitlement
   }
 }

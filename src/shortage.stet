@@ -8,10 +8,10 @@ import ./allocation {
 import ./district { District, canals_nest, is_ascending, leads_to, route_up }
 import ./flow { Flow }
 
-// Something that rights compete for.
-pub type Limit = supply | canal(Size)
+// Something that rights draw on, and compete for.
+pub type Source = supply | canal(Size)
 
-pub fn Limit.is_in(self, district: District) -> Bool {
+pub fn Source.is_in(self, district: District) -> Bool {
   if self is :canal(canal) { canal < district.canals.size } else { true }
 }
 
@@ -27,7 +27,7 @@ spec fn is_full_on_way(district: District, water: Water, canal: Size, farm: Size
 }
 
 // Returns what keeps a farm short today, or none if it gets all that it wants.
-pub fn cause(allocation: Allocation, farm: Size) -> Limit? {
+pub fn cause(allocation: Allocation, farm: Size) -> Source? {
   require farm < allocation.district.farms.size
   claim never panics
   claim terminates
@@ -43,9 +43,9 @@ pub fn cause(allocation: Allocation, farm: Size) -> Limit? {
 
   // A full canal is blamed before the supply, and the one nearest the farm before any other.
   claim every canal in 0..allocation.district.canals.size {
-    if result is some(limit)
+    if result is some(source)
         and is_full_on_way(allocation.district, allocation.today, canal, farm) {
-      limit is :canal(blamed) and canal <= blamed
+      source is :canal(blamed) and canal <= blamed
     }
   }
 
@@ -192,67 +192,67 @@ pub proof fn gain_comes_true(allocation: Allocation, farm: Size, supply: Size) {
   }
 }
 
-pub spec fn draws_on(district: District, farm: Size, limit: Limit) -> Bool {
-  farm < district.farms.size and match limit {
+pub spec fn draws_on(district: District, farm: Size, source: Source) -> Bool {
+  farm < district.farms.size and match source {
     :supply => true
     :canal(canal) => leads_to(district.canals, canal, district.farms[farm].canal)
   }
 }
 
-// `other` draws on `limit`, and its right is older than the farm's.
-pub spec fn is_older_user(district: District, other: Size, farm: Size, limit: Limit) -> Bool {
+// `other` draws on `source`, and its right is older than the farm's.
+pub spec fn is_older_user(district: District, other: Size, farm: Size, source: Source) -> Bool {
   require farm < district.farms.size
 
-  draws_on(district, other, limit) and is_newer(district, farm, other)
+  draws_on(district, other, source) and is_newer(district, farm, other)
 }
 
-// `other` draws on `limit`, and is another right of the farm's date.
-pub spec fn is_fellow_user(district: District, other: Size, farm: Size, limit: Limit) -> Bool {
+// `other` draws on `source`, and is another right of the farm's date.
+pub spec fn is_fellow_user(district: District, other: Size, farm: Size, source: Source) -> Bool {
   require farm < district.farms.size
 
-  draws_on(district, other, limit)
+  draws_on(district, other, source)
     and other != farm
     and district.farms[other].right.priority == district.farms[farm].right.priority
 }
 
-// Returns the farms that draw on `limit`, the oldest right first.
-pub fn users(district: District, limit: Limit) -> List<Size> {
-  require limit.is_in(district)
+// Returns the farms that draw on `source`, the oldest right first.
+pub fn users(district: District, source: Source) -> List<Size> {
+  require source.is_in(district)
   claim never panics
   claim terminates
-  claim every farm: Size { result.has(farm) == draws_on(district, farm, limit) }
+  claim every farm: Size { result.has(farm) == draws_on(district, farm, source) }
   claim is_ascending(result) and result.size <= district.farms.size
 
-  match limit {
+  match source {
     :supply => List.filled_by(district.farms.size, farm => farm)
     :canal(canal) => district.farms_below[canal]
   }
 }
 
-// Returns the limit at which a farm's place in line matters today.
-pub fn contested(allocation: Allocation, farm: Size) -> Limit {
+// Returns the source at which a farm's place in line matters today.
+pub fn contested(allocation: Allocation, farm: Size) -> Source {
   cause(allocation, farm) else :supply
 }
 
-// The other rights that have a call on a limit before a farm's own, or along with it.
+// The other rights that have a call on a source before a farm's own, or along with it.
 pub data Rivals { older: List<Size>, same_date: List<Size> }
 
-pub fn rivals(district: District, farm: Size, limit: Limit) -> Rivals {
-  require farm < district.farms.size and limit.is_in(district)
+pub fn rivals(district: District, farm: Size, source: Source) -> Rivals {
+  require farm < district.farms.size and source.is_in(district)
   claim never panics
   claim terminates
   claim every other: Size {
-    result.older.has(other) == is_older_user(district, other, farm, limit)
+    result.older.has(other) == is_older_user(district, other, farm, source)
   }
 
   claim every other: Size {
-    result.same_date.has(other) == is_fellow_user(district, other, farm, limit)
+    result.same_date.has(other) == is_fellow_user(district, other, farm, source)
   }
 
   claim is_ascending(result.older) and is_ascending(result.same_date)
 
   priority = district.farms[farm].right.priority
-  others = users(district, limit)
+  others = users(district, source)
   Rivals {
     older: others.filter(other => district.farms[other].right.priority < priority),
     same_date: others.filter(
@@ -261,52 +261,52 @@ pub fn rivals(district: District, farm: Size, limit: Limit) -> Rivals {
   }
 }
 
-// How much of a limit's water goes to the rights that are older than a farm's, and to the others of
-// its date.
+// How much of a source's water goes to the rights that are older than a farm's, and to the others
+// of its date.
 pub data Takings { older: Int, same_date: Int }
 
-pub fn takings(allocation: Allocation, farm: Size, limit: Limit) -> Takings {
-  require farm < allocation.district.farms.size and limit.is_in(allocation.district)
+pub fn takings(allocation: Allocation, farm: Size, source: Source) -> Takings {
+  require farm < allocation.district.farms.size and source.is_in(allocation.district)
   claim never panics
   claim terminates
 
   spec district = allocation.district
   spec gets = allocation.today.deliveries
   claim result.older
-    == users(district, limit)
-      .sum(other => if is_older_user(district, other, farm, limit) { gets[other] } else { 0 })
+    == users(district, source)
+      .sum(other => if is_older_user(district, other, farm, source) { gets[other] } else { 0 })
   claim result.same_date
-    == users(district, limit)
-      .sum(other => if is_fellow_user(district, other, farm, limit) { gets[other] } else { 0 })
+    == users(district, source)
+      .sum(other => if is_fellow_user(district, other, farm, source) { gets[other] } else { 0 })
 
   // With the farm's own share, they account for all of the supply or the canal that's blamed.
-  claim if cause(allocation, farm) == limit {
-    result.older + result.same_date + gets[farm] == match limit {
+  claim if cause(allocation, farm) == source {
+    result.older + result.same_date + gets[farm] == match source {
       :supply => allocation.supply
       :canal(canal) => district.limits[canal]
     }
   }
 
-  proof if cause(allocation, farm) == limit { takings_add_up(allocation, farm, limit) }
-  Rivals { older, same_date } = rivals(allocation.district, farm, limit)
+  proof if cause(allocation, farm) == source { takings_add_up(allocation, farm, source) }
+  Rivals { older, same_date } = rivals(allocation.district, farm, source)
   Takings {
     older: older.sum(other => Int(allocation.today.deliveries[other])),
     same_date: same_date.sum(other => Int(allocation.today.deliveries[other])),
   }
 }
 
-// Returns the newest of the older rights that take water from `limit`, which is the last to be
+// Returns the newest of the older rights that take water from `source`, which is the last to be
 // served before this farm.
-pub fn last_served_before(allocation: Allocation, farm: Size, limit: Limit) -> Size? {
-  require farm < allocation.district.farms.size and limit.is_in(allocation.district)
+pub fn last_served_before(allocation: Allocation, farm: Size, source: Source) -> Size? {
+  require farm < allocation.district.farms.size and source.is_in(allocation.district)
   claim never panics
   claim terminates
   claim if result is some(last) {
-    is_older_user(allocation.district, last, farm, limit) and allocation.today.deliveries[last] > 0
+    is_older_user(allocation.district, last, farm, source) and allocation.today.deliveries[last] > 0
   }
 
   claim every other in 0..allocation.district.farms.size {
-    if is_older_user(allocation.district, other, farm, limit)
+    if is_older_user(allocation.district, other, farm, source)
         and allocation.today.deliveries[other] > 0 {
       result is some(last) and not is_newer(allocation.district, other, last)
     }
@@ -314,7 +314,7 @@ pub fn last_served_before(allocation: Allocation, farm: Size, limit: Limit) -> S
 
   farms = allocation.district.farms
   priority = farms[farm].right.priority
-  candidates = users(allocation.district, limit)
+  candidates = users(allocation.district, source)
   candidates[
     try candidates.find_last_where(other => {
       farms[other].right.priority < priority and allocation.today.deliveries[other] > 0

@@ -19,7 +19,7 @@ test "an older right that a canal blocks doesn't delay a newer one" {
   expect last_served_before(valley(60), 3, :supply) == 1
 }
 
-test "the rights ahead of a farm are those that draw on the same limit" {
+test "the rights ahead of a farm are those that draw on the same source" {
   expect rivals(valley(0).district, 2, :supply) == Rivals { older: [0, 1], same_date: [] }
   expect rivals(valley(0).district, 2, :canal(1)) == Rivals { older: [1], same_date: [] }
   expect last_served_before(valley(60), 1, :canal(1)) is none
@@ -45,18 +45,18 @@ test "what's blamed is used up, and by no newer right" (plan: Plan, supply: Supp
   allocation = Allocation.new(district, supply)
   deliveries = model.deliveries_at(district, supply)
   for at, farm in district.farms {
-    limit = cause(allocation, at) else {
+    source = cause(allocation, at) else {
       expect deliveries[at] == district.orders[at]
       continue
     }
 
     expect deliveries[at] < district.orders[at]
-    sharing = List.filled_by(deliveries.size, other => Size(other)).filter(other => match limit {
+    sharing = List.filled_by(deliveries.size, other => Size(other)).filter(other => match source {
       :supply => true
       :canal(canal) => model.is_below(district, other, canal)
     })
 
-    available = if limit is :canal(canal) { Int(district.limits[canal]) } else { Int(supply) }
+    available = if source is :canal(canal) { Int(district.limits[canal]) } else { Int(supply) }
 
     expect sharing.has(at) and sharing.sum(other => deliveries[other]) == available
 
@@ -66,8 +66,8 @@ test "what's blamed is used up, and by no newer right" (plan: Plan, supply: Supp
     same_date =
       sharing.filter(other => other != at and not older.has(other) and not newer.has(other))
     expect newer.all(other => deliveries[other] == 0)
-    expect rivals(district, at, limit) == Rivals { older, same_date }
-    expect last_served_before(allocation, at, limit)
+    expect rivals(district, at, source) == Rivals { older, same_date }
+    expect last_served_before(allocation, at, source)
       == older.filter(other => deliveries[other] > 0).last()
   }
 }

@@ -1,6 +1,6 @@
 // Who is served, short, dry or off, and how many of each draw on a canal or on the supply.
 import ./allocation { Allocation, delivered_below }
-import ./shortage { Limit, users }
+import ./shortage { Source, users }
 
 pub type Status = served | short | dry | off
 
@@ -35,12 +35,12 @@ pub data Tally {
   owed: Int,
 }
 
-pub fn Tally.of(allocation: Allocation, limit: Limit) -> Tally {
-  require limit.is_in(allocation.district)
+pub fn Tally.of(allocation: Allocation, source: Source) -> Tally {
+  require source.is_in(allocation.district)
   claim never panics
   claim terminates
 
-  spec counted = users(allocation.district, limit)
+  spec counted = users(allocation.district, source)
   spec gets = allocation.today.deliveries
   spec owed = allocation.district.orders
   spec entitled = allocation.district.farms.map(farm => farm.right.entitlement)
@@ -52,12 +52,12 @@ pub fn Tally.of(allocation: Allocation, limit: Limit) -> Tally {
 
   // Nobody is left out or counted twice, and the water agrees with the canal's own flow.
   claim result.served + result.short + result.dry + result.off == result.rights == counted.size
-  claim match limit {
+  claim match source {
     :supply => result.delivered == gets.sum()
     :canal(canal) => result.delivered == allocation.today.flows[canal]
   }
 
-  farms = users(allocation.district, limit)
+  farms = users(allocation.district, source)
   var served = 0, short = 0, dry = 0, off = 0
   for farm in farms {
     match Status.of(allocation, farm) {

@@ -4,7 +4,7 @@ import ./allocation { Allocation }
 import ./district { District, Farm }
 import ./figure { Figure }
 import ./flow
-import ./shortage { Limit }
+import ./shortage { Source }
 import ./status { Status, Tally }
 
 pub fn priority_date(farm: Farm) -> Text { "{time.Date.from_day_number(farm.right.priority)}" }
@@ -19,8 +19,8 @@ pub fn title(district: District, at: Size) -> Text {
 }
 
 // Sums up the rights that draw on a canal, or on the supply.
-pub fn tally(allocation: Allocation, limit: Limit) -> Text {
-  Tally { rights, served, short, dry, off, delivered, owed } = Tally.of(allocation, limit)
+pub fn tally(allocation: Allocation, source: Source) -> Text {
+  Tally { rights, served, short, dry, off, delivered, owed } = Tally.of(allocation, source)
   water = "{flow.text(delivered)} of {flow.text(owed)} cfs delivered"
   var counts = "{served.with_commas()} served, {short.with_commas()} short, {dry.with_commas()} dry"
   if off > 0 { counts.add(", {off.with_commas()} off") }
@@ -54,10 +54,10 @@ pub fn load(allocation: Allocation, canal: Size) -> Text {
 
 // Says why a farm is short, or returns none if it gets all that it wants.
 pub fn reason(allocation: Allocation, farm: Size) -> Text? {
-  limit = try shortage.cause(allocation, farm)
-  var sentences: List<Text> = [used_up(allocation, limit)]
-  taken = shortage.takings(allocation, farm, limit)
-  if shortage.last_served_before(allocation, farm, limit) is some(last) {
+  source = try shortage.cause(allocation, farm)
+  var sentences: List<Text> = [used_up(allocation, source)]
+  taken = shortage.takings(allocation, farm, source)
+  if shortage.last_served_before(allocation, farm, source) is some(last) {
     sentences.push(taken_by_older(allocation, taken.older, last))
   }
 
@@ -69,8 +69,8 @@ pub fn reason(allocation: Allocation, farm: Size) -> Text? {
   sentences.join(" ")
 }
 
-fn used_up(allocation: Allocation, limit: Limit) -> Text {
-  match limit {
+fn used_up(allocation: Allocation, source: Source) -> Text {
+  match source {
     :supply if allocation.supply == 0 => "There's no supply today."
     :supply => "The supply of {flow.text(allocation.supply)} cfs is used up."
     :canal(canal) => no_room(allocation.district, canal)
@@ -102,7 +102,8 @@ pub fn outlook(allocation: Allocation, farm: Size) -> Text? {
   district = allocation.district
   bottleneck = shortage.bottleneck(allocation, farm)
   gain = shortage.gain(allocation, farm) else {
-    (name, when) = name_and_limit(district, try bottleneck)
+    canal = try bottleneck
+    (name, when) = (district.canals[canal].name, ending_if_limited(district, canal))
     if shortage.cause(allocation, farm) == :supply {
       return "Wouldn't help. Other rights would fill {name} first{when}."
     }
@@ -113,7 +114,7 @@ pub fn outlook(allocation: Allocation, farm: Size) -> Text? {
   start = "Would help, from a supply of {flow.text(gain.starts_at)} cfs."
   most = match bottleneck {
     some(canal) => {
-      (name, when) = name_and_limit(district, canal)
+      (name, when) = (district.canals[canal].name, ending_if_limited(district, canal))
       "{flow.text(gain.most)}, which is all that {name} has room for{when}"
     }
     none if district.has_order(farm) => "its whole order of {flow.text(gain.most)}"
@@ -123,21 +124,21 @@ pub fn outlook(allocation: Allocation, farm: Size) -> Text? {
   "{start} At {flow.text(gain.ends_at)} it gets {most}."
 }
 
-// Returns a canal's name, and the words that end a sentence about it if it's limited.
-fn name_and_limit(district: District, canal: Size) -> (Str, Str) {
-  (district.canals[canal].name, if district.has_limit(canal) { " at today's limit" } else { "" })
+// Returns the words that end a sentence about a canal, if it's limited.
+fn ending_if_limited(district: District, canal: Size) -> Str {
+  if district.has_limit(canal) { " at today's limit" } else { "" }
 }
 
 pub fn place_in_line(allocation: Allocation, farm: Size) -> Text {
   district = allocation.district
-  limit = shortage.contested(allocation, farm)
-  rivals = shortage.rivals(district, farm, limit)
+  source = shortage.contested(allocation, farm)
+  rivals = shortage.rivals(district, farm, source)
   var counts = rivals.older.size.with_noun("older right", "older rights")
   if not rivals.same_date.is_empty() {
     counts.add(" and {rivals.same_date.size.with_commas()} of the same date")
   }
 
-  :canal(canal) = limit else return "Ahead of it in the district: {counts}."
+  :canal(canal) = source else return "Ahead of it in the district: {counts}."
   in_all = shortage.rivals(district, farm, :supply).older.size.with_commas()
   "Ahead of it on {district.canals[canal].name}: {counts} ({in_all} older in the district)."
 }

@@ -1,6 +1,6 @@
 // Why a farm that's short still has a reason after the water upstream of it is rationed. If the
 // canal that blocked it loses nothing, that's still full. Otherwise water that came ahead of the
-// farm's was cut, so the limit upstream has left nothing for any right that comes after it.
+// farm's was cut, so the rationing upstream has left nothing for any right that comes after it.
 part of allocation
 
 proof fn stays_blocked(district: District, before: [Flow], after: [Flow], canal: Size, farm: Size) {

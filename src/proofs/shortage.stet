@@ -2,26 +2,26 @@
 part of shortage
 
 // No newer right has any of the water that's blamed, so the rest have all of it.
-proof fn takings_add_up(allocation: Allocation, farm: Size, limit: Limit) {
+proof fn takings_add_up(allocation: Allocation, farm: Size, source: Source) {
   spec district = allocation.district
   spec gets = allocation.today.deliveries
 
-  require farm < district.farms.size and limit.is_in(district)
-  require cause(allocation, farm) == limit
+  require farm < district.farms.size and source.is_in(district)
+  require cause(allocation, farm) == source
 
-  spec listed = users(district, limit)
-  claim listed.sum(other => if is_older_user(district, other, farm, limit) {
+  spec listed = users(district, source)
+  claim listed.sum(other => if is_older_user(district, other, farm, source) {
     gets[other]
   } else {
     0
   })
-      + listed.sum(other => if is_fellow_user(district, other, farm, limit) {
+      + listed.sum(other => if is_fellow_user(district, other, farm, source) {
         gets[other]
       } else {
         0
       })
       + gets[farm]
-    == match limit {
+    == match source {
       :supply => allocation.supply
       :canal(canal) => district.limits[canal]
     }
@@ -31,7 +31,7 @@ proof fn takings_add_up(allocation: Allocation, farm: Size, limit: Limit) {
     if is_newer(district, other, farm) { gets[other] == 0 }
   }
 
-  prove listed.sum(other => gets[other]) == match limit {
+  prove listed.sum(other => gets[other]) == match source {
     :supply => allocation.supply
     :canal(canal) => district.limits[canal]
   }
@@ -46,12 +46,12 @@ proof fn takings_add_up(allocation: Allocation, farm: Size, limit: Limit) {
   }
 
   prove listed.sum(other => if other == farm { 0 } else { gets[other] })
-    == listed.sum(other => if is_older_user(district, other, farm, limit) {
+    == listed.sum(other => if is_older_user(district, other, farm, source) {
       gets[other]
     } else {
       0
     })
-      + listed.sum(other => if is_fellow_user(district, other, farm, limit) {
+      + listed.sum(other => if is_fellow_user(district, other, farm, source) {
         gets[other]
       } else {
         0
