@@ -9,8 +9,8 @@ import ./flow { Flow }
 import ./search
 import ./shortage { Source, is_fellow_user, is_older_user }
 
-// A line of a page's list.
-pub type Entry = canal(Size) | farm(Size)
+// What a row of a page's list stands for.
+pub type Item = canal(Size) | farm(Size)
 
 pub type Page =
   | outlets(Source)  // the branches and headgates of a canal, or of the supply
@@ -91,7 +91,7 @@ pub fn App.answer_prompt(edit self) {
   @prompt = none
 }
 
-pub fn App.entries(self) -> List<Entry> {
+pub fn App.items(self) -> List<Item> {
   match @place.page {
     :outlets(source) => outlets(@allocation.district, source)
     :farm(farm) => rights_ahead(@allocation, farm).map(rival => :farm(rival))
@@ -117,13 +117,13 @@ fn changed_farms(before: [Flow], after: [Flow]) -> List<Size> {
   List.filled_by(after.size, farm => Size(farm)).filter(farm => before[farm] != after[farm])
 }
 
-fn limits_and_orders(district: District) -> List<Entry> {
-  limits: List<Entry> = district.limited_canals().map(canal => :canal(canal))
-  orders: List<Entry> = district.farms_with_orders().map(farm => :farm(farm))
+fn limits_and_orders(district: District) -> List<Item> {
+  limits: List<Item> = district.limited_canals().map(canal => :canal(canal))
+  orders: List<Item> = district.farms_with_orders().map(farm => :farm(farm))
   limits + orders
 }
 
-fn outlets(district: District, source: Source) -> List<Entry> {
+fn outlets(district: District, source: Source) -> List<Item> {
   // Each canal and farm is listed once under what it draws from, and nowhere else.
   claim every at, canal in district.canals {
     result.has(:canal(at)) == match source {
@@ -133,27 +133,27 @@ fn outlets(district: District, source: Source) -> List<Entry> {
   }
 
   claim every at, farm in district.farms { result.has(:farm(at)) == (source == :canal(farm.canal)) }
-  claim every at, entry in result {
-    every above in 0..at { result[above] != entry }
+  claim every at, item in result {
+    every above in 0..at { result[above] != item }
   }
 
   feeder: Size? = if source is :canal(canal) { canal } else { none }
-  var entries = List<Entry>()
+  var items = List<Item>()
   for at, canal in district.canals {
-    invariant every entry in entries { entry is :canal(listed) and listed < at }
+    invariant every item in items { item is :canal(listed) and listed < at }
 
-    if canal.feeder == feeder { entries.push(:canal(at)) }
+    if canal.feeder == feeder { items.push(:canal(at)) }
   }
 
   for at, farm in district.farms {
-    invariant every entry in entries {
-      if entry is :farm(listed) { listed < at }
+    invariant every item in items {
+      if item is :farm(listed) { listed < at }
     }
 
-    if farm.canal == feeder { entries.push(:farm(at)) }
+    if farm.canal == feeder { items.push(:farm(at)) }
   }
 
-  entries
+  items
 }
 
 // The nearest in date comes first, since that's the one that a farmer is waiting behind.
@@ -181,13 +181,13 @@ fn rights_ahead(allocation: Allocation, farm: Size) -> List<Size> {
 }
 
 // Returns none if the page's list is empty.
-pub fn App.selection(self) -> Entry? { @entries().get(@place.selected) }
+pub fn App.selection(self) -> Item? { @items().get(@place.selected) }
 
 pub fn App.select(edit self, position: Size) { @place.selected = position }
 
 pub fn App.open_selection(edit self) {
-  entry = @selection() else return
-  match entry {
+  item = @selection() else return
+  match item {
     :canal(canal) => @visit(:outlets(:canal(canal)))
     :farm(farm) => @visit(:farm(farm))
   }
@@ -212,15 +212,15 @@ pub fn App.go_to_gate(edit self, farm: Size) {
   @trail.clear()
   @place = first_place
   for canal in route_up(district.canals, district.farms[farm].canal).reversed() {
-    @select_entry(:canal(canal))
+    @select_item(:canal(canal))
     @open_selection()
   }
 
-  @select_entry(:farm(farm))
+  @select_item(:farm(farm))
 }
 
-fn App.select_entry(edit self, entry: Entry) {
-  @select(@entries().find(entry) else panic("each canal and farm is listed under its source"))
+fn App.select_item(edit self, item: Item) {
+  @select(@items().find(item) else panic("each canal and farm is listed under its source"))
 }
 
 fn App.visit(edit self, take page: Page) { @trail.push(replace(edit @place, Place { page })) }

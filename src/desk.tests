@@ -70,8 +70,8 @@ pub fn Desk.order(edit self, name: Str, typed: Str) -> Text {
 pub fn Desk.found(edit self, typed: Str) -> List<Text> {
   _ = @press("/{typed}")
   farms = @app.allocation.district.farms
-  names = @app.entries().map(entry => {
-    :farm(at) = entry else panic("a search only lists farms")
+  names = @app.items().map(item => {
+    :farm(at) = item else panic("a search only lists farms")
     farms[at].name
   })
 
@@ -87,7 +87,7 @@ pub fn Desk.selected(edit self) -> Text {
 // Returns the page's rows, by moving down them from the selected one.
 pub fn Desk.rows(edit self) -> List<Text> {
   var rows = List<Text>()
-  for _ in @app.place.selected..@app.entries().size {
+  for _ in @app.place.selected..@app.items().size {
     rows.push(@selected())
     _ = @press(down)
   }

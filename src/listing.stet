@@ -3,7 +3,7 @@ import unicode
 import extra/term_ui as ui
 import extra/tui { Color, Style }
 import ./allocation { Allocation }
-import ./app { Entry }
+import ./app { Item }
 import ./district { District }
 import ./flow
 import ./shortage { Source }
@@ -41,10 +41,10 @@ data Row {
 }
 
 // Returns the position that's now selected. The table leaves the focus to the search field.
-pub fn show(allocation: Allocation, entries: [Entry], selected: Size) -> Size {
+pub fn show(allocation: Allocation, items: [Item], selected: Size) -> Size {
   headings = columns(allocation.district)
-  ui.table_list("entries", headings, entries.size, selected, takes_focus: false, (at, column) => {
-    show_cell(row_for(allocation, entries[at]), column)
+  ui.table_list("items", headings, items.size, selected, takes_focus: false, (at, column) => {
+    show_cell(row_for(allocation, items[at]), column)
   })
 }
 
@@ -68,21 +68,16 @@ const change_columns = [
 ]
 
 // Like `show`, but for farms whose gates have to be reset.
-pub fn show_changes(
-  before: Allocation,
-  after: Allocation,
-  entries: [Entry],
-  selected: Size,
-) -> Size {
+pub fn show_changes(before: Allocation, after: Allocation, items: [Item], selected: Size) -> Size {
   district = after.district
   ui.table_list(
     "changes",
     change_columns,
-    entries.size,
+    items.size,
     selected,
     takes_focus: false,
     (at, column) => {
-      :farm(farm) = entries[at] else panic("only farms get water")
+      :farm(farm) = items[at] else panic("only farms get water")
       match column {
         0 => shortened_label("  {district.farms[farm].name}")
         1 => ui.label(wording.priority_date(district.farms[farm]))
@@ -120,8 +115,8 @@ fn shorten(text: Str, width: Size) -> Text {
   unicode.truncate(plain, width - unicode.display_width(end)) + end
 }
 
-fn row_for(allocation: Allocation, entry: Entry) -> Row {
-  match entry {
+fn row_for(allocation: Allocation, item: Item) -> Row {
+  match item {
     :canal(canal) => canal_row(allocation, canal)
     :farm(farm) => farm_row(allocation, farm)
   }

@@ -28,7 +28,7 @@ fn current_page(edit app: App) {
   heading(edit app)
 
   // The list only gets the rows that are left, so that nothing that's read out is cut.
-  ui.with_size((_, _) => entry_list(edit app))
+  ui.with_size((_, _) => item_list(edit app))
   if app.place.page is not :farm(_) { selection_details(app) }
   shortcuts(edit app)
   if app.place.page is :search(_) { help_while_typing("open") } else { ui.key_help() }
@@ -102,9 +102,9 @@ fn route_to(district: District, canal: Size) {
   })
 }
 
-fn entry_list(edit app: App) {
-  entries = app.entries()
-  if entries.is_empty() {
+fn item_list(edit app: App) {
+  items = app.items()
+  if items.is_empty() {
     notice = empty_notice(app.place.page, app.last_change is not none)
     ui.label("  {notice}", style: ui.theme().muted)
     return ui.spacer()
@@ -112,9 +112,9 @@ fn entry_list(edit app: App) {
 
   selected = app.place.selected
   if app.place.page is :changes and app.last_change is some(change) {
-    app.select(listing.show_changes(change.before, app.allocation, entries, selected))
+    app.select(listing.show_changes(change.before, app.allocation, items, selected))
   } else {
-    app.select(listing.show(app.allocation, entries, selected))
+    app.select(listing.show(app.allocation, items, selected))
   }
 }
 
@@ -128,8 +128,8 @@ table empty_notice(page: Page, has_change: Bool) -> Str {
 }
 
 fn selection_details(app: App) {
-  entry = app.selection() else return
-  match entry {
+  item = app.selection() else return
+  match item {
     :canal(canal) => details.show_canal(app.allocation, canal)
     :farm(farm) => details.show_farm(app.allocation, farm)
   }

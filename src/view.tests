@@ -232,6 +232,6 @@ test "no keys make it panic, on a screen of any size" (
     }
 
     _ = desk.render()
-    expect desk.app.entries().is_empty() or desk.app.selection() is not none
+    expect desk.app.items().is_empty() or desk.app.selection() is not none
   }
 }
