@@ -19,7 +19,7 @@ test "a district with no canals or farms gets nothing" {
 }
 
 test "deliveries and flows match the model" (plan: Plan, earlier: Supply, supply: Supply) {
-  district = plan.today()
+  district = plan.each_district()
   today = Allocation.new(district, earlier).at_supply(supply).today
   expected = model.deliveries_at(district, supply)
   expect today.deliveries.map(amount => Int(amount)) == expected
@@ -44,7 +44,7 @@ test "lowering an order takes from nobody, and changes nothing if it covers what
   supply: Supply,
 ) {
   scale = each(1, 10_007)
-  before = Allocation.new(plan.today(scale), supply * scale / 2)
+  before = Allocation.new(plan.each_district(scale), supply * scale / 2)
   for farm, got in before.today.deliveries {
     wanted = before.district.orders[farm]
     for order in [0, got / 2, max(got - 1, 0), got, (got + wanted) / 2] {

@@ -13,11 +13,11 @@ import ./shortage { Source, is_fellow_user, is_older_user }
 pub type Item = canal(Size) | farm(Size)
 
 pub type Page =
-  | outlets(Source)  // the branches and headgates of a canal, or of the supply
-  | farm(Size)       // one farm, and the rights ahead of it
-  | search(Text)     // the farms whose names match
-  | today            // today's limits and orders
-  | changes          // the rights whose water the last entry changed
+  | outlets(Source)    // the branches and headgates of a canal, or of the supply
+  | farm(Size)         // one farm, and the rights ahead of it
+  | search(Text)       // the farms whose names match
+  | limits_and_orders  // those that stand today
+  | changes            // the rights whose water the last entry changed
 
 pub data Place { page: Page, selected: Size = 0 }
 
@@ -96,7 +96,7 @@ pub fn App.items(self) -> List<Item> {
     :outlets(source) => outlets(@allocation.district, source)
     :farm(farm) => rights_ahead(@allocation, farm).map(rival => :farm(rival))
     :search(query) => @farm_names.value.find(query).map(farm => :farm(farm))
-    :today => limits_and_orders(@allocation.district)
+    :limits_and_orders => limits_and_orders(@allocation.district)
     :changes => {
       change = @last_change else return []
       changed_farms(change.before.today.deliveries, @allocation.today.deliveries)

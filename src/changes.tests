@@ -74,10 +74,10 @@ test "after any entries, w lists just the rights whose water the model says has 
   supply: Supply,
   entries: [(u8, u8)],
 ) {
-  var district = plan.today(), today: Size = supply
+  var district = plan.each_district(), latest_supply: Size = supply
   var desk = Desk.of(district, supply, wide_screen)
   for (choice, amount) in entries.first_items(4) {
-    before = model.deliveries_at(district, today)
+    before = model.deliveries_at(district, latest_supply)
     at = Int(choice) % (district.farms.size + 2)
     if district.farms.get(at) is some(farm) {
       order = Int(amount) % (farm.right.entitlement + 1)
@@ -88,11 +88,11 @@ test "after any entries, w lists just the rights whose water the model says has 
       _ = desk.press(escape.repeat(2) + "o{model.cfs(limit)}" + enter)
       district.set_limit(0, limit)
     } else {
-      today = amount / 4
-      _ = desk.press("s{model.cfs(today)}" + enter)
+      latest_supply = amount / 4
+      _ = desk.press("s{model.cfs(latest_supply)}" + enter)
     }
 
-    after = model.deliveries_at(district, today)
+    after = model.deliveries_at(district, latest_supply)
     var expected = List<Text>()
     for other, farm in district.farms {
       if before[other] == after[other] { continue }

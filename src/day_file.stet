@@ -27,8 +27,8 @@ pub fn load(take path: Path, take district: District) -> (DayFile, District) {
     return (DayFile { path, was_missing: true, known: none }, district)
   }
 
-  today = day_text.read(district, text)
-  (DayFile { path, known: Frozen.of(text) }, today)
+  loaded = day_text.read(district, text)
+  (DayFile { path, known: Frozen.of(text) }, loaded)
 }
 
 // The program's limits cover just the file, so `io.stat` would be denied its folder.

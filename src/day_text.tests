@@ -53,14 +53,14 @@ test "a day file has just its four columns, so a district's file is never taken 
 }
 
 // Saves the district's figures, and reads them into the same district without them.
-fn expect_day_is_kept(plain: District, today: District) {
-  found = read(plain, write(today))
-  expect found.orders == today.orders and found.limits == today.limits
+fn expect_day_is_kept(plain: District, lowered: District) {
+  found = read(plain, write(lowered))
+  expect found.orders == lowered.orders and found.limits == lowered.limits
 }
 
 test "every order and limit is read back as it was saved" (plan: Plan) {
   scale = each(1, 25_000_009)
-  expect_day_is_kept(plan.district(scale), plan.today(scale))
+  expect_day_is_kept(plan.district(scale), plan.each_district(scale))
 }
 
 // The district's files have so many columns that they can hold a name with many commas and lines.
@@ -72,10 +72,10 @@ fn expect_names_are_kept(canal: Str, farm: Str) {
     "farm,canal,entitlement,priority_date{spare}\n\"{farm_cell}\",\"{canal_cell}\",5,0001-05-31{spare}",
   )
 
-  var today = copy plain
-  today.set_limit(0, 2_00)
-  today.set_order(0, 1_00)
-  expect_day_is_kept(plain, today)
+  var lowered = copy plain
+  lowered.set_limit(0, 2_00)
+  lowered.set_order(0, 1_00)
+  expect_day_is_kept(plain, lowered)
 }
 
 const awkward: List<Str> = [

@@ -115,7 +115,7 @@ test "Enter on an empty field keeps any figure that's shown there, and removes o
   supply: Supply,
   choice: u8,
 ) {
-  district = plan.today()
+  district = plan.each_district()
   var figures: List<Figure> = [:supply]
   for at in 0..district.farms.size { figures.push(:order(at)) }
   for at in 0..district.canals.size { figures.push(:limit(at)) }

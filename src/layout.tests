@@ -98,7 +98,7 @@ test "at 80 by 24, all that's read out is on the screen, however long the names 
   length: NameLength,
 ) {
   scale = each(1, 25_000_009)
-  plain = plan.today(scale)
+  plain = plan.each_district(scale)
   owner = "The Whitlock Family Trust ".repeat(4).first_bytes(length)
   var district = District.new(
     plain.canals.map(canal => Canal { ..canal, name: owner + canal.name }),

@@ -61,7 +61,7 @@ pub fn Plan.district(self, scale: Size = 1) -> District {
 }
 
 // Tries the district both without its orders and limits, and with them.
-pub fn Plan.today(self, scale: Size = 1) -> District {
+pub fn Plan.each_district(self, scale: Size = 1) -> District {
   var district = @district(scale)
   if each(true, false) { return district }
   for at, planned in [@main_limit] + @branches.map(branch => branch.limit) {
@@ -81,7 +81,7 @@ pub fn Plan.today(self, scale: Size = 1) -> District {
 // quarter of the supply is more often too little, and doesn't divide evenly.
 pub fn Plan.at_each_scale(self, supply: Supply) -> Allocation {
   scale = each(1, 101, 10_007, 25_000_009)
-  Allocation.new(@today(scale), supply * scale / each(1, 4))
+  Allocation.new(@each_district(scale), supply * scale / each(1, 4))
 }
 
 pub fn is_limited(district: District, canal: Size) -> Bool {

@@ -41,7 +41,7 @@ test "of two full canals, the one that's blamed isn't carrying water for a newer
 }
 
 test "what's blamed is used up, and by no newer right" (plan: Plan, supply: Supply) {
-  district = plan.today()
+  district = plan.each_district()
   allocation = Allocation.new(district, supply)
   deliveries = model.deliveries_at(district, supply)
   for at, farm in district.farms {
@@ -73,7 +73,7 @@ test "what's blamed is used up, and by no newer right" (plan: Plan, supply: Supp
 }
 
 test "a forecast comes true at just the supplies that it names" (plan: Plan, supply: Supply) {
-  district = plan.today()
+  district = plan.each_district()
   allocation = Allocation.new(district, supply)
   today = model.deliveries_at(district, supply)
   ample = model.deliveries_at(district, model.plenty)

@@ -76,7 +76,7 @@ fn heading(edit app: App) {
       ui.text(wording.place_in_line(app.allocation, farm), style: bold)
     }
     :search(query) => search_field(edit app, query)
-    :today => ui.label("Today's limits and orders", style: bold)
+    :limits_and_orders => ui.label("Today's limits and orders", style: bold)
     :changes => {
       change = app.last_change else return ui.label("Whose water changed", style: bold)
       ui.text(wording.last_entry(change.figure, change.before, app.allocation), style: bold)
@@ -119,12 +119,12 @@ fn item_list(edit app: App) {
 }
 
 table empty_notice(page: Page, has_change: Bool) -> Str {
-  :outlets(_) | _     => "Nothing draws from here."
-  :farm(_)    | _     => "It's first in line."
-  :search(_)  | _     => "No farm has that name."
-  :today      | _     => "There are no limits or orders today."
-  :changes    | true  => "Nobody's water changed."
-  :changes    | false => "Nothing has been entered since the first supply."
+  :outlets(_)        | _     => "Nothing draws from here."
+  :farm(_)           | _     => "It's first in line."
+  :search(_)         | _     => "No farm has that name."
+  :limits_and_orders | _     => "There are no limits or orders today."
+  :changes           | true  => "Nobody's water changed."
+  :changes           | false => "Nothing has been entered since the first supply."
 }
 
 fn selection_details(app: App) {
@@ -149,7 +149,7 @@ fn shortcuts(edit app: App) {
     app.prompt = Prompt { figure }
   }
 
-  if ui.is_pressed(:char('t'), help: "today") { app.open(:today) }
+  if ui.is_pressed(:char('t'), help: "today") { app.open(:limits_and_orders) }
   if ui.is_pressed(:char('w'), help: "changes") { app.open(:changes) }
   if ui.is_pressed(:char('q'), help: "quit") { ui.quit() }
 

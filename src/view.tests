@@ -155,7 +155,7 @@ test "after a new supply is typed, each farm's page is about that farm at that s
   earlier: Supply,
   supply: Supply,
 ) {
-  district = plan.today()
+  district = plan.each_district()
   expected = Allocation.new(district, supply)
   gets = model.deliveries_at(district, supply)
   days = district.farms.map(farm => farm.right.priority)
@@ -192,7 +192,7 @@ test "g reaches every gate, and each canal on the way back is explained" (
   plan: Plan,
   supply: Supply,
 ) {
-  district = plan.today()
+  district = plan.each_district()
   expected = Allocation.new(district, supply)
   gets = model.deliveries_at(district, supply)
   var desk = Desk.of(district, supply, wide_screen)
@@ -221,7 +221,7 @@ test "no keys make it panic, on a screen of any size" (
   size: (u8, u8),
   choices: List<u8>,
 ) {
-  var desk = Desk.of(plan.today(), supply, (Int(size.0), Int(size.1) / 4))
+  var desk = Desk.of(plan.each_district(), supply, (Int(size.0), Int(size.1) / 4))
   _ = desk.render()
   for choice in choices.first_items(40) {
     events = desk.session.active_events()

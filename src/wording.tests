@@ -87,7 +87,7 @@ test "a farm's place in line is counted where it's held back" {
 }
 
 test "every short farm is told why, and truly whether supply helps" (plan: Plan, supply: Supply) {
-  district = plan.today()
+  district = plan.each_district()
   allocation = Allocation.new(district, supply)
   today = model.deliveries_at(district, supply)
   ample = model.deliveries_at(district, model.plenty)
@@ -243,7 +243,7 @@ fn gets_at(allocation: Allocation, farm: Size, supply: Size) -> Int {
 }
 
 test "every place in line counts the right rivals" (plan: Plan, supply: Supply) {
-  district = plan.today()
+  district = plan.each_district()
   allocation = Allocation.new(district, supply)
   gets = model.deliveries_at(district, supply)
   days = district.farms.map(farm => farm.right.priority)
