@@ -204,6 +204,36 @@ test "if the disk goes away during a save, Enter tries again once it's back" {
   expect desk.app.prompt is none and io.read_text("day.csv").contains("Whitlock Ranch")
 }
 
+fn with_shut_canal(take district: District, canal: Size) -> District {
+  district.set_limit(canal, 0)
+  district
+}
+
+// One call fails, and some calls later the disk goes away, so that the file can't be read either.
+test "a copy that can't see what its failed save left only saves over figures that it won't lose" {
+  run_as_written()
+  district = district_files.read(canals_header + "A,,1\nB,,1", farms_header)
+  (failed, other) = (with_shut_canal(district, 0), with_shut_canal(district, 1))
+
+  // The blank row makes this differ from what a failed save puts back.
+  if each(false, true) { io.save("day.csv", day_header + "\n") }
+  var day = load("day.csv", district).0
+  Fs.failing_calls = [each(0..32), each(0..32)] + List.filled(100, 0)
+  _ = day.save(district, failed) catch io.Error(_) {
+    Fs.failing_calls = []
+    left = day_on_disk()
+    if left == day_text.write(failed) {
+      expect day.save(district, other) fails ChangedElsewhere {}
+      expect day.save(district, failed) succeeds
+    } else {
+      io.save("day.csv", day_header + "B,,,0.5\n")
+      expect day.save(district, failed) fails ChangedElsewhere {}
+      if left is some(text) { io.save("day.csv", text) } else { io.remove("day.csv") }
+      expect day.save(district, other) succeeds
+    }
+  }
+}
+
 // A day file that others change too.
 
 test "a second copy can't save over the first one's order until it's started again" {
