@@ -37,7 +37,9 @@ pub type App {
   pub prompt: Prompt?,
   pub readonly last_change: Change? = none,
   // Where the orders and limits are saved, if they're to outlast the program.
-  pub readonly day: DayFile?,
+  day: DayFile?,
+  // The day file's path, if it wasn't found at the start, until an order or a limit is saved.
+  pub readonly missing_day: Path?,
   farm_names: Frozen<search.Index>,
   pub readonly place: Place = first_place,
   // The places that going back returns to, the latest last.
@@ -51,6 +53,7 @@ pub fn App.new(take district: District, supply: Flow?, take day: DayFile? = none
     allocation: Allocation.new(district, supply else 0),
     has_supply: supply is not none,
     prompt: if supply is none { Prompt { figure: :supply } } else { none },
+    missing_day: if day is some(file) and not file.has_been_seen() { file.path } else { none },
     day,
     farm_names: Frozen.of(search.Index.new(names)),
   }
@@ -83,6 +86,8 @@ pub fn App.answer_prompt(edit self) {
 
       return
     }
+
+    @missing_day = none
   }
 
   before = replace(edit @allocation, after)

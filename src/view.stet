@@ -56,8 +56,8 @@ fn heading(edit app: App) {
   district = app.allocation.district
   match app.place.page {
     :outlets(:supply) => {
-      if app.day is some(day) and day.was_missing {
-        notice = "The day file {day.path.display()} wasn't found, so there are no orders or limits."
+      if app.missing_day is some(path) {
+        notice = "The day file {path.display()} wasn't found, so there are no orders or limits."
         ui.text(notice, style: ui.theme().error)
       }
 
