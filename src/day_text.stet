@@ -22,7 +22,7 @@ pub fn read(take district: District, text: Str) -> District {
         "this canal already has a limit, on line {first}"
       })
 
-      district.set_limit(canal, row.flow_up_to(:today_cfs, district.canals[canal].capacity))
+      district.set_limit(canal, row.flow(:today_cfs, :up_to(district.canals[canal].capacity)))
     } else {
       farm = rights.get(right_key(row.name(:farm), canal, row.date(:priority_date).day_number()))
         else fail row.error("\"{row.cell(:farm)}\" has no right of this date on this canal")
@@ -31,7 +31,8 @@ pub fn read(take district: District, text: Str) -> District {
         "this right already has an order, on line {first}"
       })
 
-      district.set_order(farm, row.flow_up_to(:today_cfs, district.farms[farm].right.entitlement))
+      entitlement = district.farms[farm].right.entitlement
+      district.set_order(farm, row.flow(:today_cfs, :up_to(entitlement)))
     }
   }
 

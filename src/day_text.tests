@@ -31,15 +31,15 @@ test "a mistake in a day file is reported with its line" {
   oleary = "mesa lateral,o’leary  hay"
   unknown = "day 2: \"o’leary  hay\" has no right of this date on this canal"
   (rows, expected): (Text, Text) = each(
-    ("{oleary},1902-05-31,5.01", "day 2: \"5.01\" isn't {flow.format_up_to(5_00)}"),
-    ("{oleary},1902-05-31,", "day 2: \"\" isn't {flow.format_up_to(5_00)}"),
+    ("{oleary},1902-05-31,5.01", `day 2: "5.01" isn't a number of cfs from 0 to 5.00`),
+    ("{oleary},1902-05-31,", `day 2: "" isn't a number of cfs from 0 to 5.00`),
     ("{oleary},1902-05-30,2", unknown),
     ("Main Canal,o’leary  hay,1902-05-31,2", unknown),
     ("{oleary},,2", `day 2: "" isn't a date such as 1902-05-31`),
     ("Mesa Lateral,,1902-05-31,2", "day 2: the name is blank"),
     ("{oleary},1902-05-31,2\n".repeat(2), "day 3: this right already has an order, on line 2"),
     ("Mian Canal,,,2", `day 2: there's no canal called "Mian Canal"`),
-    ("Main Canal,,,60.01", "day 2: \"60.01\" isn't {flow.format_up_to(60_00)}"),
+    ("Main Canal,,,60.01", `day 2: "60.01" isn't a number of cfs from 0 to 60.00`),
     ("Main Canal,,,60\nMAIN canal,,,2", "day 3: this canal already has a limit, on line 2"),
   )
 

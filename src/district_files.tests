@@ -43,7 +43,7 @@ test "a mistake among the canals is reported with its line" {
   expect problem("Main,,1\n\nmain,,2\n") == `canals 4: the canal "main" is already on line 2`
   expect problem("Main,River,1\n") == `canals 2: there's no canal called "River"`
   expect problem(" ,,1\n") == "canals 2: the name is blank"
-  expect problem("Main,,-1\n") == "canals 2: \"-1\" isn't {flow.format}"
+  expect problem("Main,,-1\n") == `canals 2: "-1" isn't a number of cfs from 0 to 10000000`
   expect problem("Main,,1\nEast,Main\n").starts_with("canals 3: ")
   expect problem("Main,,1,200\n").starts_with("canals 2: ")  // This mustn't be read as 1 cfs.
 }
@@ -56,7 +56,8 @@ test "a loop is reported by a canal that's in it" {
 test "a mistake among the farms is reported with its line" {
   main = "Main,,1\n"
   expect problem(main, "Lee,Mian,1,1900-01-01\n") == `farms 2: there's no canal called "Mian"`
-  expect problem(main, "Lee,Main,0.12x,1900-01-01\n") == "farms 2: \"0.12x\" isn't {flow.format}"
+  expect problem(main, "Lee,Main,0.12x,1900-01-01\n")
+    == `farms 2: "0.12x" isn't a number of cfs from 0 to 10000000`
   expect problem(main, "Lee,Main,1,1900-02-29\n")
     == `farms 2: "1900-02-29" isn't a date such as 1902-05-31`
 }

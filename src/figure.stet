@@ -2,24 +2,23 @@
 import unicode
 import ./allocation { Allocation }
 import ./district { District }
-import ./flow { Flow }
+import ./flow { Flow, Range }
 
 pub type Figure = supply | order(farm: Size) | limit(canal: Size)
 
-pub fn Figure.most(self, district: District) -> Flow {
+pub fn Figure.range(self, district: District) -> Range {
   match self {
-    :supply => flow.max_flow
-    :order(farm) => district.farms[farm].right.entitlement
-    :limit(canal) => district.canals[canal].capacity
+    :supply => :any_flow
+    :order(farm) => :up_to(district.farms[farm].right.entitlement)
+    :limit(canal) => :up_to(district.canals[canal].capacity)
   }
 }
 
 // Returns none if what's typed is refused. A blank order or limit stands for the full figure.
 pub fn Figure.read(self, district: District, typed: Str) -> Flow? {
-  most = @most(district)
-  if self is not :supply and unicode.trim(typed).is_empty() { return most }
-  amount = try flow.read(typed)
-  if amount <= most { amount } else { none }
+  range = @range(district)
+  if self is not :supply and unicode.trim(typed).is_empty() { return range.most() }
+  range.read(typed)
 }
 
 pub fn Figure.now(self, allocation: Allocation) -> Int {

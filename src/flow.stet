@@ -10,10 +10,25 @@ pub type Flow = Int where 0 <= it <= max_flow
 
 type Cfs = Decimal(2)
 
-// What `read` accepts, for error messages.
-pub const format = "a number of cfs from 0 to 10000000"
+// The flows that may be written in some place: any, or those up to a right's entitlement or a
+// canal's capacity.
+pub type Range = any_flow | up_to(Flow)
 
-pub fn format_up_to(most: Flow) -> Text { "a number of cfs from 0 to {text(most)}" }
+pub fn Range.most(self) -> Flow {
+  if self is :up_to(most) { most } else { max_flow }
+}
+
+// The figure is rounded before it's compared with the most.
+pub fn Range.read(self, written: Str) -> Flow? {
+  amount = try read(written)
+  if amount <= @most() { amount } else { none }
+}
+
+// Says what `read` accepts, for error messages.
+pub fn Range.description(self) -> Text {
+  most: Text = if self is :up_to(amount) { text(amount) } else { "10000000" }
+  "a number of cfs from 0 to {most}"
+}
 
 // Reads a number of cfs with any number of decimals, such as "1.333". It's rounded down, since
 // rounding up would hand out water that the river, a canal or a right doesn't have.

@@ -72,9 +72,8 @@ fn main() -> u8 {
   options = cli.read<Options>("whose-water") catch e { return cli.report(e) }
   supply = if options.supply is some(text) { flow.read(text) } else { none }
   if options.supply is not none and supply is none {
-    return cli.report(
-      cli.invalid("whose-water", "SUPPLY must be {system.unquoted_line(flow.format)}")
-    )
+    allowed = system.unquoted_line(flow.Range.any_flow.description())
+    return cli.report(cli.invalid("whose-water", "SUPPLY must be {allowed}"))
   }
 
   (day, district) = load(options) catch e { return io.report(1, "whose-water: {e.message}") }

@@ -2,7 +2,7 @@
 import csv
 import time
 import unicode
-import ./flow { Flow }
+import ./flow { Flow, Range }
 
 // A column's name is its heading.
 pub type Column = canal | fed_by | capacity | farm | entitlement | priority_date | today_cfs
@@ -189,13 +189,9 @@ pub fn Row.name(self, column: Column) -> Str {
   @cell(column)
 }
 
-pub fn Row.flow(self, column: Column) -> Flow {
-  flow.read(@cell(column)) else fail @error("\"{@cell(column)}\" isn't {flow.format}")
-}
-
-pub fn Row.flow_up_to(self, column: Column, most: Flow) -> Flow {
-  if flow.read(@cell(column)) is some(amount) and amount <= most { return amount }
-  fail @error("\"{@cell(column)}\" isn't {flow.format_up_to(most)}")
+pub fn Row.flow(self, column: Column, range: Range = :any_flow) -> Flow {
+  text = @cell(column)
+  range.read(text) else fail @error("\"{text}\" isn't {range.description()}")
 }
 
 pub fn Row.date(self, column: Column) -> time.Date {

@@ -203,7 +203,7 @@ fn subject(allocation: Allocation, figure: Figure) {
   }
 
   ui.text(name, style: bold)
-  (now, most) = (figure.now(allocation), figure.most(district))
+  (now, most) = (figure.now(allocation), figure.range(district).most())
   if now == most {
     return ui.text("A blank restores its {usual} of {flow.text(most)}.")
   }
@@ -215,8 +215,7 @@ fn subject(allocation: Allocation, figure: Figure) {
 
 fn complaint(district: District, figure: Figure, refusal: Refusal) -> Text {
   match refusal {
-    :mistyped if figure is :supply => "Type {flow.format}."
-    :mistyped => "Type {flow.format_up_to(figure.most(district))}."
+    :mistyped => "Type {figure.range(district).description()}."
     :changed_elsewhere =>
       "It wasn't saved, so nothing has changed.\nThe day file was changed elsewhere.\n"
         + "Quit, and start again to load it."
