@@ -4,7 +4,7 @@ import io
 import ./allocation { Allocation, is_newer }
 import ./day_file { ChangedElsewhere, DayFile }
 import ./district { District, is_ascending, route_up }
-import ./figure { Figure }
+import ./figure { Figure, Refusal }
 import ./flow { Flow }
 import ./search
 import ./shortage { Source, is_fellow_user, is_older_user }
@@ -22,8 +22,6 @@ pub type Page =
 pub data Place { page: Page, selected: Size = 0 }
 
 const first_place = Place { page: :outlets(:supply) }
-
-pub type Refusal = mistyped | changed_elsewhere | unsaved(reason: Text)
 
 pub data Prompt { figure: Figure, typed: Text = "", refusal: Refusal? = none }
 

@@ -4,7 +4,11 @@ import ./allocation { Allocation }
 import ./district { District }
 import ./flow { Flow, Range }
 
+// The screen calls each by its case's name.
 pub type Figure = supply | order(farm: Size) | limit(canal: Size)
+
+// Why an entry wasn't accepted.
+pub type Refusal = mistyped | changed_elsewhere | unsaved(reason: Text)
 
 pub fn Figure.range(self, district: District) -> Range {
   match self {

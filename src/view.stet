@@ -3,7 +3,7 @@ import unicode
 import extra/term_ui as ui
 import extra/tui { Run, Style }
 import ./allocation { Allocation }
-import ./app { App, Page, Prompt, Refusal }
+import ./app { App, Page, Prompt }
 import ./details
 import ./district { District, route_up }
 import ./figure { Figure }
@@ -145,7 +145,7 @@ fn shortcuts(edit app: App) {
   if app.place.page is :search(_) { return }
   if ui.is_pressed(:char('/'), help: "find") { app.start_search() }
   if ui.is_pressed(:char('s'), help: "supply") { app.prompt = Prompt { figure: :supply } }
-  if app.figure_at_hand() is some(figure) and ui.is_pressed(:char('o'), help: noun_for(figure)) {
+  if app.figure_at_hand() is some(figure) and ui.is_pressed(:char('o'), help: figure.name) {
     app.prompt = Prompt { figure }
   }
 
@@ -159,28 +159,16 @@ fn shortcuts(edit app: App) {
   }
 }
 
-table noun_for(figure: Figure) -> Str {
-  :supply   => "supply"
-  :order(_) => "order"
-  :limit(_) => "limit"
-}
-
 fn prompt_dialog(edit app: App, figure: Figure) {
-  ui.dialog("prompt", "Today's {noun_for(figure)}, in cfs", () => {
+  question = wording.question(app.allocation, figure, app.has_supply)
+  ui.dialog("prompt", question.title, () => {
     edit prompt = app.prompt else return
-    district = app.allocation.district
-    subject(app.allocation, figure)
+    if question.subject is some(subject) { ui.text(subject, style: bold) }
+    for sentence in question.sentences { ui.text(sentence) }
 
-    // Enter on a blank removes an order or a limit, so its field mustn't seem to hold a figure.
-    hint: Text = match figure {
-      :order(_) | :limit(_) => ""
-      :supply if app.has_supply => "now {flow.text(app.allocation.supply)}"
-      :supply => "such as 42.5"
-    }
-
-    is_entered = ui.text_input("amount", edit prompt.typed, placeholder: hint)
+    is_entered = ui.text_input("amount", edit prompt.typed, placeholder: question.placeholder)
     if prompt.refusal is some(refusal) {
-      ui.text(complaint(district, figure, refusal), style: ui.theme().error)
+      ui.text(wording.complaint(app.allocation.district, figure, refusal), style: ui.theme().error)
     }
 
     if is_entered { app.answer_prompt() }
@@ -191,34 +179,4 @@ fn prompt_dialog(edit app: App, figure: Figure) {
 
     help_while_typing("accept")
   })
-}
-
-// Says whose order or limit is being asked for, and what a blank would do.
-fn subject(allocation: Allocation, figure: Figure) {
-  district = allocation.district
-  (name, usual): (Text, Str) = match figure {
-    :supply => return
-    :order(farm) => (wording.right_name(district.farms[farm]), "entitlement")
-    :limit(canal) => (district.canals[canal].name, "capacity")
-  }
-
-  ui.text(name, style: bold)
-  (now, most) = (figure.now(allocation), figure.range(district).most())
-  if now == most {
-    return ui.text("A blank restores its {usual} of {flow.text(most)}.")
-  }
-
-  ui.text("Today's {noun_for(figure)} is {flow.text(now)}.")
-  ui.text("Its {usual} is {flow.text(most)}.")
-  ui.text("Enter on a blank removes the {noun_for(figure)}.")
-}
-
-fn complaint(district: District, figure: Figure, refusal: Refusal) -> Text {
-  match refusal {
-    :mistyped => "Type {figure.range(district).description()}."
-    :changed_elsewhere =>
-      "It wasn't saved, so nothing has changed.\nThe day file was changed elsewhere.\n"
-        + "Quit, and start again to load it."
-    :unsaved(reason) => "It couldn't be saved, so nothing has changed.\n{reason}"
-  }
 }

@@ -1,8 +1,9 @@
-// What the clerk tells a farmer, in sentences that she can read out over the phone.
+// What the clerk tells a farmer, in sentences that she can read out over the phone, and what
+// she's told herself when she enters a figure.
 import time
 import ./allocation { Allocation }
 import ./district { District, Farm }
-import ./figure { Figure }
+import ./figure { Figure, Refusal }
 import ./flow
 import ./shortage { Source }
 import ./status { Status, Tally }
@@ -141,6 +142,52 @@ pub fn place_in_line(allocation: Allocation, farm: Size) -> Text {
   :canal(canal) = source else return "Ahead of it in the district: {counts}."
   in_all = shortage.rivals(district, farm, :supply).older.size.with_commas()
   "Ahead of it on {district.canals[canal].name}: {counts} ({in_all} older in the district)."
+}
+
+// What the box for a figure says. `subject` is the right or the canal that it's about, and
+// `placeholder` is shown in the empty field.
+pub data Question {
+  title: Text,
+  subject: Text? = none,
+  sentences: List<Text> = [],
+  placeholder: Text,
+}
+
+pub fn question(allocation: Allocation, figure: Figure, has_supply: Bool) -> Question {
+  district = allocation.district
+  title = "Today's {figure.name}, in cfs"
+  (now, most) = (figure.now(allocation), figure.range(district).most())
+  (subject, usual): (Text, Str) = match figure {
+    :supply => {
+      placeholder: Text = if has_supply { "now {flow.text(now)}" } else { "such as 42.5" }
+      return Question { title, placeholder }
+    }
+    :order(farm) => (right_name(district.farms[farm]), "entitlement")
+    :limit(canal) => (district.canals[canal].name, "capacity")
+  }
+
+  sentences: List<Text> = if now == most {
+    ["A blank restores its {usual} of {flow.text(most)}."]
+  } else {
+    [
+      "Today's {figure.name} is {flow.text(now)}.",
+      "Its {usual} is {flow.text(most)}.",
+      "Enter on a blank removes the {figure.name}.",
+    ]
+  }
+
+  // Enter on a blank removes an order or a limit, so its field mustn't seem to hold a figure.
+  Question { title, subject, sentences, placeholder: "" }
+}
+
+pub fn complaint(district: District, figure: Figure, refusal: Refusal) -> Text {
+  match refusal {
+    :mistyped => "Type {figure.range(district).description()}."
+    :changed_elsewhere =>
+      "It wasn't saved, so nothing has changed.\nThe day file was changed elsewhere.\n"
+        + "Quit, and start again to load it."
+    :unsaved(reason) => "It couldn't be saved, so nothing has changed.\n{reason}"
+  }
 }
 
 // Names a figure that was entered, with what it was and what it became.
