@@ -64,7 +64,7 @@ pub type Allocation {
 
 // No farm gets more than its order or its entitlement. Each canal's flow equals the deliveries
 // below it, and is within its limit and its capacity.
-spec fn is_deliverable(district: District, water: Water) -> Bool {
+pub spec fn is_deliverable(district: District, water: Water) -> Bool {
   is_within_orders(district, water.deliveries)
     and water.flows.size == district.canals.size
     and every at, canal in district.canals {

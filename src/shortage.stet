@@ -2,8 +2,8 @@
 part proofs/shortage
 
 import ./allocation {
-  Allocation, Water, blocks, delivered_below, full_canal_gains_nothing, is_newer, is_short,
-  runs_out, supply_needed_is_exact,
+  Allocation, Water, blocks, delivered_below, full_canal_gains_nothing, is_deliverable, is_newer,
+  is_short, runs_out, supply_needed_is_exact,
 }
 import ./district { District, canals_nest, is_ascending, leads_to, route_up }
 import ./flow { Flow }
@@ -49,21 +49,13 @@ pub fn cause(allocation: Allocation, farm: Size) -> Source? {
     }
   }
 
-  district = allocation.district
-  if allocation.today.deliveries[farm] == district.orders[farm] { return none }
-  canal = nearest_full_canal(district, allocation.today, farm) else return :supply
-  prove every other in 0..district.canals.size {
-    if blocks(district, allocation.today.deliveries, other, farm) {
-      blocks(district, allocation.today.deliveries, canal, farm)
-    }
-  } by {
-    canals_nest(district, other, canal, farm)
-  }
-
+  if allocation.today.deliveries[farm] == allocation.district.orders[farm] { return none }
+  canal = nearest_full_canal(allocation.district, allocation.today, farm) else return :supply
   :canal(canal)
 }
 
-// Returns the canal that would keep a farm short at any supply. It may not be full today.
+// Returns the canal that would keep a farm short at any supply. It may not be full today. This is
+// `cause` for ample water, where the supply is never to blame.
 pub fn bottleneck(allocation: Allocation, farm: Size) -> Size? {
   require farm < allocation.district.farms.size
   claim never panics
@@ -81,18 +73,8 @@ pub fn bottleneck(allocation: Allocation, farm: Size) -> Size? {
     }
   }
 
-  district = allocation.district
-  if allocation.ample.deliveries[farm] == district.orders[farm] { return none }
-  canal = try nearest_full_canal(district, allocation.ample, farm)
-  prove every other in 0..district.canals.size {
-    if blocks(district, allocation.ample.deliveries, other, farm) {
-      blocks(district, allocation.ample.deliveries, canal, farm)
-    }
-  } by {
-    canals_nest(district, other, canal, farm)
-  }
-
-  canal
+  if allocation.ample.deliveries[farm] == allocation.district.orders[farm] { return none }
+  nearest_full_canal(allocation.district, allocation.ample, farm)
 }
 
 // The canal that a forecast names is the one that the farm will find blamed, once the supply is
@@ -136,7 +118,7 @@ pub proof fn full_canal_is_final(allocation: Allocation, farm: Size) {
 
 // A full canal further up may be carrying water for newer rights, so widening it wouldn't help.
 fn nearest_full_canal(district: District, water: Water, farm: Size) -> Size? {
-  proved require water.flows.size == district.canals.size
+  proved require farm < district.farms.size and is_deliverable(district, water)
   claim if result is some(nearest) {
     nearest < district.canals.size
       and district.farms_below[nearest].has(farm)
@@ -149,8 +131,24 @@ fn nearest_full_canal(district: District, water: Water, farm: Size) -> Size? {
     }
   }
 
+  // If any canal blocks the farm, this one does.
+  claim every other in 0..district.canals.size {
+    if blocks(district, water.deliveries, other, farm) {
+      result is some(nearest) and blocks(district, water.deliveries, nearest, farm)
+    }
+  }
+
   route = route_up(district.canals, district.farms[farm].canal)
-  route[try route.find_where(canal => water.flows[canal] == district.limits[canal])]
+  nearest = route[try route.find_where(canal => water.flows[canal] == district.limits[canal])]
+  prove every other in 0..district.canals.size {
+    if blocks(district, water.deliveries, other, farm) {
+      blocks(district, water.deliveries, nearest, farm)
+    }
+  } by {
+    canals_nest(district, other, nearest, farm)
+  }
+
+  nearest
 }
 
 // Returns none if no supply would bring the farm more than it gets today.
