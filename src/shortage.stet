@@ -104,6 +104,9 @@ pub proof fn full_canal_is_final(allocation: Allocation, farm: Size) {
   district = allocation.district
   if cause(allocation, farm) is some(:canal(full)) {
     full_canal_gains_nothing(allocation, full)
+
+    // So neither the farm nor any canal between it and the full one would get more from ample
+    // water.
     prove allocation.today.deliveries[farm] == allocation.ample.deliveries[farm]
     prove every lower in full..district.canals.size {
       if district.farms_below[lower].has(farm) {
