@@ -1,13 +1,16 @@
 # Whose Water Today
 
-A full-screen terminal program for an irrigation district's clerk. At a given supply, it shows who is served, which older right or full canal stops the rest, and whether more supply would help. It never writes the district's two files, and needs a terminal of about 80 by 24 or larger.
+In a dry summer, farmers call their irrigation district to ask why their water was cut. This program gives the district's clerk the answer. She enters today's supply, and it shares the water out, filling older rights first. For any farm, it then shows what the farm gets, which older right or full canal stops the rest, and whether more supply would help.
+
+It runs in a terminal of about 80 by 24 or larger. All flows are in cubic feet per second (cfs).
+
+## Try it
+From the project's folder, build the program, and start it on the sample district at a supply of 40 cfs:
 
     stet build
-    tmp/main sample/canals.csv sample/farms.csv       # asks for today's supply
-    tmp/main sample/canals.csv sample/farms.csv 40    # starts at 40 cubic feet per second (cfs)
-    tmp/main sample/canals.csv sample/farms.csv --day today.csv    # keeps today's orders and limits
+    tmp/main sample/canals.csv sample/farms.csv 40
 
-At 40 cfs, type `/melon` and press Enter. The rights ahead of the farm are listed below this:
+Type `/melon` and press Enter. The farm's page opens, with the rights ahead of it listed below this:
 
     Supply › Main Canal › Highline Canal › Mesa Lateral › Coyote Ditch
     ╭ Last Chance Melons, right of 1967-02-27 ─────────────────────────────────────╮
@@ -20,78 +23,61 @@ At 40 cfs, type `/melon` and press Enter. The rights ahead of the farm are liste
     ╰──────────────────────────────────────────────────────────────────────────────╯
     Ahead of it in the district: 16 older rights.
 
-| Key | What it does |
-|-|-|
-| Up, Down, Page Up, Page Down | select a canal or a farm |
-| Enter or Right | go down the canal, or open the farm's page |
-| Escape or Left | go back |
-| `/` | find a farm by name. Until you type, it lists every right, oldest first |
-| `g` | on a farm's page, go to its headgate |
-| `s` | enter another supply |
-| `o` | enter today's order or limit: for the page's own right on a farm's page, and otherwise for the selected right or canal |
-| `t` | list today's limits, and then the orders, oldest right first |
-| `w` | list the rights whose water the last order, limit or supply changed. These are the gates to reset |
-| `q` | quit |
+Press `q` to quit. If you leave the supply off the command line, the program asks for it.
 
-While you type a name or a figure, letters and Left and Right edit it.
+## Make your district's two files
+The program reads a file of canals and a file of farms, and never writes either. Save each from a spreadsheet as UTF-8 CSV with a header row, and name them in place of the sample's. Rows and columns may come in any order, and other columns are ignored.
 
-A search ignores case, accents, spaces and punctuation. Fractions, numerals such as Ⅲ, and vowel signs such as Hindi's count. First come the names that are the same as what was typed, by the files' rule below, then the other exact matches, and then the rest. In each group the oldest right is first.
-
-## How figures are rounded
-A supply, a capacity, an entitlement, an order or a limit may have any number of decimals. Gates are set in hundredths, so each figure is **rounded down** to a whole hundredth, once, as it's read: 1.333 and 1.339 are both 1.33, and 0.009 acts as 0. Rounding up would hand out more than the river, a canal or a right has.
-
-Shares, statuses, totals, forecasts and the saved day file all use the rounded figure, and a right that gets all of it is served. So do the checks against an entitlement, a capacity and the most of 10,000,000 cfs: for a right of 2.75, an order of 2.759 is the full figure, and one of 2.761 is refused. Anything below zero is refused, however slightly.
-
-## Today's orders and limits
-A right's *order* is from 0 to its entitlement, and a canal's *limit* is from 0 to its capacity. A blank, or the full figure, removes one. The box for `o` gives the figure that stands, and Escape leaves it as it is. They stay when the supply changes.
-
-A right keeps its date, and gets at most its order. Rights of one date still share by their entitlements, and each stops at its order. A limit acts as the canal's capacity. A right that gets its whole order is served, and one that orders 0 is *off*. In a list, `*` marks a figure that's only for today, or a canal that's blamed and has such a figure. The panel gives the usual one too.
-
-They last until you quit, unless you give `--day FILE`. Then they're loaded from that file, if it exists, and saved there whole at each order or limit. If saving fails, the screen says so and nothing changes. The supply isn't saved.
-
-If the file wasn't found, the first page says so until the first save, which is what creates it. If its folder doesn't exist either, the program refuses to start, with exit code 1.
-
-    canal,farm,priority_date,today_cfs
-    Highline Canal,,,8.00
-    Orchard Lateral,Hale Orchards,1887-03-22,0.00
-
-If the day file holds anything other than what this copy of the program last read or wrote, an order or a limit is refused, and nothing changes. That happens when a second copy has saved, or the file was edited by hand. Start again to load it. A file that has been deleted is written afresh.
-
-The day file is read by the rules below, except that it may have no other columns. An unknown canal or right, a second row for one, or a figure that's too large is refused with its line.
-
-On 100,000 rights, an entry takes about 0.2 to 0.4 seconds. It takes longer if the water passes through a great many overloaded canals in a row: up to 1.2 seconds for 100 of them, and 3 seconds or more for 1,000.
-
-## The files
-The district's two files are UTF-8 CSV with a header row. Rows and columns may come in any order, and other columns are ignored. Flows are in cfs. A canal whose `fed_by` is blank draws straight from the supply.
+The canals file has a row for each canal, with the canal that feeds it. A canal whose `fed_by` is blank draws straight from the district's one supply. Canals branch, but never rejoin, and they lose no water.
 
     canal,fed_by,capacity
     Main Canal,,60
     Highline Canal,Main Canal,22
 
-A farm has a row for each right that it holds. `canal` is the one that its headgate is on.
+The farms file has a row for each right that a farm holds. Its `canal` is the one that the headgate is on.
 
     farm,canal,entitlement,priority_date
     Whitlock Ranch,Main Canal,8,1882-05-01
 
-**Names.** Two names are the same if they differ only in case, in how much space is between their words, or in the style of an apostrophe (' ’ ‘ ʼ ʻ). Tabs and no-break spaces are space. This goes for farms, and for canals wherever they're written. A second row for the same canal is refused, and so is one for the same farm, canal and date. Other spellings aren't caught: other punctuation counts, as do accents and whether there's a space at all, so a right that's entered for both "O'Leary" and "OLeary" is counted twice. The screens show each name as its own row spells it, with one space for each line break.
+If a file has a mistake, the program doesn't start, and gives the file's name and the line of the first one.
 
-**Quote marks.** A quoted cell may run over several lines, so two ditto marks (`"`) would make one cell of the rows between them. A row that runs over more than one line is therefore refused if it holds enough commas for two rows, counting those inside quotes. In a file of five columns, that's eight or more. If a real note is refused, put it on one line, where it may have any number of commas. A header that runs over lines is also refused if every line of the file could be a whole row.
+## Answer a call
+| Key | What it does |
+|-|-|
+| `/` | It finds a farm by name, ignoring case, accents, spaces and punctuation. |
+| Up, Down, Page Up, Page Down | They select a canal or a farm. |
+| Enter or Right | They go down the canal, or open the farm's page. |
+| Escape or Left | They go back. |
+| `g` | On a farm's page, it goes to the farm's headgate. |
+| `s` | It asks for another supply. |
+| `o` | It asks for today's order or limit. On a farm's page that's for the farm, and elsewhere it's for the selected row. |
+| `t` | It lists today's limits, and then the orders, oldest right first. |
+| `w` | It lists the rights whose water the last order, limit or supply changed. These are the gates to reset. |
+| `q` | It quits. |
+
+While you type a name or a figure, letters and Left and Right edit it.
+
+A right is *served* if it gets all that it wants today, *short* if it gets part, and *dry* if it gets none. One whose order was lowered to 0 is *off*. A canal with a capacity or a limit of 0 is *shut*.
+
+## Enter today's orders and limits
+If a farm wants less than its entitlement today, press `o` and enter its *order*. If a canal can carry less than its capacity, enter its *limit* in the same way. A blank, or the full figure, removes either. They stay when the supply changes, and a `*` in a list marks such a figure, or a canal that's blamed and has one.
+
+They last until you quit, unless you name a day file:
+
+    tmp/main sample/canals.csv sample/farms.csv 40 --day today.csv
+
+The program then loads that file, if it exists, and saves it at each order or limit. The supply isn't saved. If saving fails, the screen says so, and nothing changes. An order or a limit is also refused if someone else has changed the file, by hand or with a second copy of the program. Start again to load their changes.
 
 ## What's proved
-These hold at every supply and with any orders and limits, for every district of up to 4 billion rights. Each of a farm's rights counts as a farm of its own. A farm is *short* if it gets less than its order, and a canal is *full* at its limit. Where there's no order or limit, the entitlement or the capacity stands for it.
+The compiler proves these at every supply and with any orders and limits, for every district of up to 4 billion rights. The proofs are about working out the answers from the figures as they were read. Reading those figures, and showing the answers, are only tested.
 
-The proofs cover rounding, and working out the answers from the district and today's figures as they were read. Reading them, and putting the answers on the screen, are only tested. So are a share's percentage, and what a canal has to spare.
-
-**Rounding**
-- Rounding never adds to a figure, and takes off less than a hundredth. So a whole number of hundredths stays as it is.
-- Rounding refuses a figure that would still be over 10,000,000, and no other.
-- Finding a figure's digits, point, exponent and sign in what's written is only tested.
+Here each of a farm's rights counts as a farm of its own. A farm is *short* if it gets less than its order, even if it gets nothing, and a canal is *full* at its limit. Where there's no order or limit, the entitlement or the capacity stands for it.
 
 **The water**
 - Deliveries never exceed the supply, any canal's capacity or limit, or any farm's entitlement or order.
 - The flow into each canal equals the deliveries below it.
 - A newer right gets water while an older one goes short only when a full canal blocks the older one.
-- Two rights of one date share in proportion to their entitlements, unless one has its whole order, or a full canal is in the way of just one of them. Shares are whole hundredths, and each odd hundredth goes where NOTES.md says. These can add up, so a large right among many small ones can get well over its exact share, or even all of a small supply.
+- Two rights of one date share in proportion to their entitlements, unless one has its whole order, or a full canal is in the way of just one of them. The proportion is only as close as the rule for odd hundredths, below, allows.
 - If two rights have the same date, and headgates on the same canal, the larger never gets less, unless it has stopped at a lower order.
 - More supply never takes water from anyone.
 - Lowering an order never takes water from another right. If the new order still covers what the right was getting, nobody's water changes.
@@ -111,27 +97,52 @@ The proofs cover rounding, and working out the answers from the district and tod
 **The district**
 - Its rights are in order of date, and those of one date stay in the order that they were read in.
 - Each canal and farm is listed once under the canal or the supply that it draws from, and under no other.
-- Each farm has the right status: *served* if it gets its whole order, *short* if it gets part, *dry* if it gets none, and *off* if its order was lowered to 0. The counts and totals for each canal and for the district are right too.
+- Each farm has the right status, and the counts and totals for each canal and for the district are right.
 - The lists of today's limits and of today's orders have each canal or right whose figure isn't the usual one, once, and no other.
 - Comparing two sets of deliveries finds just the rights whose water differs, oldest first. That `w` compares the right two is only tested.
+
+**Rounding**
+- Rounding never adds to a figure, and takes off less than a hundredth. So a whole number of hundredths stays as it is.
+- Rounding refuses a figure that would still be over 10,000,000, and no other.
 
 **There's always an answer.** Working out the deliveries, causes, forecasts, rights ahead and counts always ends, and never crashes, unless memory runs out. How long it takes isn't proved.
 
 ## What's only tested
-- Putting the answers into words and rows. Each sentence about a farm or a canal, and each row's status, is compared with a model's on generated districts, with and without orders and limits. A farm's share, reason and outlook, the counts and the rows are also tried with entitlements of up to 3,000,000 cfs.
-- Reading the files, finding a name, and the screens and keys. That these never crash is only tested too.
-- That starting again with a day file gives the same water. Generated figures and names are saved and read back, and a failing disk and a power cut are tried at each step of a save.
-- That a save doesn't wipe out what was written elsewhere. Two copies take generated turns among hand edits, deletions and disk failures, and three save at the same moment. NOTES.md gives two instants that aren't covered.
-- That a figure is read the same way in each file, at each prompt and on the command line, and that one below zero is refused.
-- That typing a farm's whole name lists a farm of that name first.
-- That an order or a limit goes to the right or the canal that was meant.
-- That no line of a file is lost to its quote marks, and no right is counted twice for its case, spacing or apostrophes. Quote marks are tried in every pair of cells of some small files, and at random. Generated spellings are tried in each place where a name is written.
-- That all that's read out about a farm or a canal fits on an 80 by 24 screen, with names of up to 80 letters, and that line breaks in names change no screen.
-- The built program, on the sample and on a district of 10,000 canals and 100,000 rights.
+- The sentences and rows are compared with a model's on generated districts, including a share's percentage and what a canal has to spare. The deliveries are also compared with a model that hands out water a hundredth at a time.
+- The screens, the keys and reading the files are tested, and so is the fact that they never crash. An order or a limit goes to the right or the canal that was meant, and typing a farm's whole name lists a farm of that name first.
+- Finding a figure's digits, point, exponent and sign is tested. A figure is read alike in each file, at each prompt and on the command line, and one below zero is refused.
+- Generated files show that no line is lost to its quote marks, and that no right is counted twice for its case, spacing or apostrophes.
+- Starting again with a day file gives the same water. A failing disk and a power cut are tried at each step of a save.
+- A save doesn't wipe out what was written elsewhere, apart from the two instants below. Copies take turns among hand edits, deletions and disk failures, and also save at the same moment.
+- All that's read out about a farm or a canal fits on an 80 by 24 screen, with names of up to 80 letters. Line breaks in names change no screen.
+- The built program is run on the sample, and on a district of 10,000 canals and 100,000 rights.
 
-The deliveries are also compared with a model that hands out water a hundredth at a time.
+A few things are checked as the program runs. A district has at most 4 billion rights, each farm's canal exists, and each canal comes after its feeder. An order is within its entitlement, and a limit within its capacity. A screen only asks about a farm or a canal that exists.
 
-## What's checked as it runs
-- When a district is loaded: that it has no more rights than the limit above, each farm's canal exists, and each canal comes after its feeder.
-- That an order is within its entitlement, and a limit within its capacity, when it's set.
-- That a screen only asks about a farm or a canal that exists.
+## Known limitations
+- An apostrophe other than ' ’ ‘ ʼ ʻ, or an invisible character, makes another name. A right that's entered again in that way is counted twice.
+- On a line that lacks a cell, ditto marks (`"`) can lose a right, and `1,500` can be read as two cells. A ditto mark that a spreadsheet has saved can become a farm's name.
+- An old day file loads with no word of its age. One that's cut off inside its last figure also loads with no warning.
+- Only the nearest full canal is named, and two long names can look alike in a list.
+- A file that isn't UTF-8 is refused with no line number.
+- A chain of thousands of canals can take gigabytes of memory.
+- A save can wipe out someone else's order or limit in two instants. One is when an editor writes the day file between a save's last look and its rename. The other is when one copy's disk fails just as another copy saves the very same figures.
+
+## Fine points
+**Rounding.** Gates are set in hundredths, so every figure is rounded down to a whole hundredth, once, as it's read. Thus 1.339 is 1.33, and 0.009 acts as 0. Everything else uses the rounded figure, including the checks against an entitlement, a capacity and the most of 10,000,000 cfs. Anything below zero is refused, however slightly.
+
+**Odd hundredths.** Rights of one date share in proportion to their entitlements, and each stops at its order. An odd hundredth goes to the right that it leaves with the smallest fraction of its entitlement, and in a tie to the first in the file. That way more supply never takes water from anyone, but a large right can be favored. If one right of 10 cfs and 200 of 0.05 share 9.99, it gets 5.99, and if they share 1.99, it gets all of that.
+
+**Names.** Two names are the same if they differ only in case, in how much space is between their words, or in which of the five apostrophes above they use. So "O'Leary" and "OLeary" are two farms. A second row for a canal is refused, and so is one for the same farm, canal and date, whatever its entitlement.
+
+**Quote marks.** Two ditto marks would make one cell of the rows between them, so a row that runs over several lines is refused if it has enough commas for two rows. If a real note is refused, put it on one line.
+
+**The day file** is CSV too, but it may have no other columns than these. A row with no farm and no date is a limit.
+
+    canal,farm,priority_date,today_cfs
+    Highline Canal,,,8.00
+    Orchard Lateral,Hale Orchards,1887-03-22,0.00
+
+**Speed.** On 100,000 rights, entering a figure takes under half a second. If the water passes through 1,000 overloaded canals in a row, it can take 3 seconds or more.
+
+NOTES.md has the remaining rules, and AGENTS.md shows a programmer around the code.
