@@ -111,7 +111,7 @@ Here each of a farm's rights counts as a farm of its own. A farm is *short* if i
 - The sentences and rows are compared with a model's on generated districts, including a share's percentage and what a canal has to spare. The deliveries are also compared with a model that hands out water a hundredth at a time.
 - The screens, the keys and reading the files are tested, and so is the fact that they never crash. An order or a limit goes to the right or the canal that was meant, and typing a farm's whole name lists a farm of that name first.
 - Finding a figure's digits, point, exponent and sign is tested. A figure is read alike in each file, at each prompt and on the command line, and one below zero is refused.
-- Generated files show that no line is lost to its quote marks, and that no right is counted twice for its case, spacing or apostrophes.
+- Generated files show that quote marks lose no line if each has a cell for every column, and that no right is counted twice for its case, spacing or apostrophes.
 - Starting again with a day file gives the same water. A failing disk and a power cut are tried at each step of a save.
 - A save doesn't wipe out what was written elsewhere, apart from the two instants below. Copies take turns among hand edits, deletions and disk failures, and also save at the same moment.
 - All that's read out about a farm or a canal fits on an 80 by 24 screen, with names of up to 80 letters. Line breaks in names change no screen.
@@ -129,7 +129,7 @@ A few things are checked as the program runs. A district has at most 4 billion r
 - A save can wipe out someone else's order or limit in two instants. One is when an editor writes the day file between a save's last look and its rename. The other is when one copy's disk fails just as another copy saves the very same figures.
 
 ## Fine points
-**Rounding.** Gates are set in hundredths, so every figure is rounded down to a whole hundredth, once, as it's read. Thus 1.339 is 1.33, and 0.009 acts as 0. Everything else uses the rounded figure, including the checks against an entitlement, a capacity and the most of 10,000,000 cfs. Anything below zero is refused, however slightly.
+**Rounding.** A figure may have any number of decimals. Gates are set in hundredths, so it's rounded down to a whole hundredth, once, as it's read. Thus 1.339 is 1.33, and 0.009 acts as 0. Everything else uses the rounded figure, including the checks against an entitlement, a capacity and the most of 10,000,000 cfs. Anything below zero is refused, however slightly.
 
 **Odd hundredths.** Rights of one date share in proportion to their entitlements, and each stops at its order. An odd hundredth goes to the right that it leaves with the smallest fraction of its entitlement, and in a tie to the first in the file. That way more supply never takes water from anyone, but a large right can be favored. If one right of 10 cfs and 200 of 0.05 share 9.99, it gets 5.99, and if they share 1.99, it gets all of that.
 
